@@ -1,0 +1,43 @@
+// What a physicist asks for: one file, at one position on one cartridge.
+import json { Json }
+
+// A cartridge's barcode. Labels are part of file names and are passed to the library's program, so
+// they have only capitals and digits.
+pub type Label = Text where is_label(it)
+
+pub fn is_label(text: Str) -> Bool {
+  1 <= text.size <= 32 and text.bytes.all(byte => byte is 'A'..='Z' | '0'..='9')
+}
+
+// Where a file is on its tape. A higher position is further from the start.
+pub type Position = Int where it >= 0
+
+// The limit is the most that the system can reserve for one file.
+pub type FileSize = Int where 0 <= it <= 1 << 61
+
+pub data Request { cartridge: Label, position: Position, size: FileSize, asked_at: Moment }
+
+pub Request is Json { is_saved = true }
+
+// The name of the request's record, and of the file once it has landed.
+pub fn Request.name(self) -> Text { "{@cartridge}.{@position}" }
+
+pub table BadLine | message: LogLine {
+  wrong_shape     | "expected CARTRIDGE POSITION SIZE"
+  bad_cartridge   | "a cartridge's label is 1 to 32 capitals and digits"
+  bad_position    | "the position has to be a whole number, from 0 up"
+  bad_size        | "the size has to be a number of bytes, from 0 up"
+}
+
+// Reads a line such as "PH0001L8 12 5000000".
+pub fn parse(line: [u8], asked_at: Moment) -> Request {
+  text = line.utf8() else fail BadLine.wrong_shape
+  [label, position, size] = text.words().list() else fail BadLine.wrong_shape
+  Request {
+    cartridge: Label.of(label) else fail BadLine.bad_cartridge,
+    position: Position.of(position.to_int() else fail BadLine.bad_position)
+      else fail BadLine.bad_position,
+    size: FileSize.of(size.to_int() else fail BadLine.bad_size) else fail BadLine.bad_size,
+    asked_at,
+  }
+}
