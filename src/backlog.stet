@@ -1,0 +1,51 @@
+// The unread requests, grouped by cartridge.
+import ./requests { Label, Position, Request }
+
+pub type Backlog { by_cartridge: Map<Label, Map<Position, Request>> = Map() }
+
+// What's waiting on one cartridge.
+pub data Demand { oldest: Request, count: Size }
+
+pub fn Backlog.new() -> Backlog { Backlog {} }
+
+pub fn Backlog.is_empty(self) -> Bool { @by_cartridge.is_empty() }
+
+pub fn Backlog.cartridges(self) -> List<Label> { @by_cartridge.keys() }
+
+// Replaces any request for the same file.
+pub fn Backlog.put(edit self, take request: Request) {
+  edit on_cartridge = @by_cartridge.get_or_insert(request.cartridge, Map())
+  on_cartridge.put(request.position, request)
+}
+
+pub fn Backlog.remove(edit self, request: Request) {
+  edit on_cartridge = @by_cartridge.get(request.cartridge) else panic("the request is waiting")
+  on_cartridge.swap_remove(request.position)
+  if on_cartridge.is_empty() { @by_cartridge.swap_remove(request.cartridge) }
+}
+
+// Of the cartridge's requests that pass the test, returns the one nearest the start of the tape.
+pub fn Backlog.first_where(self, cartridge: Label, test: pure fn(Request) -> Bool) -> Request? {
+  on_cartridge = try @by_cartridge.get(cartridge)
+  var first: read Request? = none
+  for _, request in on_cartridge {
+    if first is some(best) and best.position <= request.position { continue }
+    if test(request) { first = request }
+  }
+
+  first
+}
+
+// Sums up the cartridge's requests that pass the test. Returns none if there aren't any.
+pub fn Backlog.demand(self, cartridge: Label, test: pure fn(Request) -> Bool) -> Demand? {
+  on_cartridge = try @by_cartridge.get(cartridge)
+  var oldest: read Request? = none, count = 0
+  for _, request in on_cartridge {
+    if not test(request) { continue }
+    count += 1
+    if oldest is some(best) and best.asked_at <= request.asked_at { continue }
+    oldest = request
+  }
+
+  Demand { oldest: try oldest, count }
+}
