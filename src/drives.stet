@@ -1,0 +1,67 @@
+// A tape drive: what it can read, and what it's doing.
+import ./requests { Label, Position, Request }
+
+// A drive as the operator describes it, as in "d1=L7,L8". It reads the cartridges whose labels end
+// with one of its kinds.
+pub data Setup { name: Text, kinds: List<Label> }
+
+pub Setup is Shown {
+  fn text(self) -> Text { "{@name}={@kinds.join(",")}" }
+}
+
+pub Setup is FromText {
+  misfit = "must be a name and the kinds of cartridge that it reads, as in d1=L7,L8"
+
+  fn read(text: Str) -> Setup? {
+    (name, some(list)) = text.cut('=') else return none
+    if name.is_empty() or not name.bytes.all(c => c.is_letter() or c.is_digit() or c == '_') {
+      return none
+    }
+
+    var kinds = List<Label>()
+    for kind in list.split(',') { kinds.push(try Label.of(kind)) }
+    Setup { name, kinds }
+  }
+}
+
+pub fn Setup.is_compatible(self, cartridge: Label) -> Bool {
+  @kinds.any(kind => cartridge.ends_with(kind))
+}
+
+// A cartridge in a drive, and how far along it the drive has read.
+pub data Mount { cartridge: Label, last_read: Position? = none }
+
+pub fn Mount.is_ahead(self, request: Request) -> Bool {
+  if @last_read is some(position) { request.position > position } else { true }
+}
+
+// A pass reads a cartridge's requests in position order, until none lies ahead.
+pub type State =
+  | empty
+  | loading(Label)
+  | in_pass(Mount)  // It's between two reads.
+  | reading(Request)
+  | idle(Mount)        // Its pass is over. The cartridge stays in, in case more is asked of it.
+  | to_unload(Label?)  // The cartridge is none if an earlier run may have left one in the drive.
+  | unloading(Label?)
+
+pub fn State.cartridge(self) -> Label? {
+  match self {
+    :empty => none
+    :loading(cartridge) => cartridge
+    :in_pass(mount) | :idle(mount) => mount.cartridge
+    :reading(request) => request.cartridge
+    :to_unload(cartridge) | :unloading(cartridge) => cartridge
+  }
+}
+
+pub fn State.uses_arm(self) -> Bool { self is :loading(_) | :unloading(_) }
+
+pub data Drive { setup: Setup, state: State = :to_unload(none) }
+
+test "a drive's description is read back as it's written" {
+  setup = Setup.read("d_1=L7,L8") else panic("it's valid")
+  expect "{setup}" == "d_1=L7,L8"
+  expect setup.is_compatible("PH0001L7") and not setup.is_compatible("L80001L9")
+  expect Setup.read(each("d1", "=L8", "d1=", "d1=L8,", "d1=l8", "-d=L8")) is none
+}

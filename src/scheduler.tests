@@ -1,0 +1,105 @@
+// Each test tells a story, in which a step's answer is the jobs that start after it.
+const usual = Policy { overdue_after: 1h, change_time: 3m, rewind_time: 1m }
+
+type Story { plan: Scheduler, now: Moment = Moment.epoch() }
+
+// Begins once the drives have been emptied, as they are at every start.
+fn Story.new(descriptions: [Str]) -> Story {
+  setups = descriptions.map(text => Setup.read(text) else panic("it's a valid drive"))
+  var story = Story { plan: Scheduler.new(setups, usual) }
+  for setup in setups {
+    expect story.jobs() == "{setup.name} unload"
+    story.plan.finish(story.index_of(setup.name))
+  }
+
+  story
+}
+
+fn Story.index_of(self, name: Str) -> Size {
+  @plan.drives.find_where(drive => drive.setup.name == name) else panic("there's such a drive")
+}
+
+fn Story.jobs(edit self) -> Text {
+  var jobs = List<Text>()
+  while @plan.next_job(@now) is some(job) {
+    action = match job.action {
+      :load(cartridge) => "load {cartridge}"
+      :read(request) => "read {request.name()}"
+      :unload => "unload"
+    }
+
+    jobs.push("{@plan.drives[job.drive].setup.name} {action}")
+  }
+
+  jobs.join(", ")
+}
+
+fn Story.ask(edit self, lines: [Str]) -> Text {
+  for line in lines { @plan.add(requests.parse(line, @now)) }
+  @jobs()
+}
+
+fn Story.done(edit self, drive: Str) -> Text {
+  @plan.finish(@index_of(drive))
+  @jobs()
+}
+
+fn Story.wait(edit self, time: Duration) -> Text {
+  @now += time
+  @jobs()
+}
+
+test "a pass reads in position order, picks up what lies ahead, and comes back for the rest" {
+  var story = Story(["d1=L8"])
+  expect story.ask(["AL8 30 1", "AL8 10 1"]) == "d1 load AL8"
+  expect story.done("d1") == "d1 read AL8.10"
+  expect story.ask(["AL8 5 1", "AL8 20 1"]) == ""
+  expect story.done("d1") == "d1 read AL8.20"
+  expect story.done("d1") == "d1 read AL8.30"
+  expect story.done("d1") == ""
+  expect story.wait(1m) == "d1 read AL8.5"
+  expect story.done("d1") == ""
+  expect story.ask(["AL8 6 1"]) == "d1 read AL8.6"
+}
+
+test "drives read side by side, and take turns with the arm" {
+  var story = Story(["d1=L8", "d2=L8"])
+  expect story.ask(["AL8 1 1", "AL8 2 1", "BL8 1 1"]) == "d1 load AL8"
+  expect story.done("d1") == "d1 read AL8.1, d2 load BL8"
+  expect story.done("d2") == "d2 read BL8.1"
+  expect story.done("d2") == ""
+  expect story.wait(2h) == ""  // AL8 is overdue, but it has a drive.
+}
+
+test "a cartridge waits for a drive that can read it" {
+  var story = Story(["old=L7", "new=L8"])
+  expect story.ask(["AL8 1 1", "BL8 1 1"]) == "new load AL8"
+  expect story.done("new") == "new read AL8.1"
+  expect story.wait(2h) == ""
+  expect story.done("new") == "new unload"
+  expect story.done("new") == "new load BL8"
+}
+
+test "one change of tape empties one drive" {
+  var story = Story(["d1=L8", "d2=L8"])
+  _ = story.ask(["AL8 1 1", "BL8 1 1"])
+  for drive in ["d1", "d2", "d1", "d2"] { _ = story.done(drive) }
+  expect story.ask(["CL8 1 1"]) == ""
+  expect story.wait(3m) == "d1 unload"
+  expect story.done("d1") == "d1 load CL8"
+  expect story.done("d1") == "d1 read CL8.1"
+}
+
+test "an overdue cartridge gets the next free drive, which waits for the arm to give it" {
+  var story = Story(["d1=L8", "d2=L7"])
+  _ = story.ask(["AL8 5 1"])
+  expect story.done("d1") == "d1 read AL8.5"
+  expect story.ask(["LATEL8 1 1"]) == ""
+  expect story.wait(1h) == ""
+  expect story.ask(["BL7 1 1", "AL8 1 1", "AL8 2 1"]) == "d2 load BL7"
+  expect story.wait(59m) == ""
+  expect story.done("d1") == ""
+  expect story.ask(["AL8 9 1"]) == ""
+  expect story.done("d2") == "d2 read BL7.1, d1 unload"
+  expect story.done("d1") == "d1 load LATEL8"
+}
