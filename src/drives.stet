@@ -1,5 +1,5 @@
 // A tape drive: what it can read, and what it's doing.
-import ./requests { Label, Position, Request }
+import ./requests { FileSize, Label, Position, Request }
 
 // A drive as the operator describes it, as in "d1=L7,L8". It reads the cartridges whose labels end
 // with one of its kinds.
@@ -53,6 +53,11 @@ pub fn State.cartridge(self) -> Label? {
     :reading(request) => request.cartridge
     :to_unload(cartridge) | :unloading(cartridge) => cartridge
   }
+}
+
+// A drive holds disk space for the whole of the file that it's reading.
+pub fn State.reserved(self) -> FileSize {
+  if self is :reading(request) { request.size } else { 0 }
 }
 
 pub fn State.uses_arm(self) -> Bool { self is :loading(_) | :unloading(_) }

@@ -1,5 +1,6 @@
 // Which cartridge a free drive should serve next.
 import ./backlog { Demand }
+import ./requests { Request }
 
 // What a drive has to do before it can read a cartridge's oldest request.
 pub type Approach =
@@ -16,10 +17,10 @@ pub data Offer { drive: Size, approach: Approach, demand: Demand }
 pub data Policy { overdue_after: Duration, change_time: Duration, rewind_time: Duration }
 
 // The clock may have been set back since the request was made.
-fn wait_of(offer: Offer, now: Moment) -> Duration { max(now - offer.demand.oldest.asked_at, 0s) }
+fn wait_of(request: Request, now: Moment) -> Duration { max(now - request.asked_at, 0s) }
 
-fn Policy.is_overdue(self, offer: Offer, now: Moment) -> Bool {
-  wait_of(offer, now) >= @overdue_after
+pub fn Policy.is_overdue(self, request: Request, now: Moment) -> Bool {
+  wait_of(request, now) >= @overdue_after
 }
 
 // An empty drive costs nothing, since there's nothing to be gained by leaving it empty.
@@ -35,14 +36,14 @@ fn Policy.cost(self, offer: Offer) -> Duration {
 // of starting it. So a large batch goes before a small one, and a drive holds on to its cartridge
 // for a while before it gives it up for one new request.
 fn Policy.gain(self, offer: Offer, now: Moment) -> Duration {
-  wait_of(offer, now) * offer.demand.count - @cost(offer)
+  wait_of(offer.demand.oldest, now) * offer.demand.count - @cost(offer)
 }
 
 // Returns the offer to take, or none if it's better to wait. Overdue cartridges go
 // first, from the oldest, each to the drive where it costs least.
 pub fn Policy.choose(self, offers: [Offer], now: Moment) -> Offer? {
   oldest = try offers.min_by(offer => (offer.demand.oldest.asked_at, @cost(offer)))
-  if @is_overdue(oldest, now) { return oldest }
+  if @is_overdue(oldest.demand.oldest, now) { return oldest }
 
   best = try offers.max_by(offer => @gain(offer, now))
   if @gain(best, now) >= 0s { best } else { none }

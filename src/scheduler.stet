@@ -3,7 +3,7 @@
 import ./backlog { Backlog }
 import ./drives { Drive, Mount, Setup, State }
 import ./policy { Approach, Offer, Policy }
-import ./requests { Label, Request }
+import ./requests { FileSize, Label, Request }
 
 pub type Action = load(Label) | read(Request) | unload
 
@@ -12,21 +12,38 @@ pub data Job { drive: Size, action: Action }
 
 pub type Scheduler {
   policy: Policy,
+  space: FileSize,   // The most that landed files and reads in progress may take together.
+  landed: i128 = 0,  // What the landed files take. It's too high if some were removed since.
   pub readonly drives: List<Drive>,
   pub readonly waiting: Backlog = Backlog.new(),
 }
 
-pub fn Scheduler.new(setups: [Setup], rules: Policy) -> Scheduler {
-  Scheduler { policy: rules, drives: setups.map(setup => Drive { setup }) }
+pub fn Scheduler.new(setups: [Setup], rules: Policy, space: FileSize) -> Scheduler {
+  Scheduler { policy: rules, space, drives: setups.map(setup => Drive { setup }) }
 }
 
-pub fn Scheduler.add(edit self, take request: Request) { @waiting.put(request) }
+pub table Refusal | message: Str {
+  no_drive        | "no drive reads this kind of cartridge"
+  too_large       | "the file is larger than all of the disk space"
+}
+
+// Refuses a request that could never be read, since it would hold up others forever.
+pub fn Scheduler.add(edit self, take request: Request) {
+  if not @drives.any(drive => drive.setup.is_compatible(request.cartridge)) {
+    fail Refusal.no_drive
+  }
+
+  if request.size > @space { fail Refusal.too_large }
+  @waiting.put(request)
+}
+
+pub fn Scheduler.set_landed(edit self, bytes: i128) { @landed = bytes }
 
 // Returns a job to start now, and takes it as started. Call it until it returns none.
 pub fn Scheduler.next_job(edit self, now: Moment) -> Job? {
   loop {
     @end_passes()
-    if (@start_read() else @start_unload()) is some(job) { return job }
+    if (@start_read(now) else @start_unload()) is some(job) { return job }
 
     offer = try @best_offer(now)
     if @accept(offer) is some(job) { return job }
@@ -40,6 +57,7 @@ pub fn Scheduler.finish(edit self, index: Size) {
     :loading(cartridge) => :in_pass(Mount { cartridge })
     :reading(request) => {
       @waiting.remove(request)
+      @landed += request.size
       :in_pass(Mount { cartridge: request.cartridge, last_read: request.position })
     }
     :unloading(_) => :empty
@@ -63,11 +81,31 @@ fn Scheduler.end_passes(edit self) {
   }
 }
 
-fn Scheduler.start_read(edit self) -> Job? {
-  for index in 0..@drives.size {
-    request = @next_in_pass(@drives[index]) else continue
-    @drives[index].state = :reading(request)
-    return Job { drive: index, action: :read(request) }
+// The read that each drive in the middle of a pass needs next, oldest first. Once `next_job` has
+// returned none, these are the reads that are waiting for disk space.
+pub fn Scheduler.next_reads(self) -> List<(Size, Request)> {
+  var reads = List<(Size, Request)>()
+  for index, drive in @drives {
+    if @next_in_pass(drive) is some(request) { reads.push((index, request)) }
+  }
+
+  reads.sorted_by(((_, request)) => request.asked_at)
+}
+
+fn Scheduler.has_room_for(self, request: Request) -> Bool {
+  @landed + @drives.sum(drive => i128(drive.state.reserved())) + request.size <= @space
+}
+
+// A drive waits for space and doesn't skip the file, since it would have to wind back for it.
+fn Scheduler.start_read(edit self, now: Moment) -> Job? {
+  for (index, request) in @next_reads() {
+    if @has_room_for(request) {
+      @drives[index].state = :reading(request)
+      return Job { drive: index, action: :read(request) }
+    }
+
+    // Otherwise small files could take the space as it comes free, and a large one never get it.
+    if @policy.is_overdue(request, now) { break }
   }
 
   none

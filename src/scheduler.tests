@@ -6,7 +6,7 @@ type Story { plan: Scheduler, now: Moment = Moment.epoch() }
 // Begins once the drives have been emptied, as they are at every start.
 fn Story.new(descriptions: [Str]) -> Story {
   setups = descriptions.map(text => Setup.read(text) else panic("it's a valid drive"))
-  var story = Story { plan: Scheduler.new(setups, usual) }
+  var story = Story { plan: Scheduler.new(setups, usual, 100) }
   for setup in setups {
     expect story.jobs() == "{setup.name} unload"
     story.plan.finish(story.index_of(setup.name))
@@ -41,6 +41,11 @@ fn Story.ask(edit self, lines: [Str]) -> Text {
 
 fn Story.done(edit self, drive: Str) -> Text {
   @plan.finish(@index_of(drive))
+  @jobs()
+}
+
+fn Story.leave_on_disk(edit self, bytes: Int) -> Text {
+  @plan.set_landed(bytes)
   @jobs()
 }
 
@@ -102,4 +107,34 @@ test "an overdue cartridge gets the next free drive, which waits for the arm to 
   expect story.ask(["AL8 9 1"]) == ""
   expect story.done("d2") == "d2 read BL7.1, d1 unload"
   expect story.done("d1") == "d1 load LATEL8"
+}
+
+test "a read waits until the whole file fits, beside what has landed and what's being read" {
+  var story = Story(["d1=L8", "d2=L8"])
+  _ = story.ask(["AL8 1 60", "BL8 1 41"])
+  expect story.done("d1") == "d1 read AL8.1, d2 load BL8"
+  expect story.done("d2") == ""
+  expect story.done("d1") == ""
+  expect story.leave_on_disk(60) == ""
+  expect story.leave_on_disk(59) == "d2 read BL8.1"
+}
+
+test "small files go past a large one that doesn't fit, but only until it's overdue" {
+  var story = Story(["d1=L8", "d2=L8"])
+  _ = story.leave_on_disk(50)
+  expect story.ask(["BIGL8 1 100"]) == "d1 load BIGL8"
+  expect story.wait(1m) == "" and story.done("d1") == ""
+  expect story.ask(["AL8 1 1", "AL8 2 1"]) == "d2 load AL8"
+  expect story.done("d2") == "d2 read AL8.1"
+  expect story.wait(59m) == "" and story.done("d2") == ""
+  expect story.leave_on_disk(0) == "d1 read BIGL8.1"
+  expect story.done("d1") == ""
+  expect story.leave_on_disk(0) == "d2 read AL8.2"
+}
+
+test "a request that could never be read is refused" {
+  var story = Story(["d1=L8"])
+  expect story.ask(["AL7 1 1"]) fails Refusal.no_drive
+  expect story.ask(["AL8 1 101"]) fails Refusal.too_large
+  expect story.plan.waiting.is_empty()
 }
