@@ -24,6 +24,10 @@ pub fn Backlog.remove(edit self, request: Request) {
   if on_cartridge.is_empty() { @by_cartridge.swap_remove(request.cartridge) }
 }
 
+pub fn Backlog.all_on(self, cartridge: Label) -> List<Request> {
+  @by_cartridge.get(cartridge)?.values() else []
+}
+
 // Of the cartridge's requests that pass the test, returns the one nearest the start of the tape.
 pub fn Backlog.first_where(self, cartridge: Label, test: pure fn(Request) -> Bool) -> Request? {
   on_cartridge = try @by_cartridge.get(cartridge)

@@ -28,8 +28,16 @@ pub fn Setup.is_compatible(self, cartridge: Label) -> Bool {
   @kinds.any(kind => cartridge.ends_with(kind))
 }
 
+pub fn Setup.may_read(self, request: Request) -> Bool {
+  @is_compatible(request.cartridge) and not request.failures.any(failure => failure.drive == @name)
+}
+
 // A cartridge in a drive, and how far along it the drive has read.
 pub data Mount { cartridge: Label, last_read: Position? = none }
+
+pub fn Mount.after(request: Request) -> Mount {
+  Mount { cartridge: request.cartridge, last_read: request.position }
+}
 
 pub fn Mount.is_ahead(self, request: Request) -> Bool {
   if @last_read is some(position) { request.position > position } else { true }

@@ -15,7 +15,18 @@ pub type Position = Int where it >= 0
 // The limit is the most that the system can reserve for one file.
 pub type FileSize = Int where 0 <= it <= 1 << 61
 
-pub data Request { cartridge: Label, position: Position, size: FileSize, asked_at: Moment }
+pub type Step = load | read
+
+// A drive's attempt at a request, which it isn't given again.
+pub data Failure { drive: Text, step: Step, reason: Text }
+
+pub data Request {
+  cartridge: Label,
+  position: Position,
+  size: FileSize,
+  asked_at: Moment,
+  failures: List<Failure> = [],
+}
 
 pub Request is Json { is_saved = true }
 

@@ -1,14 +1,22 @@
 // Decides what each drive and the arm do next. It's given the time and each job's outcome, and does
 // no input or output itself.
-import ./backlog { Backlog }
+import ./backlog { Backlog, Demand }
 import ./drives { Drive, Mount, Setup, State }
 import ./policy { Approach, Offer, Policy }
-import ./requests { FileSize, Label, Request }
+import ./requests { Failure, FileSize, Label, Request }
+
+// A file that two drives couldn't read is probably damaged, and more tries would only wear the
+// tape.
+const reads_before_report = 2
 
 pub type Action = load(Label) | read(Request) | unload
 
 // Something for the library to do. A drive has one job at a time.
 pub data Job { drive: Size, action: Action }
+
+pub type Outcome = done | failed(reason: Text)
+
+pub type Verdict = landed(Request) | try_again(Request) | given_up(Request)
 
 pub type Scheduler {
   policy: Policy,
@@ -23,16 +31,13 @@ pub fn Scheduler.new(setups: [Setup], rules: Policy, space: FileSize) -> Schedul
 }
 
 pub table Refusal | message: Str {
-  no_drive        | "no drive reads this kind of cartridge"
+  no_drive        | "no drive can read it"
   too_large       | "the file is larger than all of the disk space"
 }
 
 // Refuses a request that could never be read, since it would hold up others forever.
 pub fn Scheduler.add(edit self, take request: Request) {
-  if not @drives.any(drive => drive.setup.is_compatible(request.cartridge)) {
-    fail Refusal.no_drive
-  }
-
+  if not @has_drive_for(request) { fail Refusal.no_drive }
   if request.size > @space { fail Refusal.too_large }
   @waiting.put(request)
 }
@@ -50,18 +55,52 @@ pub fn Scheduler.next_job(edit self, now: Moment) -> Job? {
   }
 }
 
-// Records that the drive's job is done.
-pub fn Scheduler.finish(edit self, index: Size) {
-  edit drive = @drives[index]
-  drive.state = match drive.state {
-    :loading(cartridge) => :in_pass(Mount { cartridge })
-    :reading(request) => {
+// Records how the drive's job ended, and returns what that means for the requests.
+pub fn Scheduler.finish(edit self, index: Size, outcome: Outcome) -> List<Verdict> {
+  setup = @drives[index].setup
+  var verdicts = List<Verdict>()
+  @drives[index].state = match (@drives[index].state, outcome) {
+    (:loading(cartridge), :done) => :in_pass(Mount { cartridge })
+    (:loading(cartridge), :failed(reason)) => {
+      for request in @waiting.all_on(cartridge).filter(request => setup.may_read(request)) {
+        verdicts.push(@charge(request, Failure { drive: setup.name, step: :load, reason }))
+      }
+
+      :to_unload(cartridge)  // It may be partly in.
+    }
+    (:reading(request), :done) => {
       @waiting.remove(request)
       @landed += request.size
-      :in_pass(Mount { cartridge: request.cartridge, last_read: request.position })
+      verdicts.push(:landed(request))
+      :in_pass(Mount.after(request))
     }
-    :unloading(_) => :empty
-    :empty | :in_pass(_) | :idle(_) | :to_unload(_) => panic("the drive has a job")
+    (:reading(request), :failed(reason)) => {
+      verdicts.push(@charge(request, Failure { drive: setup.name, step: :read, reason }))
+      :in_pass(Mount.after(request))
+    }
+    (:unloading(_), :done) => :empty
+    (:unloading(cartridge), :failed(_)) => :to_unload(cartridge)
+    (:empty | :in_pass(_) | :idle(_) | :to_unload(_), _) => panic("the drive has a job")
+  }
+
+  verdicts
+}
+
+fn Scheduler.has_drive_for(self, request: Request) -> Bool {
+  @drives.any(drive => drive.setup.may_read(request))
+}
+
+// Counts a failure against the request. A failed load only rules out that drive, since nobody has
+// tried the file yet.
+fn Scheduler.charge(edit self, request: Request, failure: Failure) -> Verdict {
+  charged = Request { ..request, failures: request.failures + [failure] }
+  failed_reads = charged.failures.count(each => each.step is :read)
+  if failed_reads < reads_before_report and @has_drive_for(charged) {
+    @waiting.put(charged)
+    :try_again(charged)
+  } else {
+    @waiting.remove(charged)
+    :given_up(charged)
   }
 }
 
@@ -70,13 +109,25 @@ fn Scheduler.is_arm_free(self) -> Bool { not @drives.any(drive => drive.state.us
 // The request that a drive in the middle of a pass should read next.
 fn Scheduler.next_in_pass(self, drive: Drive) -> Request? {
   :in_pass(mount) = drive.state else return none
-  @waiting.first_where(mount.cartridge, request => mount.is_ahead(request))
+  @waiting.first_where(
+    mount.cartridge,
+    request => mount.is_ahead(request) and drive.setup.may_read(request),
+  )
 }
+
+fn Scheduler.demand(self, cartridge: Label) -> Demand? { @waiting.demand(cartridge, _ => true) }
 
 fn Scheduler.end_passes(edit self) {
   for index in 0..@drives.size {
     if @drives[index].state is :in_pass(mount) and @next_in_pass(@drives[index]) is none {
       @drives[index].state = :idle(mount)
+    }
+
+    // Its oldest request has failed here, so it's let out for another drive to take.
+    if @drives[index].state is :idle(mount)
+        and @demand(mount.cartridge) is some(demand)
+        and not @drives[index].setup.may_read(demand.oldest) {
+      @drives[index].state = :to_unload(mount.cartridge)
     }
   }
 }
@@ -128,7 +179,10 @@ fn Scheduler.offer(self, index: Size, cartridge: Label) -> Offer? {
   is_own = drive.state.cartridge() == cartridge
   if not is_own and @drives.any(other => other.state.cartridge() == cartridge) { return none }
 
-  demand = try @waiting.demand(cartridge, _ => true)
+  // A drive that took it just for newer requests could keep it from the one that the oldest needs.
+  demand = try @demand(cartridge)
+  if not drive.setup.may_read(demand.oldest) { return none }
+
   approach: Approach = match drive.state {
     :idle(mount) if is_own => if mount.is_ahead(demand.oldest) { :carry_on } else { :rewind }
     :idle(_) => :change

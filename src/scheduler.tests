@@ -1,7 +1,7 @@
 // Each test tells a story, in which a step's answer is the jobs that start after it.
 const usual = Policy { overdue_after: 1h, change_time: 3m, rewind_time: 1m }
 
-type Story { plan: Scheduler, now: Moment = Moment.epoch() }
+type Story { plan: Scheduler, now: Moment = Moment.epoch(), reported: List<Text> = [] }
 
 // Begins once the drives have been emptied, as they are at every start.
 fn Story.new(descriptions: [Str]) -> Story {
@@ -9,7 +9,7 @@ fn Story.new(descriptions: [Str]) -> Story {
   var story = Story { plan: Scheduler.new(setups, usual, 100) }
   for setup in setups {
     expect story.jobs() == "{setup.name} unload"
-    story.plan.finish(story.index_of(setup.name))
+    _ = story.plan.finish(story.index_of(setup.name), :done)
   }
 
   story
@@ -39,10 +39,17 @@ fn Story.ask(edit self, lines: [Str]) -> Text {
   @jobs()
 }
 
-fn Story.done(edit self, drive: Str) -> Text {
-  @plan.finish(@index_of(drive))
+fn Story.end_job(edit self, drive: Str, outcome: Outcome) -> Text {
+  for verdict in @plan.finish(@index_of(drive), outcome) {
+    if verdict is :given_up(request) { @reported.push(request.name()) }
+  }
+
   @jobs()
 }
+
+fn Story.done(edit self, drive: Str) -> Text { @end_job(drive, :done) }
+
+fn Story.fault(edit self, drive: Str) -> Text { @end_job(drive, :failed("no good")) }
 
 fn Story.leave_on_disk(edit self, bytes: Int) -> Text {
   @plan.set_landed(bytes)
@@ -137,4 +144,47 @@ test "a request that could never be read is refused" {
   expect story.ask(["AL7 1 1"]) fails Refusal.no_drive
   expect story.ask(["AL8 1 101"]) fails Refusal.too_large
   expect story.plan.waiting.is_empty()
+}
+
+test "a failed read is tried on another drive after the pass, and then reported" {
+  var story = Story(["d1=L8", "d2=L8", "d3=L8"])
+  _ = story.ask(["AL8 1 1", "AL8 2 1"])
+  expect story.done("d1") == "d1 read AL8.1"
+  expect story.fault("d1") == "d1 read AL8.2"
+  expect story.done("d1") == "d1 unload"
+  expect story.done("d1") == "d2 load AL8"
+  expect story.done("d2") == "d2 read AL8.1" and story.reported.is_empty()
+  expect story.fault("d2") == "" and story.reported == ["AL8.1"]
+  expect story.plan.waiting.is_empty()
+}
+
+test "a failed read gives its space back, and is reported at once if no other drive can try" {
+  var story = Story(["d1=L8", "d2=L7"])
+  _ = story.ask(["AL8 1 100", "AL8 2 100"])
+  expect story.done("d1") == "d1 read AL8.1"
+  expect story.fault("d1") == "d1 read AL8.2" and story.reported == ["AL8.1"]
+}
+
+test "newer requests don't keep a cartridge in the drive where a read failed" {
+  var story = Story(["d1=L8", "d2=L7,L8"])
+  _ = story.ask(["AL8 5 1", "BL7 1 1"])
+  expect story.done("d1") == "d1 read AL8.5, d2 load BL7"
+  expect story.done("d2") == "d2 read BL7.1"
+  expect story.wait(2h) == "" and story.ask(["AL8 1 1"]) == ""
+  expect story.fault("d1") == "d1 unload"
+  expect story.done("d1") == ""
+  expect story.done("d2") == "d2 unload"
+  expect story.done("d2") == "d2 load AL8"
+  expect story.done("d2") == "d2 read AL8.1"
+  expect story.done("d2") == "d2 read AL8.5"
+}
+
+test "a cartridge that won't load is tried on every drive, and then its requests are reported" {
+  var story = Story(["d1=L8", "d2=L8", "d3=L8"])
+  expect story.ask(["AL8 1 1", "AL8 2 1"]) == "d1 load AL8"
+  expect story.fault("d1") == "d1 unload" and story.done("d1") == "d2 load AL8"
+  expect story.fault("d2") == "d2 unload" and story.done("d2") == "d3 load AL8"
+  expect story.reported.is_empty()
+  expect story.fault("d3") == "d3 unload" and story.done("d3") == ""
+  expect story.reported == ["AL8.1", "AL8.2"]
 }
