@@ -52,6 +52,7 @@ pub type State =
   | idle(Mount)        // Its pass is over. The cartridge stays in, in case more is asked of it.
   | to_unload(Label?)  // The cartridge is none if an earlier run may have left one in the drive.
   | unloading(Label?)
+  | stuck(Label?)  // It wouldn't unload, and is tried again after a rest.
 
 pub fn State.cartridge(self) -> Label? {
   match self {
@@ -59,7 +60,7 @@ pub fn State.cartridge(self) -> Label? {
     :loading(cartridge) => cartridge
     :in_pass(mount) | :idle(mount) => mount.cartridge
     :reading(request) => request.cartridge
-    :to_unload(cartridge) | :unloading(cartridge) => cartridge
+    :to_unload(cartridge) | :unloading(cartridge) | :stuck(cartridge) => cartridge
   }
 }
 
@@ -70,7 +71,26 @@ pub fn State.reserved(self) -> FileSize {
 
 pub fn State.uses_arm(self) -> Bool { self is :loading(_) | :unloading(_) }
 
-pub data Drive { setup: Setup, state: State = :to_unload(none) }
+pub const shortest_rest = 1m
+const longest_rest = 30m
+
+pub data Drive {
+  setup: Setup,
+  state: State = :to_unload(none),
+  rests_until: Moment? = none,  // It's given no cartridge before then.
+  next_rest: Duration = shortest_rest,
+}
+
+pub fn Drive.is_in_service(self) -> Bool { @rests_until is none }
+
+pub fn Drive.is_free(self) -> Bool { @is_in_service() and @state is :empty | :idle(_) }
+
+// Each rest is longer than the last, so that a dead drive takes little of the arm's time.
+pub fn Drive.rest(edit self, now: Moment) {
+  if not @is_in_service() { return }
+  @rests_until = now + @next_rest
+  @next_rest = min(@next_rest * 2, longest_rest)
+}
 
 test "a drive's description is read back as it's written" {
   setup = Setup.read("d_1=L7,L8") else panic("it's valid")

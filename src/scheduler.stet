@@ -14,7 +14,10 @@ pub type Action = load(Label) | read(Request) | unload
 // Something for the library to do. A drive has one job at a time.
 pub data Job { drive: Size, action: Action }
 
-pub type Outcome = done | failed(reason: Text)
+pub type Outcome =
+  | done
+  | failed(reason: Text)
+  | unavailable(reason: Text)  // It couldn't be tried, through no fault of the cartridge.
 
 pub type Verdict = landed(Request) | try_again(Request) | given_up(Request)
 
@@ -46,6 +49,7 @@ pub fn Scheduler.set_landed(edit self, bytes: i128) { @landed = bytes }
 
 // Returns a job to start now, and takes it as started. Call it until it returns none.
 pub fn Scheduler.next_job(edit self, now: Moment) -> Job? {
+  @end_rests(now)
   loop {
     @end_passes()
     if (@start_read(now) else @start_unload()) is some(job) { return job }
@@ -56,7 +60,7 @@ pub fn Scheduler.next_job(edit self, now: Moment) -> Job? {
 }
 
 // Records how the drive's job ended, and returns what that means for the requests.
-pub fn Scheduler.finish(edit self, index: Size, outcome: Outcome) -> List<Verdict> {
+pub fn Scheduler.finish(edit self, index: Size, outcome: Outcome, now: Moment) -> List<Verdict> {
   setup = @drives[index].setup
   var verdicts = List<Verdict>()
   @drives[index].state = match (@drives[index].state, outcome) {
@@ -68,7 +72,12 @@ pub fn Scheduler.finish(edit self, index: Size, outcome: Outcome) -> List<Verdic
 
       :to_unload(cartridge)  // It may be partly in.
     }
+    (:loading(_), :unavailable(_)) => {
+      @drives[index].rest(now)
+      :to_unload(none)  // The cartridge hasn't moved, so another drive can have it.
+    }
     (:reading(request), :done) => {
+      @drives[index].next_rest = drives.shortest_rest
       @waiting.remove(request)
       @landed += request.size
       verdicts.push(:landed(request))
@@ -78,9 +87,16 @@ pub fn Scheduler.finish(edit self, index: Size, outcome: Outcome) -> List<Verdic
       verdicts.push(@charge(request, Failure { drive: setup.name, step: :read, reason }))
       :in_pass(Mount.after(request))
     }
+    (:reading(request), :unavailable(_)) => {
+      @drives[index].rest(now)
+      :to_unload(request.cartridge)
+    }
     (:unloading(_), :done) => :empty
-    (:unloading(cartridge), :failed(_)) => :to_unload(cartridge)
-    (:empty | :in_pass(_) | :idle(_) | :to_unload(_), _) => panic("the drive has a job")
+    (:unloading(cartridge), :failed(_) | :unavailable(_)) => {
+      @drives[index].rest(now)
+      :stuck(cartridge)
+    }
+    (:empty | :in_pass(_) | :idle(_) | :to_unload(_) | :stuck(_), _) => panic("the drive has a job")
   }
 
   verdicts
@@ -115,7 +131,23 @@ fn Scheduler.next_in_pass(self, drive: Drive) -> Request? {
   )
 }
 
-fn Scheduler.demand(self, cartridge: Label) -> Demand? { @waiting.demand(cartridge, _ => true) }
+// A request that's waiting for a drive that's out of service mustn't hold up its cartridge's
+// others.
+fn Scheduler.demand(self, cartridge: Label) -> Demand? {
+  @waiting.demand(cartridge, request => {
+    request.failures.is_empty()
+      or @drives.any(drive => drive.is_in_service() and drive.setup.may_read(request))
+  })
+}
+
+fn Scheduler.end_rests(edit self, now: Moment) {
+  for edit drive in @drives {
+    if drive.rests_until is some(time) and now >= time {
+      drive.rests_until = none
+      if drive.state is :stuck(cartridge) { drive.state = :to_unload(cartridge) }
+    }
+  }
+}
 
 fn Scheduler.end_passes(edit self) {
   for index in 0..@drives.size {
@@ -173,7 +205,7 @@ fn Scheduler.start_unload(edit self) -> Job? {
 // The pass that the drive could make over the cartridge, if it's free to make one.
 fn Scheduler.offer(self, index: Size, cartridge: Label) -> Offer? {
   drive = @drives[index]
-  if drive.state is not (:empty | :idle(_)) { return none }
+  if not drive.is_free() { return none }
   if not drive.setup.is_compatible(cartridge) { return none }
 
   is_own = drive.state.cartridge() == cartridge

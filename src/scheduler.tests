@@ -9,7 +9,7 @@ fn Story.new(descriptions: [Str]) -> Story {
   var story = Story { plan: Scheduler.new(setups, usual, 100) }
   for setup in setups {
     expect story.jobs() == "{setup.name} unload"
-    _ = story.plan.finish(story.index_of(setup.name), :done)
+    _ = story.plan.finish(story.index_of(setup.name), :done, story.now)
   }
 
   story
@@ -40,7 +40,7 @@ fn Story.ask(edit self, lines: [Str]) -> Text {
 }
 
 fn Story.end_job(edit self, drive: Str, outcome: Outcome) -> Text {
-  for verdict in @plan.finish(@index_of(drive), outcome) {
+  for verdict in @plan.finish(@index_of(drive), outcome, @now) {
     if verdict is :given_up(request) { @reported.push(request.name()) }
   }
 
@@ -187,4 +187,44 @@ test "a cartridge that won't load is tried on every drive, and then its requests
   expect story.reported.is_empty()
   expect story.fault("d3") == "d3 unload" and story.done("d3") == ""
   expect story.reported == ["AL8.1", "AL8.2"]
+}
+
+const offline = Outcome.unavailable("offline")
+
+test "a drive that's unavailable rests, for longer each time, and no request is blamed" {
+  var story = Story(["d1=L8"])
+  expect story.ask(["AL8 1 1"]) == "d1 load AL8"
+  for rest in [1m, 2m, 4m, 8m, 16m, 30m, 30m] {
+    expect story.end_job("d1", offline) == "d1 unload" and story.done("d1") == ""
+    expect story.wait(rest - 1s) == "" and story.wait(1s) == "d1 load AL8"
+  }
+
+  expect story.done("d1") == "d1 read AL8.1" and story.reported.is_empty()
+}
+
+test "a drive that becomes unavailable during a pass hands its cartridge on" {
+  var story = Story(["d1=L8", "d2=L8"])
+  _ = story.ask(["AL8 1 100"])
+  expect story.done("d1") == "d1 read AL8.1"
+  expect story.end_job("d1", offline) == "d1 unload"
+  expect story.done("d1") == "d2 load AL8"
+  expect story.done("d2") == "d2 read AL8.1"
+}
+
+test "a stuck cartridge isn't sent to another drive until it's out" {
+  var story = Story(["d1=L8", "d2=L8"])
+  _ = story.ask(["AL8 1 1"])
+  expect story.fault("d1") == "d1 unload" and story.fault("d1") == ""
+  expect story.wait(1m) == "d1 unload"
+  expect story.done("d1") == "d2 load AL8"
+}
+
+test "a retry that waits for a stuck drive doesn't hold up the rest of its cartridge" {
+  var story = Story(["d1=L8", "d2=L7,L8"])
+  _ = story.ask(["AL8 1 1", "BL7 1 1"])
+  expect story.done("d1") == "d1 read AL8.1, d2 load BL7"
+  expect story.fault("d2") == "d2 unload" and story.fault("d2") == ""
+  expect story.fault("d1") == "" and story.wait(1s) == ""
+  expect story.ask(["AL8 2 1"]) == "d1 read AL8.2"
+  expect story.reported == ["BL7.1"]
 }
