@@ -27,6 +27,7 @@ pub type Scheduler {
   landed: i128 = 0,  // What the landed files take. It's too high if some were removed since.
   pub readonly drives: List<Drive>,
   pub readonly waiting: Backlog = Backlog.new(),
+  pub readonly is_draining: Bool = false,
 }
 
 pub fn Scheduler.new(setups: [Setup], rules: Policy, space: FileSize) -> Scheduler {
@@ -47,8 +48,30 @@ pub fn Scheduler.add(edit self, take request: Request) {
 
 pub fn Scheduler.set_landed(edit self, bytes: i128) { @landed = bytes }
 
+// From now on the only jobs are unloads. A drive that's stuck gets one more try.
+pub fn Scheduler.drain(edit self) {
+  if @is_draining { return }
+  @is_draining = true
+  for edit drive in @drives {
+    if drive.state is :stuck(cartridge) { drive.state = :to_unload(cartridge) }
+  }
+}
+
+// Whether a drain has done all that it can. It was clean if no drive is stuck.
+pub fn Scheduler.is_drained(self) -> Bool {
+  @is_draining and @drives.all(drive => drive.state is :empty | :stuck(_))
+}
+
 // Returns a job to start now, and takes it as started. Call it until it returns none.
 pub fn Scheduler.next_job(edit self, now: Moment) -> Job? {
+  if @is_draining {
+    for edit drive in @drives {
+      if drive.state is :in_pass(mount) | :idle(mount) { drive.state = :to_unload(mount.cartridge) }
+    }
+
+    return @start_unload()
+  }
+
   @end_rests(now)
   loop {
     @end_passes()
@@ -63,7 +86,15 @@ pub fn Scheduler.next_job(edit self, now: Moment) -> Job? {
 pub fn Scheduler.finish(edit self, index: Size, outcome: Outcome, now: Moment) -> List<Verdict> {
   setup = @drives[index].setup
   var verdicts = List<Verdict>()
-  @drives[index].state = match (@drives[index].state, outcome) {
+
+  // Whatever is stopping the worker may have stopped the job too.
+  ending: Outcome = if @is_draining and outcome is :failed(why) {
+    :unavailable(why)
+  } else {
+    outcome
+  }
+
+  @drives[index].state = match (@drives[index].state, ending) {
     (:loading(cartridge), :done) => :in_pass(Mount { cartridge })
     (:loading(cartridge), :failed(reason)) => {
       for request in @waiting.all_on(cartridge).filter(request => setup.may_read(request)) {

@@ -56,6 +56,11 @@ fn Story.leave_on_disk(edit self, bytes: Int) -> Text {
   @jobs()
 }
 
+fn Story.drain(edit self) -> Text {
+  @plan.drain()
+  @jobs()
+}
+
 fn Story.wait(edit self, time: Duration) -> Text {
   @now += time
   @jobs()
@@ -227,4 +232,38 @@ test "a retry that waits for a stuck drive doesn't hold up the rest of its cartr
   expect story.fault("d1") == "" and story.wait(1s) == ""
   expect story.ask(["AL8 2 1"]) == "d1 read AL8.2"
   expect story.reported == ["BL7.1"]
+}
+
+test "a drain lets jobs finish, starts no others, and empties the drives one at a time" {
+  var story = Story(["d1=L8", "d2=L8"])
+  _ = story.ask(["AL8 1 1", "AL8 2 1", "BL8 1 1"])
+  expect story.done("d1") == "d1 read AL8.1, d2 load BL8"
+  expect story.drain() == "" and story.done("d1") == ""
+  expect story.done("d2") == "d1 unload"
+  expect story.done("d1") == "d2 unload" and not story.plan.is_drained()
+  expect story.done("d2") == "" and story.plan.is_drained()
+  expect story.plan.waiting.cartridges() == ["AL8", "BL8"]
+}
+
+test "a drain doesn't wait for disk space" {
+  var story = Story(["d1=L8"])
+  _ = story.leave_on_disk(100)
+  _ = story.ask(["AL8 1 1"])
+  expect story.done("d1") == "" and story.drain() == "d1 unload"
+}
+
+test "a drain blames no request for a failure, and gives up on a drive that stays stuck" {
+  var story = Story(["d1=L8"])
+  _ = story.ask(["AL8 1 1"])
+  expect story.done("d1") == "d1 read AL8.1" and story.drain() == ""
+  expect story.fault("d1") == "d1 unload" and story.reported.is_empty()
+  expect story.fault("d1") == "" and story.plan.is_drained()
+  expect story.drain() == "" and story.wait(1h) == ""
+}
+
+test "a drain tries a stuck drive once more" {
+  var story = Story(["d1=L8"])
+  _ = story.ask(["AL8 1 1"])
+  expect story.fault("d1") == "d1 unload" and story.fault("d1") == ""
+  expect story.drain() == "d1 unload"
 }
