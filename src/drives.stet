@@ -71,6 +71,8 @@ pub fn State.reserved(self) -> FileSize {
 
 pub fn State.uses_arm(self) -> Bool { self is :loading(_) | :unloading(_) }
 
+pub fn State.has_job(self) -> Bool { @uses_arm() or self is :reading(_) }
+
 pub const shortest_rest = 1m
 const longest_rest = 30m
 

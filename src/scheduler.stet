@@ -84,6 +84,8 @@ pub fn Scheduler.next_job(edit self, now: Moment) -> Job? {
 
 // Records how the drive's job ended, and returns what that means for the requests.
 pub fn Scheduler.finish(edit self, index: Size, outcome: Outcome, now: Moment) -> List<Verdict> {
+  require index < @drives.size and @drives[index].state.has_job()
+
   setup = @drives[index].setup
   var verdicts = List<Verdict>()
 
