@@ -1,7 +1,15 @@
-// The folder that physicists and the worker share. Each unread request has a record in waiting/,
-// under the request's name.
+// The folder that physicists and the worker share. Each file in it is named after its request.
+//
+//   waiting/  a record of each unread request
+//   partial/  the files that are being read
+//   files/    the files that have landed
+//   failed/   a report on each request that was given up
+//
+// A record is removed last, so a crash at any point leaves the request on record or finished. Only
+// the worker touches a report, so one that has a record beside it is about an earlier request.
 import io
 import json
+import system
 import ./requests { FileSize, Request }
 
 pub type Spool { top: Path }
@@ -11,11 +19,14 @@ pub data OtherSize { size: FileSize }
 
 // Creates the folders that are missing.
 pub fn Spool.open(top: Path) -> Spool {
-  io.make_folders("{top}/waiting")
+  for folder in ["waiting", "files", "failed"] { io.make_folders("{top}/{folder}") }
   Spool { top }
 }
 
 fn Spool.record_path(self, name: Str) -> Path { "{@top}/waiting/{name}" }
+fn Spool.partial_path(self, name: Str) -> Path { "{@top}/partial/{name}" }
+fn Spool.file_path(self, name: Str) -> Path { "{@top}/files/{name}" }
+fn Spool.report_path(self, name: Str) -> Path { "{@top}/failed/{name}" }
 
 // Puts the request on record. If that file has already been asked for, the earlier request stands,
 // and keeps its place in line.
@@ -34,4 +45,93 @@ pub fn Spool.submit(self, request: Request) {
 
     return
   }
+}
+
+// Makes this process the spool's only worker until the lock is dropped, and clears away the reads
+// that an earlier worker didn't finish.
+pub fn Spool.take_over(self) -> io.Lock {
+  lock = io.lock("{@top}/lock", 0s)
+  io.remove_tree("{@top}/partial")
+  io.make_folders("{@top}/partial")
+  lock
+}
+
+// Leaves out the temporary files of saves.
+fn names_in(folder: Path) -> List<Text> {
+  var names = io.list_names(folder)
+  names.retain(name => not name.starts_with(".") and not name.ends_with("~"))
+  names
+}
+
+pub fn Spool.waiting_names(self) -> List<Text> { names_in("{@top}/waiting") }
+
+pub data WrongName {}
+
+WrongName is Shown {
+  fn text(self) -> LogLine { "it's the record of another file" }
+}
+
+pub fn Spool.read_record(self, name: Str) -> Request {
+  request = json.decode_saved<Request>(io.read(@record_path(name)))
+  if request.name() != name { fail WrongName {} }
+  request
+}
+
+pub fn Spool.update_record(self, request: Request) {
+  io.save(@record_path(request.name()), json.encode(request))
+}
+
+pub fn Spool.landed_bytes(self) -> i128 {
+  io.list("{@top}/files").sum(entry => i128(entry.stat.size))
+}
+
+pub fn Spool.landed_size(self, request: Request) -> Int? {
+  io.stat(@file_path(request.name()))?.size
+}
+
+// Creates the file to read into, and has the disk set aside all of its space, so that other
+// programs can't take it. On a file system that can't do that, there's only the scheduler's count.
+pub fn Spool.reserve(self, request: Request) -> io.File {
+  file = io.create_new(@partial_path(request.name()), none)
+  if request.size > 0 {
+    match Disk.reserve(file.handle, 0, request.size) {
+      :done | :failed(:unsupported) => {}
+      :failed(reason) => fail file.error(reason)
+    }
+  }
+
+  file
+}
+
+pub fn Spool.discard_partial(self, request: Request) {
+  io.remove(@partial_path(request.name()), durable: false)
+}
+
+// Moves a file that has been read in full to where its owner will find it.
+pub fn Spool.land(self, request: Request) {
+  io.rename(@partial_path(request.name()), @file_path(request.name()))
+  @close_record(request)
+}
+
+// Finishes a request whose file was there already.
+pub fn Spool.confirm_landed(self, request: Request) {
+  io.sync("{@top}/files")  // The worker that put it there may have been killed before it synced.
+  @close_record(request)
+}
+
+fn Spool.close_record(self, request: Request) {
+  earlier_report = @report_path(request.name())
+  if io.exists(earlier_report) { io.remove(earlier_report) }
+  io.remove(@record_path(request.name()))
+}
+
+// Gives up on the request, with a line for each try and then the conclusion.
+pub fn Spool.report(self, request: Request, conclusion: Str) {
+  var text = ""
+  for failure in request.failures {
+    text.add("{failure.step.name} on {failure.drive}: {failure.reason}\n")
+  }
+
+  io.save(@report_path(request.name()), "{text}{conclusion}\n")
+  io.remove(@record_path(request.name()))
 }

@@ -1,0 +1,54 @@
+import system { Disks, FakeDisk }
+import ./requests { Failure }
+
+with Fs, Disk, Disks, FileInfo, FileControl = FakeDisk.new()
+
+const asked = Request { cartridge: "AL8", position: 7, size: 5, asked_at: Moment.epoch() }
+
+fn spool_with_request() -> Spool {
+  records = Spool.open("spool")
+  _ = records.take_over()
+  records.submit(asked)
+  records
+}
+
+test "a file takes its whole size from the start, but is only seen once it has landed" {
+  records = spool_with_request()
+  file = records.reserve(asked)
+  expect file.size() == 5 and records.landed_size(asked) is none
+  file.write_at(0, "hello")
+  records.land(asked)
+  expect io.read_text("spool/files/AL8.7") == "hello" and records.landed_bytes() == 5
+  expect records.waiting_names().is_empty()
+}
+
+test "a new worker clears away unfinished reads, and keeps their records" {
+  records = spool_with_request()
+  _ = records.reserve(asked)
+  _lock = records.take_over()
+  expect io.list_names("spool/partial").is_empty() and records.read_record("AL8.7") == asked
+  expect records.take_over() fails io.Error { reason: :busy, .. }
+}
+
+test "a report lists the tries, and lasts until the file lands" {
+  records = spool_with_request()
+  tried = Request { ..asked, failures: [Failure { drive: "d1", step: :read, reason: "torn" }] }
+  records.update_record(tried)
+  expect records.read_record("AL8.7") == tried
+
+  records.report(tried, "given up")
+  expect io.read_text("spool/failed/AL8.7") == "read on d1: torn\ngiven up\n"
+  expect records.waiting_names().is_empty()
+
+  records.submit(asked)
+  expect io.exists("spool/failed/AL8.7") and records.read_record("AL8.7") == asked
+  _ = records.reserve(asked)
+  records.land(asked)
+  expect not io.exists("spool/failed/AL8.7")
+}
+
+test "a record under another name isn't believed" {
+  records = spool_with_request()
+  io.copy_file("spool/waiting/AL8.7", "spool/waiting/AL8.8")
+  expect records.read_record("AL8.8") fails WrongName {}
+}
