@@ -2,9 +2,9 @@ import exec { FakeExec, FakeStreams, Script, Scripts }
 import net
 import system { Disks, FakeDisk }
 
-with Exec, Scripts = FakeExec.new(),
-  Net = FakeStreams.new(),
-  Fs, Disk, Disks, FileInfo, FileControl = FakeDisk.new()
+with Fs, Disk, Disks, FileInfo, FileControl = FakeDisk.new(),
+  Exec, Scripts = FakeExec.new(),
+  Net = FakeStreams.new()
 
 fn library_that(script: Script) -> Library {
   Exec.register("robot", script)

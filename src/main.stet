@@ -2,14 +2,60 @@
 import cli
 import io
 import json
-import ./requests
+import settings
+import sockets
+import ./drives { Setup }
+import ./library { Library }
+import ./policy { Policy }
+import ./requests { FileSize }
+import ./scheduler { Scheduler }
 import ./spool { Spool }
+import ./worker
 
 // Recalls files from a library of tapes.
 type Command =
   | ask(folder: cli.File, file: cli.File?)  // request files, by lines of CARTRIDGE POSITION SIZE
+  | work(folder: cli.File, Work)            // serve the requests, until a signal asks for a drain
 
 Command is cli.Cli
+
+data Work {
+  library: cli.Setting,      // the program that loads, reads and unloads
+  drives: Drives,            // a drive, and the label endings that it reads, as in d1=L7,L8
+  space: Space,              // the disk space for landed files, as in 500G
+  overdue: Span = 4h,        // the wait after which a cartridge goes first
+  change_time: Span = 3m,    // about how long a change of tapes takes
+  rewind_time: Span = 1m,    // about how long winding back takes
+  move_timeout: Span = 15m,  // the time limit for a load or an unload
+  read_timeout: Span = 6h,   // the time limit for reading one file
+  until_done: Bool,          // drain once no request is waiting
+}
+
+Work is cli.Cli {
+  library as "--library PROGRAM"
+  drives as "--drive NAME=KINDS"
+  space as "--space SIZE"
+}
+
+type Drives = List<Setup>
+  where not it.is_empty(), "is needed at least once",
+    Set.of(it.map(drive => drive.name)).size == it.size, "names a drive twice"
+
+type Span = Duration where it > 0s, "has to be more than 0s"
+
+data Space { bytes: FileSize }
+
+Space is Shown {
+  fn text(self) -> Text { "{@bytes}" }
+}
+
+Space is FromText {
+  misfit = "must be a size, such as 500G"
+
+  fn read(text: Str) -> Space? {
+    Space { bytes: try FileSize.of(try settings.SizeBase.decimal.parse_size(text)) }
+  }
+}
 
 // Prints each request's name once it's on record. A line that's refused doesn't stop the others.
 fn ask(folder: Path, file: Path?) -> u8 {
@@ -41,10 +87,37 @@ fn submit_line(records: Spool, line: [u8]) -> LogLine? {
   none
 }
 
+fn work(folder: Path, options: Work) -> u8 {
+  records = Spool.open(folder)
+  _lock = records.take_over() catch io.Error { reason: :busy, .. } {
+    return io.report(1, "recall: another worker is using {folder.display()}")
+  }
+
+  robot = Library {
+    program: options.library.setting(),
+    move_timeout: options.move_timeout,
+    read_timeout: options.read_timeout,
+  }
+
+  rules = Policy {
+    overdue_after: options.overdue,
+    change_time: options.change_time,
+    rewind_time: options.rewind_time,
+  }
+
+  plan = Scheduler.new(options.drives, rules, options.space.bytes)
+  is_clean = sockets.receive_signals([:term, :int, :hup], signals => {
+    worker.run(records, robot, plan, options.until_done, signals)
+  })
+
+  if is_clean { 0 } else { 1 }
+}
+
 fn main() -> u8 {
   command = cli.read<Command>("recall") catch e { return cli.report(e) }
   match command {
     :ask(folder, file) => ask(folder.path(), file?.path())
+    :work(folder, options) => work(folder.path(), options)
   } catch e {
     io.report(1, "recall: {e}")
   }

@@ -113,7 +113,7 @@ pub fn Scheduler.finish(edit self, index: Size, outcome: Outcome, now: Moment) -
       @drives[index].next_rest = drives.shortest_rest
       @waiting.remove(request)
       @landed += request.size
-      verdicts.push(:landed(request))
+      verdicts.push(:landed(copy request))
       :in_pass(Mount.after(request))
     }
     (:reading(request), :failed(reason)) => {

@@ -1,0 +1,225 @@
+// The event loop. One task owns the scheduler and the spool's records, and hands jobs to a task for
+// each drive, so that the drives and the arm all work at once.
+import io
+import queue
+import sockets
+import system
+import tasks
+import ./drives { Setup }
+import ./library { Library }
+import ./requests { Request }
+import ./scheduler { Action, Job, Outcome, Scheduler, Verdict }
+import ./spool { Spool }
+
+data Ended { job: Job, outcome: Outcome }
+
+shared port Jobs = queue.Queue<Job> { handle }
+shared port Endings = queue.Queue<Ended> { handle }
+
+fn jobs(take request: queue.Request<Job>) -> queue.Response<Job> { Jobs.handle(request) }
+fn endings(take request: queue.Request<Ended>) -> queue.Response<Ended> { Endings.handle(request) }
+
+type Worker {
+  records: Spool,
+  plan: Scheduler,
+  stops_when_done: Bool,
+  next_scan: MonotonicTime,
+  admitted: Set<Text> = Set(),        // The names of the requests that the scheduler has.
+  unreadable: Set<Text> = Set(),      // The records that have been logged as unreadable.
+  short_of_space: Set<Text> = Set(),  // The reads that have been logged as waiting for space.
+  has_spool_failed: Bool = false,
+}
+
+// Works until a signal comes, and then drains. Returns whether the drain was clean.
+pub fn run(
+  records: Spool,
+  robot: Library,
+  take plan: Scheduler,
+  stops_when_done: Bool,
+  signals: sockets.SignalQueue,
+) -> Bool {
+  setups = plan.drives.map(drive => drive.setup)
+  var worker = Worker { records, plan, stops_when_done, next_scan: Clock.monotonic() }
+
+  // A drive has one job at a time, so neither queue is ever full.
+  with Jobs = queue.Queue<Job>.new(setups.size), Endings = queue.Queue<Ended>.new(setups.size) {
+    _ = tasks.all(
+      () => {
+        worker.coordinate(signals)
+        queue.close(jobs)
+      },
+      () => tasks.each_index(setups.size, _ => {
+        while queue.pop(jobs) is :ok(job) {
+          outcome = perform(records, robot, setups[job.drive], job.action)
+          if not queue.try_put(endings, Ended { job, outcome }) { panic("the queue has room") }
+        }
+      }),
+    )
+  }
+
+  worker.conclude()
+}
+
+fn perform(records: Spool, robot: Library, drive: Setup, action: Action) -> Outcome {
+  match action {
+    :load(cartridge) => robot.load(drive.name, cartridge)
+    :unload => robot.unload(drive.name)
+    :read(request) => read_to_disk(records, robot, drive, request) catch e {
+      :unavailable("the disk failed: {e.unquoted()}")
+    }
+  }
+}
+
+fn read_to_disk(records: Spool, robot: Library, drive: Setup, request: Request) -> Outcome {
+  file = records.reserve(request)
+  outcome = robot.read(drive.name, request, file)
+
+  // Landing would sync it too, but would hold up the other drives' next jobs meanwhile.
+  if outcome is :done { file.sync() }
+  file.close()
+  outcome
+}
+
+fn Worker.coordinate(edit self, signals: sockets.SignalQueue) {
+  loop {
+    if not @plan.is_draining and Clock.monotonic() >= @next_scan {
+      @scan() catch e { @stop_for(e) }
+    }
+
+    @start_jobs()
+    if @plan.is_drained() { return }
+
+    // The next scan is also the next look at who is overdue.
+    pause = if @plan.is_draining { forever } else { max(@next_scan - Clock.monotonic(), 0s) }
+    (ending, signal) = tasks.race(() => queue.pop(endings), () => signals.next(wait: pause))
+    if signal is not none { @drain() }
+    if ending is :ok(ended) {
+      @finish(ended) catch e { @stop_for(e) }
+    }
+  }
+}
+
+fn Worker.drain(edit self) {
+  if not @plan.is_draining { Log.line("draining") }
+  @plan.drain()
+}
+
+// The worker can't go on without its records, but it can still empty the drives.
+fn Worker.stop_for(edit self, failure: io.Error) {
+  Log.line("the spool failed: {failure}")
+  @has_spool_failed = true
+  @drain()
+}
+
+// Looks for new requests and freed space. It lists the folders, since a watch would miss what other
+// machines do to a shared one.
+fn Worker.scan(edit self) {
+  began = Clock.monotonic()
+  @plan.set_landed(@records.landed_bytes())
+  names = @records.waiting_names()
+  listing_time = Clock.monotonic() - began
+
+  for name in names {
+    if @admitted.has(name) { continue }
+    @admit(name)
+    _ = tasks.yield_now()  // Keeps the drives streaming during a flood of requests.
+  }
+
+  @next_scan = Clock.monotonic() + max(1s, listing_time * 10)
+  if @stops_when_done and @plan.waiting.is_empty() { @drain() }
+}
+
+fn Worker.admit(edit self, name: Str) {
+  var request = @records.read_record(name) catch e {
+    if @unreadable.add(name) { Log.line("skipping the record {name}: {e}") }
+    return
+  }
+
+  @unreadable.swap_remove(name)
+  if @records.landed_size(request) is some(size) {
+    if size != request.size {
+      return @report(request, "the file has landed, with {size} bytes")
+    }
+
+    @records.confirm_landed(request)
+    return log("{name} has already landed")
+  }
+
+  // A request from a clock that's ahead would otherwise not start to age until this one caught up.
+  request.asked_at = min(request.asked_at, Clock.now())
+  @plan.add(request) catch refusal { return @report(request, refusal.message) }
+  @admitted.add(name)
+}
+
+fn Worker.start_jobs(edit self) {
+  while @plan.next_job(Clock.now()) is some(job) {
+    log(@describe(job))
+    if not queue.try_put(jobs, job) { panic("the queue has room") }
+  }
+
+  var short_of_space = Set<Text>()
+  for (drive, request) in @plan.next_reads() {
+    short_of_space.add(request.name())
+    if not @short_of_space.has(request.name()) {
+      log("{@describe(Job { drive, action: :read(request) })} is waiting for disk space")
+    }
+  }
+
+  @short_of_space = short_of_space
+}
+
+fn Worker.finish(edit self, ended: Ended) {
+  verdicts = @plan.finish(ended.job.drive, ended.outcome, Clock.now())
+  match ended.outcome {
+    :done => {}
+    :failed(reason) => log("{@describe(ended.job)} failed: {reason}")
+    :unavailable(reason) => log("{@describe(ended.job)} is put off: {reason}")
+  }
+
+  if ended.job.action is :read(request) and ended.outcome is not :done {
+    @records.discard_partial(request)
+  }
+
+  for verdict in verdicts { @record(verdict) }
+}
+
+fn Worker.record(edit self, verdict: Verdict) {
+  match verdict {
+    :landed(request) => {
+      @records.land(request)
+      @admitted.swap_remove(request.name())
+      log("{request.name()} has landed")
+    }
+    :try_again(request) => @records.update_record(request)
+    :given_up(request) => {
+      @report(request, "there are no more tries")
+      @admitted.swap_remove(request.name())
+    }
+  }
+}
+
+fn Worker.report(self, request: Request, conclusion: Str) {
+  @records.report(request, conclusion)
+  log("{request.name()} is reported: {conclusion}")
+}
+
+fn Worker.conclude(self) -> Bool {
+  stuck = @plan.drives.filter(drive => drive.state is not :empty)
+  for drive in stuck {
+    log("{drive.setup.name} may still hold {drive.state.cartridge() else "a cartridge"}")
+  }
+
+  log("stopped")
+  stuck.is_empty() and not @has_spool_failed
+}
+
+fn Worker.describe(self, job: Job) -> Text {
+  drive = @plan.drives[job.drive].setup.name
+  match job.action {
+    :load(cartridge) => "{drive}: load {cartridge}"
+    :read(request) => "{drive}: read {request.name()}"
+    :unload => "{drive}: unload"
+  }
+}
+
+fn log(message: Str) { Log.line(system.unquoted_line(message)) }
