@@ -2,7 +2,7 @@
 import io
 import tasks
 import server/scenarios {
-  HostProcess, becomes_true, read_file, remove_file, run_command, start_command, wait,
+  HostProcess, becomes_true, read_file, remove_file, run_command, start_command, wait, write_file,
 }
 import ./main
 
@@ -135,5 +135,171 @@ test "a signal drains the worker, and the next run reads the rest" with scenario
     expect worker.wait_for_exit(20s) == 0 and Hardware.loaded().is_empty()
     expect has_landed("AL8.1") and is_waiting("AL8.2") and is_waiting("BL7.1")
     expect finish_work() == 0 and reads().size == 3
+  })
+}
+
+fn report_on(name: Str) -> Text? { read_file("spool/failed/{name}") }
+
+test "a failed read lands from another drive, or is reported after that one fails" with scenarios {
+  with_library(() => {
+    for job in ["read d1 AL8 1", "read d1 AL8 2", "read d2 AL8 2"] { Hardware.break_job(job, 1) }
+    ask_for(["AL8.1", "AL8.2"])
+    expect finish_work() == 0 and reads().size == 4
+    expect has_landed("AL8.1") and report_on("AL8.1") is none
+    expect read_file("spool/files/AL8.2") is none and read_file("spool/partial/AL8.2") is none
+    expect report_on("AL8.2") == """
+      read on d1: exit code 1: clunk
+      read on d2: exit code 1: clunk
+      there are no more tries
+
+      """
+  })
+}
+
+test "a reported file can be asked for again while the worker runs" with scenarios {
+  with_library(() => {
+    Hardware.break_job("read d2 BL7 1", 1)
+    _worker = start_worker()
+    ask_for(["BL7.1"])
+    expect becomes_true(30s, () => report_on("BL7.1") is not none and not is_waiting("BL7.1"))
+    Hardware.break_job("read d2 BL7 1", 0)
+    ask_for(["BL7.1"])
+    expect becomes_true(30s, () => has_landed("BL7.1") and report_on("BL7.1") is none)
+  })
+}
+
+test "after a power cut, the drives are emptied and a failure is remembered" with scenarios {
+  with_library(() => {
+    Hardware.break_job("read d1 AL8 1", 1)
+    ask_for(["AL8.1", "AL8.2"])
+    _worker = start_worker()
+    expect becomes_true(30s, () => has_begun("read d1 AL8 2"))
+    scenarios.power_loss()
+    expect Hardware.loaded() == ["AL8"]
+    expect finish_work() == 0 and has_landed("AL8.1") and has_landed("AL8.2")
+    expect reads().count(job => job == "read d1 AL8 1") == 1
+  })
+}
+
+test "a request that needs no read, or could never have one, ends at once" with scenarios {
+  with_library(() => {
+    write_file("spool/files/AL8.1", contents_of("AL8.1"))
+    write_file("spool/files/AL8.2", "abc")
+    _ = run_command("ask spool", input: "AL8 1 10\nAL8 2 10\nAL8 3 1001\nAL9 1 10")
+    expect finish_work() == 0 and reads().is_empty() and not is_waiting("AL8.1")
+    expect report_on("AL8.1") is none
+    expect report_on("AL8.2") == "the file has landed, with 3 bytes\n"
+    expect report_on("AL8.3") == "the file is larger than all of the disk space\n"
+    expect report_on("AL9.1") == "no drive can read it\n"
+  })
+}
+
+test "a record from the far future doesn't wait for its date" with scenarios {
+  with_library(() => {
+    ask_for(["BL7.1"])
+    _worker = start_worker()
+    expect becomes_true(30s, () => has_landed("BL7.1"))
+    record = `{"cartridge":"CL7","position":1,"size":10,"asked_at":"2999-01-01T00:00:00Z"}`
+    write_file("spool/waiting/CL7.1", record)
+    expect becomes_true(30s, () => has_landed("CL7.1"))
+  })
+}
+
+test "a damaged record is logged once, and left alone" with scenarios {
+  with_library(() => {
+    write_file("spool/waiting/AL8.1", "junk")
+    ask_for(["AL8.2"])
+    result = run_command("{work} --space 1000 --until-done")
+    expect result.stderr.count("skipping the record") == 1
+    expect has_landed("AL8.2") and is_waiting("AL8.1")
+  })
+}
+
+test "a drain that leaves a cartridge in a drive says so" with scenarios {
+  with_library(() => {
+    ask_for(["AL8.1", "BL7.1"])
+    worker = start_worker()
+    expect becomes_true(30s, () => has_landed("BL7.1"))
+    Hardware.break_job("unload d1", 1)
+    worker.signal(:term)
+    expect worker.wait_for_exit(20s) == 1 and Hardware.loaded() == ["AL8"]
+    expect worker.stderr().contains("d1 may still hold AL8")
+  })
+}
+
+test "a library that's down fails no request" with scenarios {
+  with_library(() => {
+    Hardware.break_job("load d2 BL7", 75)
+    ask_for(["BL7.1"])
+    _worker = start_worker()
+    wait(30s)
+    Hardware.break_job("load d2 BL7", 0)
+    expect becomes_true(1m, () => has_landed("BL7.1"))
+  })
+}
+
+test "no read starts if the disk itself is full" with scenarios {
+  with_library(() => {
+    ask_for(["AL8.1"])
+    worker = start_worker()
+    expect becomes_true(20s, () => has_begun("load d1 AL8"))
+    scenarios.set_disk_fault(:full)
+    wait(20s)
+    expect reads().is_empty() and is_waiting("AL8.1") and worker.stderr().contains("is put off")
+    scenarios.set_disk_fault(:ok)
+    expect becomes_true(90s, () => has_landed("AL8.1"))
+  })
+}
+
+test "a second worker refuses to start" with scenarios {
+  with_library(() => {
+    _worker = start_worker()
+    wait(10s)
+    expect finish_work() == 1 and Hardware.jobs() == ["unload d1", "unload d2"]
+  })
+}
+
+test "options that can't work are refused" with scenarios {
+  with_library(() => {
+    options = each(
+      "--space 1G",
+      "--space 1G --drive d1",
+      "--space 1G --drive d1=L8 --drive d1=L7",
+      "--space lots --drive d1=L8",
+      "--space 1G --drive d1=L8 --overdue 0s",
+    )
+    expect run_command("work spool --library robot {options}").exit_code == 2
+  })
+}
+
+test "whatever fails, each request is waiting, has landed whole or is reported" with scenarios {
+  set_time_limit(120s)
+  with_library(() => {
+    names: [Str] = ["AL8.1", "AL8.2"]
+    Hardware.break_job("read d1 AL8 2", 1)
+    ask_for(names)
+    exit_code = simulate(() => {
+      // The worker waits out a full disk or a library that's down, so it has to be told to stop.
+      worker = start_command("{work} --space 1000 --until-done")
+      if worker.wait_for_exit(1m) is none { worker.signal(:term) }
+      worker.wait_for_exit(24h) else panic("a drain ends")
+    })
+
+    if exit_code == 0 { expect Hardware.loaded().is_empty() }
+
+    scenarios.power_loss()
+    for name in names {
+      expect is_waiting(name) or has_landed(name) or report_on(name) is not none
+      expect has_landed(name) or read_file("spool/files/{name}") is none
+    }
+
+    expect finish_work() == 0 and Hardware.loaded().is_empty()
+    expect not names.any(is_waiting)
+
+    // The faults reach the library's program too, so both drives may really fail.
+    for name in names {
+      report = report_on(name) else ""
+      expect has_landed(name) or (report.contains(" on d1: ") and report.contains(" on d2: "))
+    }
   })
 }
