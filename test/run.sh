@@ -1,6 +1,72 @@
 #!/bin/sh
-# Tries the built program, $PROGRAM, in an empty folder.
+# Tries the built program, $PROGRAM, with real processes, signals and files.
 set -e
+library=$(cd "$(dirname "$0")/../demo" && pwd)/library.sh
+export MOVE_SECONDS=0.05 READ_SECONDS=0
+trap 'code=$?; [ -z "$worker" ] || kill -KILL $worker; [ $code = 0 ] || cat log' EXIT
 
-[ "$(echo 'PH0001L8 1 5' | "$PROGRAM" ask spool)" = PH0001L8.1 ]
-[ -f spool/waiting/PH0001L8.1 ]
+start_worker() {
+  "$PROGRAM" work spool --library "$library" --drive d1=L8 --drive d2=L7,L8 \
+    --change-time 100ms --rewind-time 50ms "$@" 2> log &
+  worker=$!
+}
+
+wait_for_exit() {
+  wait $worker
+  worker=
+}
+
+wait_for_log() {
+  for _ in $(seq 600); do
+    if grep -qsF "$1" log; then return; fi
+    sleep 0.1
+  done
+  echo "the worker never logged: $1"
+  exit 1
+}
+
+expect_empty_drives() { [ ! -e tapes/in-d1 ] && [ ! -e tapes/in-d2 ]; }
+
+mkdir -p tapes/AL8 tapes/BL7 tapes/CL8
+for file in AL8/1 AL8/2 AL8/3 BL7/1 CL8/1 CL8/2 CL8/3; do
+  head -c 300000 /dev/urandom > tapes/$file
+done
+
+echo "Files land whole, and a failed read goes to the other drive."
+touch tapes/AL8/2.bad-on-d1 tapes/AL8/3.bad-on-d1 tapes/AL8/3.bad-on-d2
+printf '%s 300000\n' 'AL8 3' 'AL8 2' 'AL8 1' 'BL7 1' 'GONEL8 1' | "$PROGRAM" ask spool > /dev/null
+start_worker --space 1G --until-done
+wait_for_exit
+for file in AL8/1 AL8/2 BL7/1; do cmp tapes/$file spool/files/$(echo $file | tr / .); done
+[ "$(grep -c 'media error' spool/failed/AL8.3)" = 2 ]
+[ "$(grep -c 'no such cartridge' spool/failed/GONEL8.1)" = 2 ]
+[ -z "$(ls spool/waiting)$(ls spool/partial)" ]
+expect_empty_drives
+
+echo "A drain finishes the running read, and leaves the rest on record."
+rm log spool/files/*
+printf '%s 300000\n' 'CL8 1' 'CL8 2' 'CL8 3' | "$PROGRAM" ask spool > /dev/null
+READ_SECONDS=3
+start_worker --space 1G
+wait_for_log 'read CL8.1'
+kill -TERM $worker
+wait_for_exit
+cmp tapes/CL8/1 spool/files/CL8.1
+[ "$(ls spool/waiting | tr '\n' ' ')" = 'CL8.2 CL8.3 ' ]
+expect_empty_drives
+
+echo "A kill in the middle of a read loses nothing, and reads wait for disk space."
+rm log
+start_worker --space 1G
+wait_for_log 'read CL8.2'
+kill -KILL $worker
+wait_for_exit 2> /dev/null || true
+rm log
+READ_SECONDS=0
+start_worker --space 899999 --until-done
+wait_for_log 'read CL8.3 is waiting for disk space'
+rm spool/files/CL8.1
+wait_for_exit
+cmp tapes/CL8/2 spool/files/CL8.2
+cmp tapes/CL8/3 spool/files/CL8.3
+expect_empty_drives

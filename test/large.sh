@@ -1,0 +1,28 @@
+#!/bin/sh
+# Runs the built program, $PROGRAM, on a long backlog and on a large file.
+set -e
+library=$(cd "$(dirname "$0")/../demo" && pwd)/library.sh
+export MOVE_SECONDS=0 READ_SECONDS=0
+work() { "$PROGRAM" work "$@" --library "$library" --drive d1=L8 --drive d2=L8 --until-done 2> log; }
+
+echo "A large file lands whole."
+mkdir -p tapes/BIGL8
+head -c 1000000 /dev/urandom > tapes/BIGL8/1
+truncate -s 300000000 tapes/BIGL8/1
+echo 'BIGL8 1 300000000' | "$PROGRAM" ask big > /dev/null
+work big --space 300M
+cmp tapes/BIGL8/1 big/files/BIGL8.1
+rm -r big
+
+echo "A thousand requests, in no order, take one load and one pass for each cartridge."
+for tape in $(seq 20); do
+  mkdir tapes/T${tape}L8
+  for position in $(seq 50); do
+    printf x > tapes/T${tape}L8/$position
+    echo "T${tape}L8 $position 1"
+  done
+done | shuf | "$PROGRAM" ask spool > /dev/null
+work spool --space 1G --change-time 1s
+[ "$(ls spool/files | wc -l)" = 1000 ]
+[ "$(grep -c ': load ' log)" = 20 ]
+for tape in $(seq 20); do sed -n "s/.*: read T${tape}L8\.//p" log | sort -nc; done
