@@ -210,7 +210,7 @@ test "a damaged record is logged once, and left alone" with scenarios {
     write_file("spool/waiting/AL8.1", "junk")
     ask_for(["AL8.2"])
     result = run_command("{work} --space 1000 --until-done")
-    expect result.stderr.count("skipping the record") == 1
+    expect result.exit_code == 1 and result.stderr.count("skipping the record") == 1
     expect has_landed("AL8.2") and is_waiting("AL8.1")
   })
 }

@@ -119,6 +119,7 @@ fn Worker.scan(edit self) {
   names = @records.waiting_names()
   listing_time = Clock.monotonic() - began
 
+  if not @unreadable.is_empty() { @unreadable = @unreadable.intersection(Set.of(names)) }
   for name in names {
     if @admitted.has(name) { continue }
     @admit(name)
@@ -210,7 +211,8 @@ fn Worker.conclude(self) -> Bool {
   }
 
   log("stopped")
-  stuck.is_empty() and not @has_spool_failed
+  has_skipped_work = @stops_when_done and not @unreadable.is_empty()
+  stuck.is_empty() and not @has_spool_failed and not has_skipped_work
 }
 
 fn Worker.describe(self, job: Job) -> Text {
