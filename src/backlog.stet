@@ -2,6 +2,16 @@
 import ./requests { Label, Position, Request }
 
 pub type Backlog { by_cartridge: Map<Label, Map<Position, Request>> = Map() }
+  claim every cartridge, on_cartridge in @by_cartridge {
+    every position, request in on_cartridge {
+      request.cartridge == cartridge and request.position == position
+    }
+  }
+
+pub spec fn Backlog.holds(self, request: Request) -> Bool {
+  @by_cartridge.get(request.cartridge) is some(on_cartridge)
+    and on_cartridge.get(request.position) == request
+}
 
 // What's waiting on one cartridge.
 pub data Demand { oldest: Request, count: Size }
@@ -10,7 +20,13 @@ pub fn Backlog.new() -> Backlog { Backlog {} }
 
 pub fn Backlog.is_empty(self) -> Bool { @by_cartridge.is_empty() }
 
-pub fn Backlog.cartridges(self) -> List<Label> { @by_cartridge.keys() }
+pub fn Backlog.cartridges(self) -> List<Label> {
+  claim every request: Request {
+    if @holds(request) { result.has(request.cartridge) }
+  }
+
+  @by_cartridge.keys()
+}
 
 // Replaces any request for the same file.
 pub fn Backlog.put(edit self, take request: Request) {
@@ -30,9 +46,29 @@ pub fn Backlog.all_on(self, cartridge: Label) -> List<Request> {
 
 // Of the cartridge's requests that pass the test, returns the one nearest the start of the tape.
 pub fn Backlog.first_where(self, cartridge: Label, test: pure fn(Request) -> Bool) -> Request? {
+  claim if result is some(found) {
+    @holds(found) and found.cartridge == cartridge and test(found)
+  }
+
+  claim every request: Request {
+    if @holds(request) and request.cartridge == cartridge and test(request) {
+      result is some(found) and found.position <= request.position
+    }
+  }
+
   on_cartridge = try @by_cartridge.get(cartridge)
   var first: read Request? = none
   for _, request in on_cartridge {
+    invariant if first is some(found) {
+      on_cartridge.get(found.position) == found and found.cartridge == cartridge and test(found)
+    }
+
+    invariant every position, seen in on_cartridge {
+      if not _rest.has(position) and test(seen) {
+        first is some(found) and found.position <= position
+      }
+    }
+
     if first is some(best) and best.position <= request.position { continue }
     if test(request) { first = request }
   }
@@ -42,9 +78,26 @@ pub fn Backlog.first_where(self, cartridge: Label, test: pure fn(Request) -> Boo
 
 // Sums up the cartridge's requests that pass the test. Returns none if there aren't any.
 pub fn Backlog.demand(self, cartridge: Label, test: pure fn(Request) -> Bool) -> Demand? {
+  claim if result is some(found) { @holds(found.oldest) and found.oldest.cartridge == cartridge }
+  claim every request: Request {
+    if @holds(request) and request.cartridge == cartridge and test(request) {
+      result is some(found) and found.oldest.asked_at <= request.asked_at
+    }
+  }
+
   on_cartridge = try @by_cartridge.get(cartridge)
   var oldest: read Request? = none, count = 0
   for _, request in on_cartridge {
+    invariant if oldest is some(found) {
+      on_cartridge.get(found.position) == found and found.cartridge == cartridge
+    }
+
+    invariant every position, seen in on_cartridge {
+      if not _rest.has(position) and test(seen) {
+        oldest is some(found) and found.asked_at <= seen.asked_at
+      }
+    }
+
     if not test(request) { continue }
     count += 1
     if oldest is some(best) and best.asked_at <= request.asked_at { continue }

@@ -42,6 +42,15 @@ fn Policy.gain(self, offer: Offer, now: Moment) -> Duration {
 // Returns the offer to take, or none if it's better to wait. Overdue cartridges go
 // first, from the oldest, each to the drive where it costs least.
 pub fn Policy.choose(self, offers: [Offer], now: Moment) -> Offer? {
+  claim if result is some(chosen) { offers.has(chosen) }
+
+  // Nothing goes before an overdue cartridge but one that has waited at least as long.
+  claim every offer in offers {
+    if now - offer.demand.oldest.asked_at >= @overdue_after {
+      result is some(chosen) and chosen.demand.oldest.asked_at <= offer.demand.oldest.asked_at
+    }
+  }
+
   oldest = try offers.min_by(offer => (offer.demand.oldest.asked_at, @cost(offer)))
   if @is_overdue(oldest.demand.oldest, now) { return oldest }
 

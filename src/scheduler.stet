@@ -29,6 +29,20 @@ pub type Scheduler {
   pub readonly waiting: Backlog = Backlog.new(),
   pub readonly is_draining: Bool = false,
 }
+  // The arm makes one move at a time.
+  claim every i in 0..@drives.size {
+    every j in 0..i {
+      not (@drives[i].state.uses_arm() and @drives[j].state.uses_arm())
+    }
+  }
+
+  // No cartridge is in two drives.
+  claim every i in 0..@drives.size {
+    every j in 0..i {
+      @drives[i].state.cartridge() is none
+        or @drives[i].state.cartridge() != @drives[j].state.cartridge()
+    }
+  }
 
 pub fn Scheduler.new(setups: [Setup], rules: Policy, space: FileSize) -> Scheduler {
   Scheduler { policy: rules, space, drives: setups.map(setup => Drive { setup }) }
@@ -64,6 +78,21 @@ pub fn Scheduler.is_drained(self) -> Bool {
 
 // Returns a job to start now, and takes it as started. Call it until it returns none.
 pub fn Scheduler.next_job(edit self, now: Moment) -> Job? {
+  // Once a read has started, its whole file and all the others fit in the disk space.
+  claim if result is some(Job { drive, action: :read(request) }) {
+    drive < @drives.size and @drives[drive].state == :reading(request) and @committed() <= @space
+  }
+
+  // A drain starts nothing but unloads, and no request is dropped.
+  claim if old @is_draining {
+    result is none or result is some(Job { action: :unload, .. })
+  }
+
+  claim identical(@waiting, old @waiting)
+
+  // The arm is never left idle while a free drive could take an overdue cartridge.
+  claim if result is none and not @is_draining and @is_arm_free() { @owes_nothing(now) }
+
   if @is_draining {
     for edit drive in @drives {
       if drive.state is :in_pass(mount) | :idle(mount) { drive.state = :to_unload(mount.cartridge) }
@@ -78,7 +107,7 @@ pub fn Scheduler.next_job(edit self, now: Moment) -> Job? {
     if (@start_read(now) else @start_unload()) is some(job) { return job }
 
     offer = try @best_offer(now)
-    if @accept(offer) is some(job) { return job }
+    if @accept(offer, proof_only(now)) is some(job) { return job }
   }
 }
 
@@ -157,6 +186,8 @@ fn Scheduler.is_arm_free(self) -> Bool { not @drives.any(drive => drive.state.us
 
 // The request that a drive in the middle of a pass should read next.
 fn Scheduler.next_in_pass(self, drive: Drive) -> Request? {
+  claim if result is some(request) { @is_next_read(drive, request) }
+
   :in_pass(mount) = drive.state else return none
   @waiting.first_where(
     mount.cartridge,
@@ -200,8 +231,16 @@ fn Scheduler.end_passes(edit self) {
 // The read that each drive in the middle of a pass needs next, oldest first. Once `next_job` has
 // returned none, these are the reads that are waiting for disk space.
 pub fn Scheduler.next_reads(self) -> List<(Size, Request)> {
+  claim every read in result {
+    read.0 < @drives.size and @is_next_read(@drives[read.0], read.1)
+  }
+
   var reads = List<(Size, Request)>()
   for index, drive in @drives {
+    invariant every read in reads {
+      read.0 < @drives.size and @is_next_read(@drives[read.0], read.1)
+    }
+
     if @next_in_pass(drive) is some(request) { reads.push((index, request)) }
   }
 
@@ -214,6 +253,12 @@ fn Scheduler.has_room_for(self, request: Request) -> Bool {
 
 // A drive waits for space and doesn't skip the file, since it would have to wind back for it.
 fn Scheduler.start_read(edit self, now: Moment) -> Job? {
+  claim if result is some(job) {
+    job.action is :read(request)
+      and job.drive < @drives.size
+      and (old self).is_next_read((old @drives)[job.drive], request)
+  }
+
   for (index, request) in @next_reads() {
     if @has_room_for(request) {
       @drives[index].state = :reading(request)
@@ -237,6 +282,13 @@ fn Scheduler.start_unload(edit self) -> Job? {
 
 // The pass that the drive could make over the cartridge, if it's free to make one.
 fn Scheduler.offer(self, index: Size, cartridge: Label) -> Offer? {
+  claim if result is some(offer) { offer.drive == index and @is_possible(offer) }
+  claim every request: Request {
+    if request.cartridge == cartridge and @could_take(index, request) {
+      result is some(offer) and offer.demand.oldest.asked_at <= request.asked_at
+    }
+  }
+
   drive = @drives[index]
   if not drive.is_free() { return none }
   if not drive.setup.is_compatible(cartridge) { return none }
@@ -259,14 +311,42 @@ fn Scheduler.offer(self, index: Size, cartridge: Label) -> Offer? {
 
 // What the drive should do next, if it's free and anything is worth doing.
 fn Scheduler.choice(self, index: Size, now: Moment) -> Offer? {
+  claim if result is some(offer) { offer.drive == index and @is_possible(offer) }
+  claim every request: Request {
+    if @is_owed(index, request, now) {
+      result is some(offer) and offer.demand.oldest.asked_at <= request.asked_at
+    }
+  }
+
   @policy.choose(@waiting.cartridges().filter_map(cartridge => @offer(index, cartridge)), now)
 }
 
 // The best of the drives' choices that can start now. A drive whose choice needs the arm waits for
 // it, and doesn't settle for its own cartridge, which could keep an overdue one waiting.
 fn Scheduler.best_offer(self, now: Moment) -> Offer? {
+  claim if result is some(offer) { @may_accept(offer, now) }
+  claim if result is none and @is_arm_free() { @owes_nothing(now) }
+
   var choices = List<Offer>()
   for index in 0..@drives.size {
+    invariant every offer in choices {
+      @is_possible(offer) and (@is_arm_free() or not offer.approach.needs_arm())
+    }
+
+    invariant every offer in choices {
+      every request: Request {
+        if @is_owed(offer.drive, request, now) { offer.demand.oldest.asked_at <= request.asked_at }
+      }
+    }
+
+    invariant every done in 0..index {
+      every request: Request {
+        if @is_owed(done, request, now) and @is_arm_free() {
+          any offer in choices { offer.demand.oldest.asked_at <= request.asked_at }
+        }
+      }
+    }
+
     offer = @choice(index, now) else continue
     if @is_arm_free() or not offer.approach.needs_arm() { choices.push(offer) }
   }
@@ -276,7 +356,9 @@ fn Scheduler.best_offer(self, now: Moment) -> Offer? {
 
 // Returns the arm's job, if the offer needs one. A change only unloads the drive. What goes in is
 // chosen afresh once it's empty, since by then another cartridge may be overdue.
-fn Scheduler.accept(edit self, offer: Offer) -> Job? {
+fn Scheduler.accept(edit self, offer: Offer, now: ProofOnly<Moment>) -> Job? {
+  proved require @may_accept(offer, now)
+
   edit state = @drives[offer.drive].state
   cartridge = offer.demand.oldest.cartridge
   match offer.approach {
@@ -298,4 +380,81 @@ fn Scheduler.accept(edit self, offer: Offer) -> Job? {
       Job { drive: offer.drive, action: :unload }
     }
   }
+}
+
+// The terms below are only for claims.
+
+spec fn Scheduler.committed(self) -> Int {
+  @landed + @drives.sum(drive => if drive.state is :reading(request) { request.size } else { 0 })
+}
+
+// Of the requests ahead of the drive that it hasn't failed at, this is the nearest.
+spec fn Scheduler.is_next_read(self, drive: Drive, request: Request) -> Bool {
+  drive.state is :in_pass(mount)
+    and request.cartridge == mount.cartridge
+    and @waiting.holds(request)
+    and mount.is_ahead(request)
+    and drive.setup.may_read(request)
+    and every other: Request {
+      if @waiting.holds(other)
+          and other.cartridge == mount.cartridge
+          and mount.is_ahead(other)
+          and drive.setup.may_read(other) {
+        request.position <= other.position
+      }
+    }
+}
+
+// The drive is free, and nothing stops it from making a pass over the request's cartridge.
+spec fn Scheduler.could_take(self, index: Int, request: Request) -> Bool {
+  0 <= index < @drives.size
+    and @drives[index].is_free()
+    and @waiting.holds(request)
+    and every other: Request {
+      if @waiting.holds(other) and other.cartridge == request.cartridge {
+        @drives[index].setup.may_read(other)
+      }
+    }
+    and every i in 0..@drives.size {
+      i == index or @drives[i].state.cartridge() != request.cartridge
+    }
+}
+
+spec fn Scheduler.is_owed(self, index: Int, request: Request, now: Moment) -> Bool {
+  @could_take(index, request) and now - request.asked_at >= @policy.overdue_after
+}
+
+spec fn Scheduler.owes_nothing(self, now: Moment) -> Bool {
+  every index in 0..@drives.size {
+    every request: Request { not @is_owed(index, request, now) }
+  }
+}
+
+spec fn Scheduler.is_possible(self, offer: Offer) -> Bool {
+  cartridge = offer.demand.oldest.cartridge
+  offer.drive < @drives.size
+    and @waiting.holds(offer.demand.oldest)
+    and @drives[offer.drive].setup.may_read(offer.demand.oldest)
+    and every i in 0..@drives.size {
+      i == offer.drive or @drives[i].state.cartridge() != cartridge
+    }
+    and match offer.approach {
+      :carry_on | :rewind =>
+        @drives[offer.drive].state is :idle(mount) and mount.cartridge == cartridge
+      :load => @drives[offer.drive].state is :empty
+      :change => @drives[offer.drive].state is :idle(_)
+    }
+}
+
+// The offer passes over no older cartridge that's overdue, either for its drive or for the arm.
+spec fn Scheduler.may_accept(self, offer: Offer, now: Moment) -> Bool {
+  @is_possible(offer)
+    and (@is_arm_free() or not offer.approach.needs_arm())
+    and every index in 0..@drives.size {
+      every request: Request {
+        if @is_owed(index, request, now) and (index == offer.drive or @is_arm_free()) {
+          offer.demand.oldest.asked_at <= request.asked_at
+        }
+      }
+    }
 }
