@@ -29,6 +29,10 @@ pub fn Setup.is_compatible(self, cartridge: Label) -> Bool {
 }
 
 pub fn Setup.may_read(self, request: Request) -> Bool {
+  claim if result {
+    every failure in request.failures { failure.drive != @name }
+  }
+
   @is_compatible(request.cartridge) and not request.failures.any(failure => failure.drive == @name)
 }
 

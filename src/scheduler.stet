@@ -115,6 +115,9 @@ pub fn Scheduler.next_job(edit self, now: Moment) -> Job? {
 pub fn Scheduler.finish(edit self, index: Size, outcome: Outcome, now: Moment) -> List<Verdict> {
   require index < @drives.size and @drives[index].state.has_job()
 
+  // A file's space stays taken when it lands.
+  claim if outcome is :done { @committed() == (old self).committed() }
+
   setup = @drives[index].setup
   var verdicts = List<Verdict>()
 
@@ -171,6 +174,14 @@ fn Scheduler.has_drive_for(self, request: Request) -> Bool {
 // Counts a failure against the request. A failed load only rules out that drive, since nobody has
 // tried the file yet.
 fn Scheduler.charge(edit self, request: Request, failure: Failure) -> Verdict {
+  // A request's first failure never ends it, if some other drive reads its cartridge.
+  claim if request.failures.is_empty()
+      and @drives.any(
+        drive => drive.setup.name != failure.drive and drive.setup.is_compatible(request.cartridge)
+      ) {
+    result is :try_again(again) and @waiting.holds(again) and again.failures == [failure]
+  }
+
   charged = Request { ..request, failures: request.failures + [failure] }
   failed_reads = charged.failures.count(each => each.step is :read)
   if failed_reads < reads_before_report and @has_drive_for(charged) {

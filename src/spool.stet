@@ -109,6 +109,8 @@ pub fn Spool.discard_partial(self, request: Request) {
 
 // Moves a file that has been read in full to where its owner will find it.
 pub fn Spool.land(self, request: Request) {
+  claim before io.remove(_, _) { io.rename(to: @file_path(request.name())) returned _ }
+
   io.rename(@partial_path(request.name()), @file_path(request.name()))
   @close_record(request)
 }
@@ -127,6 +129,8 @@ fn Spool.close_record(self, request: Request) {
 
 // Gives up on the request, with a line for each try and then the conclusion.
 pub fn Spool.report(self, request: Request, conclusion: Str) {
+  claim before io.remove(_, _) { io.save(path: @report_path(request.name())) returned _ }
+
   var text = ""
   for failure in request.failures {
     text.add("{failure.step.name} on {failure.drive}: {failure.reason}\n")

@@ -61,6 +61,8 @@ pub fn run(
 }
 
 fn perform(records: Spool, robot: Library, drive: Setup, action: Action) -> Outcome {
+  claim before Library.read(_, _, wanted, _) { Spool.reserve(request: wanted) returned _ }
+
   match action {
     :load(cartridge) => robot.load(drive.name, cartridge)
     :unload => robot.unload(drive.name)
