@@ -23,3 +23,30 @@
 5. A failed read is tried on another drive before it's reported.
 6. The arm makes one move at a time, and a cartridge is never sent to two drives.
 7. A drive reads in position order, and picks up new requests that lie ahead of it.
+
+## Other rules that a user would notice
+- A label is 1 to 32 capitals and digits. A drive's name has letters, digits and underscores.
+- In `--space`, K, M, G and T are powers of 1,000, and Ki, Mi, Gi and Ti of 1,024.
+- Asking again for a file that's waiting keeps its place in line. A different size is refused.
+- Asking for a file that has landed needs no read. A different size is reported.
+- A reported file can be asked for again. The old report stays until the new request ends.
+- A request that no drive can read, or that's larger than `--space`, is reported at once.
+- A read fails if it gives too many or too few bytes, or runs past `--read-timeout`.
+- A request is reported after two failed reads, or once every compatible drive has failed at it.
+- A failed load counts against that drive for all of the cartridge's requests, but not as a read.
+- A job that fails during a drain isn't held against any request.
+- A drive isn't compatible with a cartridge whose oldest request has failed on it, unless all the
+  drives that could retry that request are resting.
+- A drive whose next file doesn't fit keeps its tape and waits. Other drives' files that fit go
+  ahead until that request is overdue, and then newer ones wait behind it.
+- If the disk itself has no room, or the library's program can't be started, it's as if that program
+  had exited with 75.
+- A drive that's unavailable or won't unload rests for a minute, and twice as long each time after
+  that, up to 30 minutes, until it reads a file. `--until-done` waits for it.
+- An idle drive keeps its cartridge until another needs the drive, or until a drain.
+- Every start unloads all the drives first, and reads again any file that hadn't landed.
+- New requests and freed space are noticed within about a second, or later if the folders are huge.
+- A record that can't be read is logged and left in waiting/, and `--until-done` then exits with 1.
+- To withdraw a request, stop the worker and remove its record.
+- If the worker can't list the folders or save a result, it drains and exits with 1.
+- Only one worker can use a folder at a time.
