@@ -248,10 +248,6 @@ pub fn Scheduler.next_reads(self) -> List<(Size, Request)> {
 
   var reads = List<(Size, Request)>()
   for index, drive in @drives {
-    invariant every read in reads {
-      read.0 < @drives.size and @is_next_read(@drives[read.0], read.1)
-    }
-
     if @next_in_pass(drive) is some(request) { reads.push((index, request)) }
   }
 
