@@ -365,6 +365,10 @@ fn Scheduler.best_offer(self, now: Moment) -> Offer? {
 // chosen afresh once it's empty, since by then another cartridge may be overdue.
 fn Scheduler.accept(edit self, offer: Offer, now: ProofOnly<Moment>) -> Job? {
   proved require @may_accept(offer, now)
+  claim if result is some(job) { job.drive == offer.drive }
+  claim if result is some(Job { action: :load(loaded), .. }) {
+    loaded == offer.demand.oldest.cartridge
+  }
 
   edit state = @drives[offer.drive].state
   cartridge = offer.demand.oldest.cartridge

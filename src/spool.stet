@@ -92,6 +92,8 @@ pub fn Spool.landed_size(self, request: Request) -> Int? {
 // Creates the file to read into, and has the disk set aside all of its space, so that other
 // programs can't take it. On a file system that can't do that, there's only the scheduler's count.
 pub fn Spool.reserve(self, request: Request) -> io.File {
+  claim if succeeds and request.size > 0 { Disk.reserve(at: 0, count: request.size) called }
+
   file = io.create_new(@partial_path(request.name()), none)
   if request.size > 0 {
     match Disk.reserve(file.handle, 0, request.size) {
