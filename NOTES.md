@@ -48,5 +48,6 @@
 - New requests and freed space are noticed within about a second, or later if the folders are huge.
 - A record that can't be read is logged and left in waiting/, and `--until-done` then exits with 1.
 - To withdraw a request, stop the worker and remove its record.
-- If the worker can't list the folders or save a result, it drains and exits with 1.
+- If the worker can't list the folders or save a result, it drains and exits with 1. That includes a
+  folder that someone made under files/, since the space that it takes is then unknown.
 - Only one worker can use a folder at a time.

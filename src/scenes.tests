@@ -125,6 +125,18 @@ test "reads wait for disk space, and go on when a file is taken away" with scena
   })
 }
 
+test "files that are sorted into a folder still take their space" with scenarios {
+  with_library(() => {
+    write_file("spool/files/mine/old", "x".repeat(100_000))
+    ask_for(["AL8.1"])
+    _worker = start_worker(space: 10_000)
+    wait(30s)
+    expect reads().is_empty()
+    remove_file("spool/files/mine/old")
+    expect becomes_true(10s, () => has_landed("AL8.1"))
+  })
+}
+
 test "a signal drains the worker, and the next run reads the rest" with scenarios {
   with_library(() => {
     ask_for(["AL8.1", "AL8.2"])

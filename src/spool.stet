@@ -81,8 +81,11 @@ pub fn Spool.update_record(self, request: Request) {
   io.save(@record_path(request.name()), json.encode(request))
 }
 
+// Counts all that's under files/, since people may sort their files into folders there. It fails if
+// it can't look into one of those.
 pub fn Spool.landed_bytes(self) -> i128 {
-  io.list("{@top}/files").sum(entry => i128(entry.stat.size))
+  entries = io.walk("{@top}/files", enter: _ => true)
+  entries.sum(entry => if entry.stat.kind is :folder { 0 } else { i128(entry.stat.size) })
 }
 
 pub fn Spool.landed_size(self, request: Request) -> Int? {

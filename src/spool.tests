@@ -1,3 +1,4 @@
+import file_details
 import system { Disks, FakeDisk }
 import ./requests { Failure }
 
@@ -20,6 +21,26 @@ test "a file takes its whole size from the start, but is only seen once it has l
   records.land(asked)
   expect io.read_text("spool/files/AL8.7") == "hello" and records.landed_bytes() == 5
   expect records.waiting_names().is_empty()
+}
+
+test "files count wherever they are under files/, and folders themselves take nothing" {
+  records = spool_with_request()
+  io.make_folders("spool/files/mine/2019")
+  io.make_folders("spool/files/unused")
+  expect records.landed_bytes() == 0
+
+  io.save("spool/files/AL8.1", "1")
+  io.save("spool/files/mine/.hidden", "22")
+  io.save("spool/files/mine/2019/AL8.2", "4444")
+  expect records.landed_bytes() == 7
+}
+
+test "a folder that can't be looked into isn't taken to be empty" {
+  records = spool_with_request()
+  io.make_folders("spool/files/mine")
+  io.save("spool/files/mine/AL8.1", "1")
+  file_details.chmod("spool/files/mine", 0)
+  expect records.landed_bytes() fails io.Error { reason: :denied, .. }
 }
 
 test "a new worker clears away unfinished reads, and keeps their records" {

@@ -62,10 +62,12 @@ wait_for_log 'read CL8.2'
 kill -KILL $worker
 wait_for_exit 2> /dev/null || true
 rm log
+mkdir spool/files/mine
+mv spool/files/CL8.1 spool/files/mine
 READ_SECONDS=0
 start_worker --space 899999 --until-done
 wait_for_log 'read CL8.3 is waiting for disk space'
-rm spool/files/CL8.1
+rm spool/files/mine/CL8.1
 wait_for_exit
 cmp tapes/CL8/2 spool/files/CL8.2
 cmp tapes/CL8/3 spool/files/CL8.3
