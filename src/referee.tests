@@ -32,7 +32,9 @@ type Referee {
 fn Referee.new() -> Referee {
   setups = List.filled_by(3, i => Setup { name: "d{i}", kinds: kinds[i] })
   rules = Policy { overdue_after, change_time: 3m, rewind_time: 1m }
-  Referee { plan: Scheduler.new(setups, rules, space) }
+  var referee = Referee { plan: Scheduler.new(setups, rules, space) }
+  referee.clear_disk()
+  referee
 }
 
 fn fits(drive: Size, cartridge: Label) -> Bool { kinds[drive].has(cartridge.last_bytes(2)) }

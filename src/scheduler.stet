@@ -23,8 +23,8 @@ pub type Verdict = landed(Request) | try_again(Request) | given_up(Request)
 
 pub type Scheduler {
   policy: Policy,
-  space: FileSize,   // The most that landed files and reads in progress may take together.
-  landed: i128 = 0,  // What the landed files take. It's too high if some were removed since.
+  space: FileSize,            // The most that landed files and reads in progress may take together.
+  pub readonly landed: i128,  // What the landed files take. It's too high if some were removed.
   pub readonly drives: List<Drive>,
   pub readonly waiting: Backlog = Backlog.new(),
   pub readonly is_draining: Bool = false,
@@ -44,8 +44,9 @@ pub type Scheduler {
     }
   }
 
+// The disk space is taken to be full until `set_landed` says otherwise.
 pub fn Scheduler.new(setups: [Setup], rules: Policy, space: FileSize) -> Scheduler {
-  Scheduler { policy: rules, space, drives: setups.map(setup => Drive { setup }) }
+  Scheduler { policy: rules, space, landed: space, drives: setups.map(setup => Drive { setup }) }
 }
 
 pub table Refusal | message: Str {

@@ -7,6 +7,7 @@ type Story { plan: Scheduler, now: Moment = Moment.epoch(), reported: List<Text>
 fn Story.new(descriptions: [Str]) -> Story {
   setups = descriptions.map(text => Setup.read(text) else panic("it's a valid drive"))
   var story = Story { plan: Scheduler.new(setups, usual, 100) }
+  story.plan.set_landed(0)
   for setup in setups {
     expect story.jobs() == "{setup.name} unload"
     _ = story.plan.finish(story.index_of(setup.name), :done, story.now)

@@ -81,9 +81,16 @@ pub fn Spool.update_record(self, request: Request) {
   io.save(@record_path(request.name()), json.encode(request))
 }
 
+// What the landed files take. A count can miss what's being moved from one folder to another, so
+// space is only taken to have been freed if a second count agrees.
+pub fn Spool.landed_bytes(self, expected: i128) -> i128 {
+  counted = @count_files()
+  if counted >= expected { counted } else { max(counted, @count_files()) }
+}
+
 // Counts all that's under files/, since people may sort their files into folders there. It fails if
 // it can't look into one of those.
-pub fn Spool.landed_bytes(self) -> i128 {
+fn Spool.count_files(self) -> i128 {
   entries = io.walk("{@top}/files", enter: _ => true)
   entries.sum(entry => if entry.stat.kind is :folder { 0 } else { i128(entry.stat.size) })
 }

@@ -1,5 +1,6 @@
 import file_details
 import system { Disks, FakeDisk }
+import tasks
 import ./requests { Failure }
 
 with Fs, Disk, Disks, FileInfo, FileControl = FakeDisk.new()
@@ -19,7 +20,7 @@ test "a file takes its whole size from the start, but is only seen once it has l
   expect file.size() == 5 and records.landed_size(asked) is none
   file.write_at(0, "hello")
   records.land(asked)
-  expect io.read_text("spool/files/AL8.7") == "hello" and records.landed_bytes() == 5
+  expect io.read_text("spool/files/AL8.7") == "hello" and records.landed_bytes(expected: 0) == 5
   expect records.waiting_names().is_empty()
 }
 
@@ -27,12 +28,29 @@ test "files count wherever they are under files/, and folders themselves take no
   records = spool_with_request()
   io.make_folders("spool/files/mine/2019")
   io.make_folders("spool/files/unused")
-  expect records.landed_bytes() == 0
+  expect records.landed_bytes(expected: 0) == 0
 
   io.save("spool/files/AL8.1", "1")
   io.save("spool/files/mine/.hidden", "22")
   io.save("spool/files/mine/2019/AL8.2", "4444")
-  expect records.landed_bytes() == 7
+  expect records.landed_bytes(expected: each(0, 7, 99)) == 7
+}
+
+test "a folder that's renamed while the files are counted isn't taken for freed space" {
+  records = spool_with_request()
+  io.make_folders("spool/files/mine")
+  io.save("spool/files/mine/AL8.1", "12345")
+  (counted, _) = simulate(
+    only: [],
+    () => tasks.all(
+      () => records.landed_bytes(expected: 5),
+      () => {
+        _ = tasks.yield_now()
+        io.rename("spool/files/mine", "spool/files/ours")
+      },
+    ),
+  )
+  expect counted == 5
 }
 
 test "a folder that can't be looked into isn't taken to be empty" {
@@ -40,7 +58,7 @@ test "a folder that can't be looked into isn't taken to be empty" {
   io.make_folders("spool/files/mine")
   io.save("spool/files/mine/AL8.1", "1")
   file_details.chmod("spool/files/mine", 0)
-  expect records.landed_bytes() fails io.Error { reason: :denied, .. }
+  expect records.landed_bytes(expected: 0) fails io.Error { reason: :denied, .. }
 }
 
 test "a new worker clears away unfinished reads, and keeps their records" {

@@ -117,7 +117,7 @@ fn Worker.stop_for(edit self, failure: io.Error) {
 // machines do to a shared one.
 fn Worker.scan(edit self) {
   began = Clock.monotonic()
-  @plan.set_landed(@records.landed_bytes())
+  @plan.set_landed(@records.landed_bytes(expected: @plan.landed))
   names = @records.waiting_names()
   listing_time = Clock.monotonic() - began
 
