@@ -13,6 +13,8 @@
   its head. An overdue cartridge doesn't interrupt a pass.
 - **What if there's no other drive to try a failed read on?** If just one drive reads that kind of
   cartridge, the first failure is reported.
+- **Is a failed load a try on another drive?** It's taken to be one if it comes after the failed
+  read, or a cartridge that no longer loads would never be reported. One that came before isn't.
 
 ## Rules that must always hold
 1. A read starts only when disk space for the whole file is reserved.
@@ -32,7 +34,8 @@
 - A reported file can be asked for again. The old report stays until the new request ends.
 - A request that no drive can read, or that's larger than `--space`, is reported at once.
 - A read fails if it gives too many or too few bytes, or runs past `--read-timeout`.
-- A request is reported after two failed reads, or once every compatible drive has failed at it.
+- A request is reported after two failed reads, or once every compatible drive has failed at it. If
+  a first failed read would end it, its earlier failed loads are forgotten, and those drives retry.
 - A failed load counts against that drive for all of the cartridge's requests, but not as a read.
 - A job that fails during a drain isn't held against any request.
 - A drive isn't compatible with a cartridge whose oldest request has failed on it, unless all the

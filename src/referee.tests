@@ -135,6 +135,11 @@ fn Referee.end_job(edit self, drive: Size, outcome: Outcome) {
       if is_blamed {
         @wanted[index].failed_on.push(drive)
         @wanted[index].failed_reads += 1
+
+        // A first failed read gets its retry, whatever loads failed before it.
+        if @wanted[index].failed_reads == 1 and is_hopeless(@wanted[index]) {
+          @wanted[index].failed_on = [drive]
+        }
       } else if outcome is :done {
         @on_disk += request.size
         landed.push(@wanted.remove(index).request.name())

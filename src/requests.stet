@@ -17,7 +17,7 @@ pub type FileSize = Int where 0 <= it <= 1 << 61
 
 pub type Step = load | read
 
-// A drive's attempt at a request, which it isn't given again.
+// A drive's attempt at a request. It isn't given another while this is on the request's record.
 pub data Failure { drive: Text, step: Step, reason: Text }
 
 pub data Request {

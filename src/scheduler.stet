@@ -183,8 +183,14 @@ fn Scheduler.charge(edit self, request: Request, failure: Failure) -> Verdict {
     result is :try_again(again) and @waiting.holds(again) and again.failures == [failure]
   }
 
-  charged = Request { ..request, failures: request.failures + [failure] }
+  var charged = Request { ..request, failures: request.failures + [failure] }
   failed_reads = charged.failures.count(each => each.step is :read)
+
+  // A failed read is owed a retry. If only drives that failed to load are left, they get it.
+  if failure.step is :read and failed_reads == 1 and not @has_drive_for(charged) {
+    charged.failures = [failure]
+  }
+
   if failed_reads < reads_before_report and @has_drive_for(charged) {
     @waiting.put(charged)
     :try_again(charged)

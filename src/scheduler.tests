@@ -195,6 +195,20 @@ test "a cartridge that won't load is tried on every drive, and then its requests
   expect story.reported == ["AL8.1", "AL8.2"]
 }
 
+test "a failed read is tried on another drive, even one that failed to load the cartridge" {
+  var story = Story(["d1=L8", "d2=L8"])
+  expect story.ask(["AL8 1 1"]) == "d1 load AL8"
+  expect story.fault("d1") == "d1 unload" and story.done("d1") == "d2 load AL8"
+  expect story.done("d2") == "d2 read AL8.1"
+  expect story.fault("d2") == "d2 unload" and story.reported.is_empty()
+  expect story.done("d2") == "d1 load AL8"
+
+  // That's its last try, whether it's the load or the read that fails.
+  if each(true, false) { expect story.done("d1") == "d1 read AL8.1" }
+  _ = story.fault("d1")
+  expect story.reported == ["AL8.1"]
+}
+
 const offline = Outcome.unavailable("offline")
 
 test "a drive that's unavailable rests, for longer each time, and no request is blamed" {
