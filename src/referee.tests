@@ -8,14 +8,20 @@ import ./scheduler { Action, Job, Outcome, Scheduler }
 
 const space = 10
 const overdue_after = 1h
+const longest_rest = 30m
 const kinds: List<List<Label>> = [["L7", "L8"], ["L8"], ["L7", "L8"]]
 const labels: List<Label> = ["AL7", "BL7", "CL8", "DL8", "EL8"]
+
+// While reads wait for disk space, the jobs don't show whether a new pass has begun.
+type Pass = under_way | over | unknown
 
 type Bay {
   cartridge: Label? = none,
   head: Int = -1,
   job: Action? = none,
-  had_trouble: Bool = false,
+  pass: Pass = :over,
+  may_rest_until: Moment = Moment.epoch(),
+  is_surely_empty: Bool = false,
 }
 
 type Wanted { request: Request, failed_on: List<Size> = [], failed_reads: Int = 0 }
@@ -51,32 +57,55 @@ fn Referee.on_offer(self, drive: Size) -> List<Request> {
     fits(drive, request.cartridge)
       and @is_on_shelf(request.cartridge)
       and not @wanted.any(other => {
-        other.request.cartridge == request.cartridge and other.failed_on.has(drive)
+        other.request.cartridge == request.cartridge
+          and other.request.asked_at <= request.asked_at
+          and other.failed_on.has(drive)
       })
   })
 }
 
-fn Referee.check_load(self, drive: Size, cartridge: Label) {
-  expect @bays[drive].cartridge is none and fits(drive, cartridge) and @is_on_shelf(cartridge)
+fn Referee.overdue_for(self, drive: Size) -> List<Request> {
+  @on_offer(drive).filter(request => @now - request.asked_at >= overdue_after)
+}
+
+// What the drive could read from the cartridge that it has.
+fn Referee.readable(self, drive: Size) -> List<Request> {
+  @wanted
+    .filter(each => @bays[drive].cartridge == each.request.cartridge)
+    .filter(each => not each.failed_on.has(drive))
+    .map(each => each.request)
+}
+
+fn Referee.room(self) -> Int {
+  space - @on_disk - @bays.sum(bay => if bay.job is some(:read(other)) { other.size } else { 0 })
+}
+
+// A free drive turns to a cartridge only if no older one is overdue.
+fn Referee.check_turn(self, drive: Size, cartridge: Label) {
   own = @wanted.map(each => each.request).filter(request => request.cartridge == cartridge)
   expect not own.is_empty()
-  for other in @on_offer(drive) {
-    if @now - other.asked_at >= overdue_after {
-      expect own.any(request => request.asked_at <= other.asked_at)
-    }
+  for other in @overdue_for(drive) {
+    expect own.any(request => request.asked_at <= other.asked_at)
   }
+}
+
+fn Referee.check_load(self, drive: Size, cartridge: Label) {
+  expect @bays[drive].is_surely_empty and fits(drive, cartridge) and @is_on_shelf(cartridge)
+  @check_turn(drive, cartridge)
 }
 
 fn Referee.check_read(self, drive: Size, request: Request) {
   bay = @bays[drive]
   expect bay.cartridge == request.cartridge
-  reserved = @bays.sum(each => if each.job is some(:read(other)) { other.size } else { 0 })
-  expect @on_disk + reserved + request.size <= space
+  expect request.size <= @room()
+  match bay.pass {
+    :under_way => expect request.position > bay.head
+    :over => @check_turn(drive, request.cartridge)
+    :unknown => {}
+  }
 
   from = if request.position > bay.head { bay.head } else { -1 }
-  positions = @wanted
-    .filter(each => each.request.cartridge == request.cartridge and not each.failed_on.has(drive))
-    .map(each => each.request.position)
+  positions = @readable(drive).map(each => each.position)
   expect positions.filter(position => position > from).min() == request.position
 }
 
@@ -89,6 +118,7 @@ fn Referee.start(edit self, job: Job) {
       @check_load(job.drive, cartridge)
       @bays[job.drive].cartridge = cartridge
       @bays[job.drive].head = -1
+      @bays[job.drive].is_surely_empty = false
     }
     :read(request) => {
       @check_read(job.drive, request)
@@ -101,12 +131,43 @@ fn Referee.start(edit self, job: Job) {
 }
 
 fn Referee.start_jobs(edit self) {
-  while @plan.next_job(@now) is some(job) { @start(job) }
-  if @is_draining or @bays.any(bay => is_move(bay.job)) { return }
+  // A pass is over once its drive has no job, and nothing lies ahead.
+  for drive in 0..3 {
+    if @bays[drive].job is none and @bays[drive].pass is :under_way and not @has_work_ahead(drive) {
+      @bays[drive].pass = :over
+    }
+  }
 
-  // The arm is free, so no sound drive stands empty while there's work for it.
-  for drive, bay in @bays {
-    if bay.cartridge is none and not bay.had_trouble { expect @on_offer(drive).is_empty() }
+  while @plan.next_job(@now) is some(job) { @start(job) }
+  if not @is_draining { @check_idle_drives() }
+}
+
+fn Referee.has_work_ahead(self, drive: Size) -> Bool {
+  @readable(drive).any(request => request.position > @bays[drive].head)
+}
+
+fn Referee.check_idle_drives(edit self) {
+  is_arm_free = not @bays.any(bay => is_move(bay.job))
+  is_short_of_space = [0, 1, 2].any(drive => {
+    @bays[drive].job is none and @readable(drive).any(request => request.size > @room())
+  })
+
+  for drive in 0..3 {
+    bay = @bays[drive]
+    if bay.job is not none { continue }
+    if is_short_of_space and not @readable(drive).is_empty() {
+      if bay.pass is :over { @bays[drive].pass = :unknown }
+      continue
+    }
+
+    // A pass doesn't stop while its files fit.
+    expect bay.pass is not :under_way
+    @bays[drive].pass = :over
+    if not is_arm_free or @now < bay.may_rest_until { continue }
+
+    // An empty drive takes any work, and one that has a tape gives it up for an overdue cartridge.
+    expect @overdue_for(drive).is_empty()
+    if bay.cartridge is none { expect @on_offer(drive).is_empty() }
   }
 }
 
@@ -120,7 +181,15 @@ fn is_hopeless(wanted: Wanted) -> Bool {
 fn Referee.end_job(edit self, drive: Size, outcome: Outcome) {
   action = @bays[drive].job.take() else return
   is_blamed = outcome is :failed(_) and not @is_draining
-  if outcome is not :done { @bays[drive].had_trouble = true }
+  is_down = outcome is :unavailable(_) or (action is :unload and outcome is not :done)
+  if is_down { @bays[drive].may_rest_until = @now + longest_rest }
+  goes_on = match action {
+    :load(_) => outcome is :done
+    :read(_) => not is_down
+    :unload => false
+  }
+
+  @bays[drive].pass = if goes_on { :under_way } else { :over }
 
   var landed = List<Text>()
   match action {
@@ -145,7 +214,10 @@ fn Referee.end_job(edit self, drive: Size, outcome: Outcome) {
         landed.push(@wanted.remove(index).request.name())
       }
     }
-    :unload => if outcome is :done { @bays[drive].cartridge = none }
+    :unload => if outcome is :done {
+      @bays[drive].cartridge = none
+      @bays[drive].is_surely_empty = true
+    }
   }
 
   verdicts = @plan.finish(drive, outcome, @now)
@@ -197,6 +269,17 @@ fn Referee.play_good_round(edit self) {
   @start_jobs()
 }
 
+fn Referee.drain(edit self) {
+  @plan.drain()
+  @is_draining = true
+}
+
+fn Referee.check_kept(self) {
+  kept = labels.flat_map(label => @plan.waiting.all_on(label))
+  expect kept.map(request => request.name()).sorted()
+    == @wanted.map(each => each.request.name()).sorted()
+}
+
 test "the rules hold on a bad day, and every request ends once it's over" (steps: u8) {
   var referee = Referee()
   referee.play(steps)
@@ -207,12 +290,25 @@ test "the rules hold on a bad day, and every request ends once it's over" (steps
 test "a drain at any time empties every drive, and keeps every unread request" (steps: u8) {
   var referee = Referee()
   referee.play(steps)
-  referee.plan.drain()
-  referee.is_draining = true
+  referee.drain()
   for _ in 0..5 { referee.play_good_round() }
-  expect referee.plan.is_drained() and referee.bays.all(bay => bay.cartridge is none)
+  expect referee.plan.is_drained() and referee.bays.all(bay => bay.is_surely_empty)
+  referee.check_kept()
+}
 
-  kept = labels.flat_map(label => referee.plan.waiting.all_on(label))
-  expect kept.map(request => request.name()).sorted()
-    == referee.wanted.map(each => each.request.name()).sorted()
+test "a drain in which jobs fail ends, and knows which drives it emptied" (steps: u8) {
+  var referee = Referee()
+  referee.play(steps)
+  referee.drain()
+  for _ in 0..5 {
+    for drive in 0..3 {
+      referee.start_jobs()
+      referee.end_job(drive, sim.one_of([Outcome.done, :failed("no good"), :unavailable("off")]))
+    }
+  }
+
+  expect referee.plan.is_drained() and referee.bays.all(bay => bay.job is none)
+  expect referee.plan.drives.map(drive => drive.state is :empty)
+    == referee.bays.map(bay => bay.is_surely_empty)
+  referee.check_kept()
 }
