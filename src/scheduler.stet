@@ -1,5 +1,7 @@
 // Decides what each drive and the arm do next. It's given the time and each job's outcome, and does
 // no input or output itself.
+part terms
+
 import ./backlog { Backlog, Demand }
 import ./drives { Drive, Mount, Setup, State }
 import ./policy { Approach, Offer, Policy }
@@ -31,16 +33,13 @@ pub type Scheduler {
 }
   // The arm makes one move at a time.
   claim every i in 0..@drives.size {
-    every j in 0..i {
-      not (@drives[i].state.uses_arm() and @drives[j].state.uses_arm())
-    }
+    every j in 0..i { not (has_arm(@drives[i]) and has_arm(@drives[j])) }
   }
 
   // No cartridge is in two drives.
   claim every i in 0..@drives.size {
     every j in 0..i {
-      @drives[i].state.cartridge() is none
-        or @drives[i].state.cartridge() != @drives[j].state.cartridge()
+      tape_in(@drives[i]) is none or tape_in(@drives[i]) != tape_in(@drives[j])
     }
   }
 
@@ -92,7 +91,8 @@ pub fn Scheduler.next_job(edit self, now: Moment) -> Job? {
   claim identical(@waiting, old @waiting)
 
   // The arm is never left idle while a free drive could take an overdue cartridge.
-  claim if result is none and not @is_draining and @is_arm_free() { @owes_nothing(now) }
+  claim if result is none and not @is_draining { @is_up_to_date(now) }
+  claim if result is none and not @is_draining and @is_arm_idle() { @owes_nothing(now) }
 
   if @is_draining {
     for edit drive in @drives {
@@ -104,6 +104,8 @@ pub fn Scheduler.next_job(edit self, now: Moment) -> Job? {
 
   @end_rests(now)
   loop {
+    invariant @has_ended_rests(now)
+
     @end_passes()
     if (@start_read(now) else @start_unload()) is some(job) { return job }
 
@@ -205,6 +207,9 @@ fn Scheduler.is_arm_free(self) -> Bool { not @drives.any(drive => drive.state.us
 // The request that a drive in the middle of a pass should read next.
 fn Scheduler.next_in_pass(self, drive: Drive) -> Request? {
   claim if result is some(request) { @is_next_read(drive, request) }
+  claim every request: Request {
+    if @is_in_path(drive, request) { result is not none }
+  }
 
   :in_pass(mount) = drive.state else return none
   @waiting.first_where(
@@ -223,6 +228,8 @@ fn Scheduler.demand(self, cartridge: Label) -> Demand? {
 }
 
 fn Scheduler.end_rests(edit self, now: Moment) {
+  claim @has_ended_rests(now)
+
   for edit drive in @drives {
     if drive.rests_until is some(time) and now >= time {
       drive.rests_until = none
@@ -232,7 +239,13 @@ fn Scheduler.end_rests(edit self, now: Moment) {
 }
 
 fn Scheduler.end_passes(edit self) {
+  claim every drive in @drives { @has_way_on(drive) }
+  claim @drives.size == old @drives.size
+  claim every i in 0..@drives.size { @drives[i].rests_until == (old @drives)[i].rests_until }
+
   for index in 0..@drives.size {
+    invariant every i in 0..index { @has_way_on(@drives[i]) }
+
     if @drives[index].state is :in_pass(mount) and @next_in_pass(@drives[index]) is none {
       @drives[index].state = :idle(mount)
     }
@@ -339,13 +352,11 @@ fn Scheduler.choice(self, index: Size, now: Moment) -> Offer? {
 // it, and doesn't settle for its own cartridge, which could keep an overdue one waiting.
 fn Scheduler.best_offer(self, now: Moment) -> Offer? {
   claim if result is some(offer) { @may_accept(offer, now) }
-  claim if result is none and @is_arm_free() { @owes_nothing(now) }
+  claim if result is none and @is_arm_idle() { @owes_nothing(now) }
 
   var choices = List<Offer>()
   for index in 0..@drives.size {
-    invariant every offer in choices {
-      @is_possible(offer) and (@is_arm_free() or not offer.approach.needs_arm())
-    }
+    invariant every offer in choices { @can_start(offer) }
 
     invariant every offer in choices {
       every request: Request {
@@ -355,7 +366,7 @@ fn Scheduler.best_offer(self, now: Moment) -> Offer? {
 
     invariant every done in 0..index {
       every request: Request {
-        if @is_owed(done, request, now) and @is_arm_free() {
+        if @is_owed(done, request, now) and @is_arm_idle() {
           any offer in choices { offer.demand.oldest.asked_at <= request.asked_at }
         }
       }
@@ -371,7 +382,7 @@ fn Scheduler.best_offer(self, now: Moment) -> Offer? {
 // Returns the arm's job, if the offer needs one. A change only unloads the drive. What goes in is
 // chosen afresh once it's empty, since by then another cartridge may be overdue.
 fn Scheduler.accept(edit self, offer: Offer, now: ProofOnly<Moment>) -> Job? {
-  proved require @may_accept(offer, now)
+  proved require @is_up_to_date(now) and @may_accept(offer, now)
   claim if result is some(job) { job.drive == offer.drive }
   claim if result is some(Job { action: :load(loaded), .. }) {
     loaded == offer.demand.oldest.cartridge
@@ -398,81 +409,4 @@ fn Scheduler.accept(edit self, offer: Offer, now: ProofOnly<Moment>) -> Job? {
       Job { drive: offer.drive, action: :unload }
     }
   }
-}
-
-// The terms below are only for claims.
-
-spec fn Scheduler.committed(self) -> Int {
-  @landed + @drives.sum(drive => if drive.state is :reading(request) { request.size } else { 0 })
-}
-
-// Of the requests ahead of the drive that it hasn't failed at, this is the nearest.
-spec fn Scheduler.is_next_read(self, drive: Drive, request: Request) -> Bool {
-  drive.state is :in_pass(mount)
-    and request.cartridge == mount.cartridge
-    and @waiting.holds(request)
-    and mount.is_ahead(request)
-    and drive.setup.may_read(request)
-    and every other: Request {
-      if @waiting.holds(other)
-          and other.cartridge == mount.cartridge
-          and mount.is_ahead(other)
-          and drive.setup.may_read(other) {
-        request.position <= other.position
-      }
-    }
-}
-
-// The drive is free, and nothing stops it from making a pass over the request's cartridge.
-spec fn Scheduler.could_take(self, index: Int, request: Request) -> Bool {
-  0 <= index < @drives.size
-    and @drives[index].is_free()
-    and @waiting.holds(request)
-    and every other: Request {
-      if @waiting.holds(other) and other.cartridge == request.cartridge {
-        @drives[index].setup.may_read(other)
-      }
-    }
-    and every i in 0..@drives.size {
-      i == index or @drives[i].state.cartridge() != request.cartridge
-    }
-}
-
-spec fn Scheduler.is_owed(self, index: Int, request: Request, now: Moment) -> Bool {
-  @could_take(index, request) and now - request.asked_at >= @policy.overdue_after
-}
-
-spec fn Scheduler.owes_nothing(self, now: Moment) -> Bool {
-  every index in 0..@drives.size {
-    every request: Request { not @is_owed(index, request, now) }
-  }
-}
-
-spec fn Scheduler.is_possible(self, offer: Offer) -> Bool {
-  cartridge = offer.demand.oldest.cartridge
-  offer.drive < @drives.size
-    and @waiting.holds(offer.demand.oldest)
-    and @drives[offer.drive].setup.may_read(offer.demand.oldest)
-    and every i in 0..@drives.size {
-      i == offer.drive or @drives[i].state.cartridge() != cartridge
-    }
-    and match offer.approach {
-      :carry_on | :rewind =>
-        @drives[offer.drive].state is :idle(mount) and mount.cartridge == cartridge
-      :load => @drives[offer.drive].state is :empty
-      :change => @drives[offer.drive].state is :idle(_)
-    }
-}
-
-// The offer passes over no older cartridge that's overdue, either for its drive or for the arm.
-spec fn Scheduler.may_accept(self, offer: Offer, now: Moment) -> Bool {
-  @is_possible(offer)
-    and (@is_arm_free() or not offer.approach.needs_arm())
-    and every index in 0..@drives.size {
-      every request: Request {
-        if @is_owed(index, request, now) and (index == offer.drive or @is_arm_free()) {
-          offer.demand.oldest.asked_at <= request.asked_at
-        }
-      }
-    }
 }
