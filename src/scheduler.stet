@@ -83,6 +83,26 @@ pub fn Scheduler.next_job(edit self, now: Moment) -> Job? {
     drive < @drives.size and @drives[drive].state == :reading(request) and @committed() <= @space
   }
 
+  // The drives' states show this job and no other, so the type's claims are about real jobs.
+  claim @has_only_begun(old self, result)
+  claim @landed == old @landed and @is_draining == old @is_draining
+
+  // A read is of a waiting request, and is never given to a drive that has failed at it.
+  claim if result is some(Job { drive, action: :read(request) }) {
+    @waiting.holds(request) and may_try(@drives[drive].setup, request)
+  }
+
+  // A pass skips nothing that lies ahead, and is neither cut short nor wound back.
+  claim if not @is_draining { @has_kept_passes(old self) }
+
+  // Reads are only held back while some drive's next file doesn't fit.
+  claim if result is none and not @is_draining { @only_waits_for_space() }
+
+  // No load passes over an older cartridge that's overdue.
+  claim if result is some(Job { drive, action: :load(cartridge) }) {
+    reads_kind(@drives[drive].setup, cartridge) and @is_in_turn(drive, cartridge, now)
+  }
+
   // A drain starts nothing but unloads, and no request is dropped.
   claim if old @is_draining {
     result is none or result is some(Job { action: :unload, .. })
@@ -105,6 +125,7 @@ pub fn Scheduler.next_job(edit self, now: Moment) -> Job? {
   @end_rests(now)
   loop {
     invariant @has_ended_rests(now)
+    invariant @has_only_begun(old self, none) and @has_kept_passes(old self)
 
     @end_passes()
     if (@start_read(now) else @start_unload()) is some(job) { return job }
@@ -229,6 +250,7 @@ fn Scheduler.demand(self, cartridge: Label) -> Demand? {
 
 fn Scheduler.end_rests(edit self, now: Moment) {
   claim @has_ended_rests(now)
+  claim @has_only_begun(old self, none) and @has_kept_passes(old self)
 
   for edit drive in @drives {
     if drive.rests_until is some(time) and now >= time {
@@ -240,7 +262,7 @@ fn Scheduler.end_rests(edit self, now: Moment) {
 
 fn Scheduler.end_passes(edit self) {
   claim every drive in @drives { @has_way_on(drive) }
-  claim @drives.size == old @drives.size
+  claim @has_only_begun(old self, none) and @has_kept_passes(old self)
   claim every i in 0..@drives.size { @drives[i].rests_until == (old @drives)[i].rests_until }
 
   for index in 0..@drives.size {
@@ -266,6 +288,8 @@ pub fn Scheduler.next_reads(self) -> List<(Size, Request)> {
     read.0 < @drives.size and @is_next_read(@drives[read.0], read.1)
   }
 
+  claim if result.is_empty() { not @has_read_to_start() }
+
   var reads = List<(Size, Request)>()
   for index, drive in @drives {
     if @next_in_pass(drive) is some(request) { reads.push((index, request)) }
@@ -280,6 +304,8 @@ fn Scheduler.has_room_for(self, request: Request) -> Bool {
 
 // A drive waits for space and doesn't skip the file, since it would have to wind back for it.
 fn Scheduler.start_read(edit self, now: Moment) -> Job? {
+  claim if result is none { identical(self, old self) and @only_waits_for_space() }
+  claim @has_only_begun(old self, result) and @has_kept_passes(old self)
   claim if result is some(job) {
     job.action is :read(request)
       and job.drive < @drives.size
@@ -301,6 +327,9 @@ fn Scheduler.start_read(edit self, now: Moment) -> Job? {
 
 // These come before any load, since the cartridge that comes out may be the next one wanted.
 fn Scheduler.start_unload(edit self) -> Job? {
+  claim if result is none { identical(self, old self) }
+  claim @has_only_begun(old self, result) and @has_kept_passes(old self)
+
   if not @is_arm_free() { return none }
   index = try @drives.find_where(drive => drive.state is :to_unload(_))
   @drives[index].state = :unloading(@drives[index].state.cartridge())
@@ -383,9 +412,10 @@ fn Scheduler.best_offer(self, now: Moment) -> Offer? {
 // chosen afresh once it's empty, since by then another cartridge may be overdue.
 fn Scheduler.accept(edit self, offer: Offer, now: ProofOnly<Moment>) -> Job? {
   proved require @is_up_to_date(now) and @may_accept(offer, now)
+  claim @has_only_begun(old self, result) and @has_kept_passes(old self)
   claim if result is some(job) { job.drive == offer.drive }
   claim if result is some(Job { action: :load(loaded), .. }) {
-    loaded == offer.demand.oldest.cartridge
+    loaded == offer.demand.oldest.cartridge and @is_in_turn(offer.drive, loaded, now)
   }
 
   edit state = @drives[offer.drive].state

@@ -30,10 +30,52 @@ spec fn tape_in(drive: Drive) -> Label? {
   }
 }
 
+spec fn job_of(drive: Drive) -> Action? {
+  match drive.state {
+    :loading(cartridge) => :load(cartridge)
+    :reading(request) => :read(request)
+    :unloading(_) => :unload
+    else => none
+  }
+}
+
 spec fn has_arm(drive: Drive) -> Bool { drive.state is :loading(_) | :unloading(_) }
 
 spec fn Scheduler.is_arm_idle(self) -> Bool {
   every drive in @drives { not has_arm(drive) }
+}
+
+spec fn Scheduler.is_set_up_as(self, before: Scheduler) -> Bool {
+  @policy == before.policy
+    and @space == before.space
+    and @drives.size == before.drives.size
+    and every i in 0..@drives.size { @drives[i].setup == before.drives[i].setup }
+}
+
+// The drive has the same job and the same cartridge, and is empty only if it was.
+spec fn is_as_it_was(drive: Drive, before: Drive) -> Bool {
+  job_of(drive) == job_of(before)
+    and tape_in(drive) == tape_in(before)
+    and (drive.state is :empty) == (before.state is :empty)
+}
+
+// The drive had no other job, and only a load changes its cartridge.
+spec fn has_begun(drive: Drive, before: Drive, action: Action) -> Bool {
+  job_of(before) is none
+    and job_of(drive) == action
+    and if action is :load(_) { before.state is :empty } else { tape_in(drive) == tape_in(before) }
+}
+
+spec fn Scheduler.has_only_begun(self, before: Scheduler, started: Job?) -> Bool {
+  @is_set_up_as(before)
+    and (if started is some(job) { job.drive < @drives.size })
+    and every i in 0..@drives.size {
+      if started is some(job) and job.drive == i {
+        has_begun(@drives[i], before.drives[i], job.action)
+      } else {
+        is_as_it_was(@drives[i], before.drives[i])
+      }
+    }
 }
 
 spec fn Scheduler.committed(self) -> Int {
@@ -51,6 +93,33 @@ spec fn Scheduler.is_in_path(self, drive: Drive, request: Request) -> Bool {
 spec fn Scheduler.is_next_read(self, drive: Drive, request: Request) -> Bool {
   @is_in_path(drive, request) and every other: Request {
     if @is_in_path(drive, other) { request.position <= other.position }
+  }
+}
+
+spec fn Scheduler.has_read_to_start(self) -> Bool {
+  any drive in @drives {
+    any request: Request { @is_in_path(drive, request) }
+  }
+}
+
+spec fn Scheduler.only_waits_for_space(self) -> Bool {
+  not @has_read_to_start() or any drive in @drives {
+    any request: Request {
+      @is_next_read(drive, request) and @committed() + request.size > @space
+    }
+  }
+}
+
+// A drive that had a request in its path has stayed where it was, or is reading the nearest.
+spec fn Scheduler.has_kept_passes(self, before: Scheduler) -> Bool {
+  every i in 0..min(@drives.size, before.drives.size) {
+    every ahead: Request {
+      if before.is_in_path(before.drives[i], ahead) {
+        @drives[i].state == before.drives[i].state
+          or (@drives[i].state is :reading(request)
+            and before.is_next_read(before.drives[i], request))
+      }
+    }
   }
 }
 
@@ -99,6 +168,21 @@ spec fn Scheduler.is_owed(self, index: Int, request: Request, now: Moment) -> Bo
 spec fn Scheduler.owes_nothing(self, now: Moment) -> Bool {
   every index in 0..@drives.size {
     every request: Request { not @is_owed(index, request, now) }
+  }
+}
+
+// No cartridge that's overdue, and suits this drive or an available one, has waited longer.
+spec fn Scheduler.is_in_turn(self, index: Int, cartridge: Label, now: Moment) -> Bool {
+  any oldest: Request {
+    @waiting.holds(oldest) and oldest.cartridge == cartridge and every i in 0..@drives.size {
+      every request: Request {
+        if @suits(i, request)
+            and (i == index or is_available(@drives[i]))
+            and now - request.asked_at >= @policy.overdue_after {
+          oldest.asked_at <= request.asked_at
+        }
+      }
+    }
   }
 }
 
