@@ -13,6 +13,10 @@ pub spec fn Backlog.holds(self, request: Request) -> Bool {
     and on_cartridge.get(request.position) == request
 }
 
+pub spec fn is_same_file(a: Request, b: Request) -> Bool {
+  a.cartridge == b.cartridge and a.position == b.position
+}
+
 // What's waiting on one cartridge.
 pub data Demand { oldest: Request, count: Size }
 
@@ -30,17 +34,31 @@ pub fn Backlog.cartridges(self) -> List<Label> {
 
 // Replaces any request for the same file.
 pub fn Backlog.put(edit self, take request: Request) {
+  claim every other: Request {
+    @holds(other)
+      == if is_same_file(other, request) { other == request } else { (old self).holds(other) }
+  }
+
   edit on_cartridge = @by_cartridge.get_or_insert(request.cartridge, Map())
   on_cartridge.put(request.position, request)
 }
 
 pub fn Backlog.remove(edit self, request: Request) {
+  claim every other: Request {
+    @holds(other) == ((old self).holds(other) and not is_same_file(other, request))
+  }
+
   edit on_cartridge = @by_cartridge.get(request.cartridge) else panic("the request is waiting")
   on_cartridge.swap_remove(request.position)
   if on_cartridge.is_empty() { @by_cartridge.swap_remove(request.cartridge) }
 }
 
 pub fn Backlog.all_on(self, cartridge: Label) -> List<Request> {
+  claim every request in result { @holds(request) and request.cartridge == cartridge }
+  claim every i in 0..result.size {
+    every j in 0..i { result[i].position != result[j].position }
+  }
+
   @by_cartridge.get(cartridge)?.values() else []
 }
 

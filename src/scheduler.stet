@@ -2,10 +2,10 @@
 // no input or output itself.
 part terms
 
-import ./backlog { Backlog, Demand }
+import ./backlog { Backlog, Demand, is_same_file }
 import ./drives { Drive, Mount, Setup, State }
 import ./policy { Approach, Offer, Policy }
-import ./requests { Failure, FileSize, Label, Request }
+import ./requests { Failure, FileSize, Label, Request, Step }
 
 // A file that two drives couldn't read is probably damaged, and more tries would only wear the
 // tape.
@@ -55,6 +55,10 @@ pub table Refusal | message: Str {
 
 // Refuses a request that could never be read, since it would hold up others forever.
 pub fn Scheduler.add(edit self, take request: Request) {
+  claim succeeds == (request.size <= @space and @can_be_tried(request))
+  claim if succeeds { @waiting.holds(request) }
+  claim @keeps_others(old self, request)
+
   if not @has_drive_for(request) { fail Refusal.no_drive }
   if request.size > @space { fail Refusal.too_large }
   @waiting.put(request)
@@ -139,8 +143,44 @@ pub fn Scheduler.next_job(edit self, now: Moment) -> Job? {
 pub fn Scheduler.finish(edit self, index: Size, outcome: Outcome, now: Moment) -> List<Verdict> {
   require index < @drives.size and @drives[index].state.has_job()
 
+  spec before = old self
+  spec job = job_of(before.drives[index])
+  spec name = before.drives[index].setup.name
+  spec is_blamed = outcome is :failed(_) and not before.is_draining
+
   // A file's space stays taken when it lands.
-  claim if outcome is :done { @committed() == (old self).committed() }
+  claim if outcome is :done { @committed() == before.committed() }
+
+  // A job that ends leaves every other request waiting, exactly as it was.
+  claim every request: Request {
+    if before.waiting.holds(request) and not @waiting.holds(request) {
+      match job {
+        some(:read(read)) => is_same_file(request, read) and (outcome is :done or is_blamed)
+        some(:load(cartridge)) => request.cartridge == cartridge and is_blamed
+        else => false
+      }
+    }
+  }
+
+  // No request goes without a verdict, and each verdict is earned.
+  claim @accounts_for(before, result)
+  claim every verdict in result {
+    if verdict is :landed(request) {
+      job == :read(request) and outcome is :done
+    } else {
+      is_blamed and @is_fair(verdict)
+    }
+  }
+
+  // A first failed read is always tried again, if another drive reads that kind of cartridge.
+  claim if job is some(:read(request)) and is_blamed {
+    result is [verdict]
+      and is_charged_once(subject_of(verdict), request, name, :read)
+      and if @is_owed_retry(request, name) { verdict is :try_again(_) }
+  }
+
+  // A failed load never counts as a read.
+  claim if job is some(:load(_)) { before.are_charged_for_load(result, name) }
 
   setup = @drives[index].setup
   var verdicts = List<Verdict>()
@@ -155,10 +195,7 @@ pub fn Scheduler.finish(edit self, index: Size, outcome: Outcome, now: Moment) -
   @drives[index].state = match (@drives[index].state, ending) {
     (:loading(cartridge), :done) => :in_pass(Mount { cartridge })
     (:loading(cartridge), :failed(reason)) => {
-      for request in @waiting.all_on(cartridge).filter(request => setup.may_read(request)) {
-        verdicts.push(@charge(request, Failure { drive: setup.name, step: :load, reason }))
-      }
-
+      verdicts = @charge_load(setup, cartridge, reason)
       :to_unload(cartridge)  // It may be partly in.
     }
     (:loading(_), :unavailable(_)) => {
@@ -198,12 +235,13 @@ fn Scheduler.has_drive_for(self, request: Request) -> Bool {
 // Counts a failure against the request. A failed load only rules out that drive, since nobody has
 // tried the file yet.
 fn Scheduler.charge(edit self, request: Request, failure: Failure) -> Verdict {
-  // A request's first failure never ends it, if some other drive reads its cartridge.
-  claim if request.failures.is_empty()
-      and @drives.any(
-        drive => drive.setup.name != failure.drive and drive.setup.is_compatible(request.cartridge)
-      ) {
-    result is :try_again(again) and @waiting.holds(again) and again.failures == [failure]
+  claim identical(self, Scheduler { ..old self, waiting: @waiting })
+  claim @keeps_others(old self, request)
+  claim is_charged_once(subject_of(result), request, failure.drive, failure.step)
+  claim @is_fair(result)
+  claim if @is_owed_retry(request, failure.drive)
+      and (failure.step is :read or request.failures.is_empty()) {
+    result is :try_again(_)
   }
 
   var charged = Request { ..request, failures: request.failures + [failure] }
@@ -221,6 +259,34 @@ fn Scheduler.charge(edit self, request: Request, failure: Failure) -> Verdict {
     @waiting.remove(charged)
     :given_up(charged)
   }
+}
+
+fn Scheduler.charge_load(edit self, setup: Setup, cartridge: Label, reason: Str) -> List<Verdict> {
+  claim identical(self, Scheduler { ..old self, waiting: @waiting })
+  claim @accounts_for(old self, result) and (old self).are_charged_for_load(result, setup.name)
+  claim every verdict in result {
+    subject_of(verdict).cartridge == cartridge and @is_fair(verdict)
+  }
+
+  var verdicts = List<Verdict>()
+  on_cartridge = @waiting.all_on(cartridge)
+  for at, request in on_cartridge {
+    invariant identical(self, Scheduler { ..old self, waiting: @waiting })
+    invariant @accounts_for(old self, verdicts)
+    invariant (old self).are_charged_for_load(verdicts, setup.name)
+    invariant every verdict in verdicts {
+      subject_of(verdict).cartridge == cartridge and @is_fair(verdict)
+    }
+
+    invariant every verdict in verdicts {
+      every i in at..on_cartridge.size { subject_of(verdict).position != on_cartridge[i].position }
+    }
+
+    if not setup.may_read(request) { continue }
+    verdicts.push(@charge(request, Failure { drive: setup.name, step: :load, reason }))
+  }
+
+  verdicts
 }
 
 fn Scheduler.is_arm_free(self) -> Bool { not @drives.any(drive => drive.state.uses_arm()) }

@@ -215,3 +215,68 @@ spec fn Scheduler.may_accept(self, offer: Offer, now: Moment) -> Bool {
     }
   }
 }
+
+spec fn subject_of(verdict: Verdict) -> Request {
+  match verdict {
+    :landed(request) | :try_again(request) | :given_up(request) => request
+  }
+}
+
+spec fn Scheduler.keeps_others(self, before: Scheduler, request: Request) -> Bool {
+  every other: Request {
+    is_same_file(other, request) or @waiting.holds(other) == before.waiting.holds(other)
+  }
+}
+
+// Each request that was waiting still is, or else has a verdict.
+spec fn Scheduler.accounts_for(self, before: Scheduler, verdicts: [Verdict]) -> Bool {
+  every request: Request {
+    if before.waiting.holds(request) and not @waiting.holds(request) {
+      any verdict in verdicts { is_same_file(subject_of(verdict), request) }
+    }
+  }
+}
+
+spec fn Scheduler.can_be_tried(self, request: Request) -> Bool {
+  any drive in @drives { may_try(drive.setup, request) }
+}
+
+spec fn failed_reads_of(request: Request) -> Int {
+  request.failures.count(failure => failure.step is :read)
+}
+
+// After a failure, a request is kept until two reads have failed, or no drive is left to try it.
+spec fn Scheduler.is_fair(self, verdict: Verdict) -> Bool {
+  match verdict {
+    :try_again(request) =>
+      @waiting.holds(request) and failed_reads_of(request) < 2 and @can_be_tried(request)
+    :given_up(request) => failed_reads_of(request) >= 2 or not @can_be_tried(request)
+    :landed(_) => false
+  }
+}
+
+// No read of it has failed yet, whatever loads have, and another drive reads its kind.
+spec fn Scheduler.is_owed_retry(self, request: Request, failed_on: Text) -> Bool {
+  failed_reads_of(request) == 0 and any drive in @drives {
+    drive.setup.name != failed_on and reads_kind(drive.setup, request.cartridge)
+  }
+}
+
+// It's the same request, with its place in line, and one more failure. Only a first failed read may
+// wipe out the earlier ones.
+spec fn is_charged_once(charged: Request, request: Request, drive: Text, step: Step) -> Bool {
+  charged == Request { ..request, failures: charged.failures }
+    and charged.failures.last() is some(failure)
+    and failure.drive == drive
+    and failure.step == step
+    and (charged.failures == request.failures + [failure]
+      or (charged.failures == [failure] and step is :read and failed_reads_of(request) == 0))
+}
+
+spec fn Scheduler.are_charged_for_load(self, verdicts: [Verdict], drive: Text) -> Bool {
+  every verdict in verdicts {
+    any request: Request {
+      @waiting.holds(request) and is_charged_once(subject_of(verdict), request, drive, :load)
+    }
+  }
+}
