@@ -45,6 +45,11 @@ pub type Scheduler {
 
 // The disk space is taken to be full until `set_landed` says otherwise.
 pub fn Scheduler.new(setups: [Setup], rules: Policy, space: FileSize) -> Scheduler {
+  // An earlier run may have left a cartridge in any drive.
+  claim result.drives.map(drive => drive.setup) == setups
+  claim every drive in result.drives { drive.state is not :empty and job_of(drive) is none }
+  claim result.space == space and result.policy == rules
+
   Scheduler { policy: rules, space, landed: space, drives: setups.map(setup => Drive { setup }) }
 }
 
@@ -58,16 +63,27 @@ pub fn Scheduler.add(edit self, take request: Request) {
   claim succeeds == (request.size <= @space and @can_be_tried(request))
   claim if succeeds { @waiting.holds(request) }
   claim @keeps_others(old self, request)
+  claim identical(self, Scheduler { ..old self, waiting: @waiting })
 
   if not @has_drive_for(request) { fail Refusal.no_drive }
   if request.size > @space { fail Refusal.too_large }
   @waiting.put(request)
 }
 
-pub fn Scheduler.set_landed(edit self, bytes: i128) { @landed = bytes }
+pub fn Scheduler.set_landed(edit self, bytes: i128) {
+  claim identical(self, Scheduler { ..old self, landed: bytes })
+
+  @landed = bytes
+}
 
 // From now on the only jobs are unloads. A drive that's stuck gets one more try.
 pub fn Scheduler.drain(edit self) {
+  claim identical(self, Scheduler { ..old self, drives: @drives, is_draining: true })
+  claim @has_only_begun(old self, none)
+
+  // A second signal doesn't make the drain longer.
+  claim if old @is_draining { identical(self, old self) }
+
   if @is_draining { return }
   @is_draining = true
   for edit drive in @drives {
@@ -77,6 +93,8 @@ pub fn Scheduler.drain(edit self) {
 
 // Whether a drain has done all that it can. It was clean if no drive is stuck.
 pub fn Scheduler.is_drained(self) -> Bool {
+  claim result == (@is_draining and every drive in @drives { jobs_to_drain(drive) == 0 })
+
   @is_draining and @drives.all(drive => drive.state is :empty | :stuck(_))
 }
 
@@ -114,17 +132,15 @@ pub fn Scheduler.next_job(edit self, now: Moment) -> Job? {
 
   claim identical(@waiting, old @waiting)
 
+  // A drain never makes work for itself, and never waits unless a job is running.
+  claim if @is_draining { @is_as_far_from_drained(old self) }
+  claim if @is_draining and result is none { @is_busy_or_drained() }
+
   // The arm is never left idle while a free drive could take an overdue cartridge.
   claim if result is none and not @is_draining { @is_up_to_date(now) }
   claim if result is none and not @is_draining and @is_arm_idle() { @owes_nothing(now) }
 
-  if @is_draining {
-    for edit drive in @drives {
-      if drive.state is :in_pass(mount) | :idle(mount) { drive.state = :to_unload(mount.cartridge) }
-    }
-
-    return @start_unload()
-  }
+  if @is_draining { return @next_in_drain() }
 
   @end_rests(now)
   loop {
@@ -139,6 +155,19 @@ pub fn Scheduler.next_job(edit self, now: Moment) -> Job? {
   }
 }
 
+fn Scheduler.next_in_drain(edit self) -> Job? {
+  claim result is none or result is some(Job { action: :unload, .. })
+  claim @has_only_begun(old self, result) and @is_as_far_from_drained(old self)
+  claim if result is none { @is_busy_or_drained() }
+
+  for edit drive in @drives {
+    if drive.state is :in_pass(mount) | :idle(mount) { drive.state = :to_unload(mount.cartridge) }
+  }
+
+  prove every drive in @drives { drive.state is not :in_pass(_) | :idle(_) }
+  @start_unload()
+}
+
 // Records how the drive's job ended, and returns what that means for the requests.
 pub fn Scheduler.finish(edit self, index: Size, outcome: Outcome, now: Moment) -> List<Verdict> {
   require index < @drives.size and @drives[index].state.has_job()
@@ -148,8 +177,33 @@ pub fn Scheduler.finish(edit self, index: Size, outcome: Outcome, now: Moment) -
   spec name = before.drives[index].setup.name
   spec is_blamed = outcome is :failed(_) and not before.is_draining
 
+  // Only this drive changes, and it's empty only after an unload that succeeded.
+  claim @is_set_up_as(before) and @is_draining == before.is_draining
+  claim every i in 0..@drives.size { i == index or @drives[i] == before.drives[i] }
+  claim job_of(@drives[index]) is none
+  claim (@drives[index].state is :empty) == (job == :unload and outcome is :done)
+
+  // Otherwise its cartridge is still its own, unless a load was put off or no other can follow.
+  claim tape_in(@drives[index]) == tape_in(before.drives[index])
+    or @drives[index].state is :empty
+    or (job is some(:load(_)) and outcome is not :done and not is_blamed)
+
+  // A pass begins at the start of the tape, and goes on from the file that it has just tried.
+  claim match job {
+    some(:load(cartridge)) if outcome is :done =>
+      @drives[index].state == :in_pass(Mount { cartridge, last_read: none })
+    some(:read(Request { cartridge, position, .. })) if outcome is :done or is_blamed =>
+      @drives[index].state == :in_pass(Mount { cartridge, last_read: position })
+    else => true
+  }
+
+  // Each job that ends brings a drain nearer to its end.
+  claim if @is_draining {
+    jobs_to_drain(@drives[index]) < jobs_to_drain(before.drives[index])
+  }
+
   // A file's space stays taken when it lands.
-  claim if outcome is :done { @committed() == before.committed() }
+  claim if outcome is :done { @committed() == before.committed() } else { @landed == before.landed }
 
   // A job that ends leaves every other request waiting, exactly as it was.
   claim every request: Request {
@@ -163,6 +217,10 @@ pub fn Scheduler.finish(edit self, index: Size, outcome: Outcome, now: Moment) -
   }
 
   // No request goes without a verdict, and each verdict is earned.
+  claim if job is some(:read(request)) and outcome is :done {
+    result == [:landed(request)] and not @waiting.holds(request)
+  }
+
   claim @accounts_for(before, result)
   claim every verdict in result {
     if verdict is :landed(request) {
@@ -370,6 +428,7 @@ fn Scheduler.has_room_for(self, request: Request) -> Bool {
 
 // A drive waits for space and doesn't skip the file, since it would have to wind back for it.
 fn Scheduler.start_read(edit self, now: Moment) -> Job? {
+  claim if result is not none { @committed() <= @space }
   claim if result is none { identical(self, old self) and @only_waits_for_space() }
   claim @has_only_begun(old self, result) and @has_kept_passes(old self)
   claim if result is some(job) {
@@ -394,6 +453,10 @@ fn Scheduler.start_read(edit self, now: Moment) -> Job? {
 // These come before any load, since the cartridge that comes out may be the next one wanted.
 fn Scheduler.start_unload(edit self) -> Job? {
   claim if result is none { identical(self, old self) }
+  claim if result is none and @is_arm_idle() {
+    every drive in @drives { drive.state is not :to_unload(_) }
+  }
+
   claim @has_only_begun(old self, result) and @has_kept_passes(old self)
 
   if not @is_arm_free() { return none }

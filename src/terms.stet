@@ -39,6 +39,15 @@ spec fn job_of(drive: Drive) -> Action? {
   }
 }
 
+// How many jobs have yet to end before a drain is done with the drive.
+spec fn jobs_to_drain(drive: Drive) -> Int {
+  match drive.state {
+    :loading(_) | :reading(_) => 2
+    :in_pass(_) | :idle(_) | :to_unload(_) | :unloading(_) => 1
+    :empty | :stuck(_) => 0
+  }
+}
+
 spec fn has_arm(drive: Drive) -> Bool { drive.state is :loading(_) | :unloading(_) }
 
 spec fn Scheduler.is_arm_idle(self) -> Bool {
@@ -76,6 +85,16 @@ spec fn Scheduler.has_only_begun(self, before: Scheduler, started: Job?) -> Bool
         is_as_it_was(@drives[i], before.drives[i])
       }
     }
+}
+
+spec fn Scheduler.is_as_far_from_drained(self, before: Scheduler) -> Bool {
+  @drives.size == before.drives.size
+    and every i in 0..@drives.size { jobs_to_drain(@drives[i]) == jobs_to_drain(before.drives[i]) }
+}
+
+spec fn Scheduler.is_busy_or_drained(self) -> Bool {
+  (any drive in @drives { job_of(drive) is not none })
+    or every drive in @drives { jobs_to_drain(drive) == 0 }
 }
 
 spec fn Scheduler.committed(self) -> Int {
