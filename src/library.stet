@@ -20,6 +20,8 @@ pub fn Library.load(self, drive: Str, cartridge: Label) -> Outcome {
 }
 
 pub fn Library.unload(self, drive: Str) -> Outcome {
+  claim last outcome_of returned said and said == result
+
   @move("{@program} unload {any_argument(drive)}")
 }
 
@@ -58,10 +60,12 @@ pub fn Library.read(self, drive: Str, request: Request, into: io.File) -> Outcom
   outcome
 }
 
-fn outcome_of(result: exec.RunResult) -> Outcome {
-  last_line = result.error.trim().split('\n').last()?.utf8_lossy() else ""
+fn outcome_of(run: exec.RunResult) -> Outcome {
+  claim (result is :done) == (run.status is :exited(0))
+
+  last_line = run.error.trim().split('\n').last()?.utf8_lossy() else ""
   said = if last_line.is_empty() { "" } else { ": {last_line}" }
-  match result.status {
+  match run.status {
     :exited(0) => :done
     :exited(code) if code == try_later => :unavailable("exit code {code}{said}")
     :exited(code) => :failed("exit code {code}{said}")

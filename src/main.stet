@@ -88,6 +88,8 @@ fn submit_line(records: Spool, line: [u8]) -> LogLine? {
 }
 
 fn work(folder: Path, options: Work) -> u8 {
+  claim if succeeds { (result == 0) == (worker.run returned true) }
+
   records = Spool.open(folder)
   _lock = records.take_over() catch io.Error { reason: :busy, .. } {
     return io.report(1, "recall: another worker is using {folder.display()}")
@@ -114,6 +116,9 @@ fn work(folder: Path, options: Work) -> u8 {
 }
 
 fn main() -> u8 {
+  // The worker exits with 0 only after a clean drain.
+  claim if result == 0 and work called { work returned 0 }
+
   command = cli.read<Command>("recall") catch e { return cli.report(e) }
   match command {
     :ask(folder, file) => ask(folder.path(), file?.path())

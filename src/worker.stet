@@ -38,6 +38,9 @@ pub fn run(
   stops_when_done: Bool,
   signals: sockets.SignalQueue,
 ) -> Bool {
+  claim before Worker.conclude(ended) { ended.plan.is_drained() }
+  claim last Worker.conclude returned is_clean and is_clean == result
+
   setups = plan.drives.map(drive => drive.setup)
   var worker = Worker { records, plan, stops_when_done, next_scan: Clock.monotonic() }
 
@@ -63,6 +66,11 @@ pub fn run(
 fn perform(records: Spool, robot: Library, drive: Setup, action: Action) -> Outcome {
   claim before Library.read(_, _, wanted, _) { Spool.reserve(request: wanted) returned _ }
 
+  // An unload is done only if the library said so, of this drive.
+  claim if action is :unload and result is :done {
+    Library.unload(drive: drive.name) returned :done
+  }
+
   match action {
     :load(cartridge) => robot.load(drive.name, cartridge)
     :unload => robot.unload(drive.name)
@@ -83,6 +91,8 @@ fn read_to_disk(records: Spool, robot: Library, drive: Setup, request: Request) 
 }
 
 fn Worker.coordinate(edit self, signals: sockets.SignalQueue) {
+  claim @plan.is_drained()
+
   loop {
     if not @plan.is_draining and Clock.monotonic() >= @next_scan {
       @scan() catch e { @stop_for(e) }
@@ -172,6 +182,10 @@ fn Worker.start_jobs(edit self) {
 }
 
 fn Worker.finish(edit self, ended: Ended) {
+  claim before Scheduler.finish(_, drive, outcome, _) {
+    drive == ended.job.drive and outcome == ended.outcome
+  }
+
   verdicts = @plan.finish(ended.job.drive, ended.outcome, Clock.now())
   match ended.outcome {
     :done => {}
@@ -207,6 +221,11 @@ fn Worker.report(self, request: Request, conclusion: Str) {
 }
 
 fn Worker.conclude(self) -> Bool {
+  claim result
+    == ((every drive in @plan.drives { drive.state is :empty })
+      and not @has_spool_failed
+      and (not @stops_when_done or @unreadable.is_empty()))
+
   stuck = @plan.drives.filter(drive => drive.state is not :empty)
   for drive in stuck {
     log("{drive.setup.name} may still hold {drive.state.cartridge() else "a cartridge"}")
