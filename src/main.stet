@@ -12,6 +12,20 @@ import ./scheduler { Scheduler }
 import ./spool { Spool }
 import ./worker
 
+// These are the only ways to take a request off the record, and each claims when it may.
+claim never uses io.remove except [
+  Spool.land,
+  Spool.confirm_landed,
+  Spool.report,
+  Spool.discard_partial,
+]
+
+claim never uses io.rename except [Spool.land]
+claim never uses io.remove_tree except [Spool.take_over]
+claim never uses Spool.land except [worker.Worker.finish]
+claim never uses Spool.confirm_landed except [worker.Worker.admit]
+claim never uses Spool.report except [worker.Worker.finish, worker.Worker.admit]
+
 // Recalls files from a library of tapes.
 type Command =
   | ask(folder: cli.File, file: cli.File?)  // request files, by lines of CARTRIDGE POSITION SIZE

@@ -23,10 +23,15 @@ pub fn Spool.open(top: Path) -> Spool {
   Spool { top }
 }
 
+fn Spool.partial_folder(self) -> Path { "{@top}/partial" }
 fn Spool.record_path(self, name: Str) -> Path { "{@top}/waiting/{name}" }
 fn Spool.partial_path(self, name: Str) -> Path { "{@top}/partial/{name}" }
 fn Spool.file_path(self, name: Str) -> Path { "{@top}/files/{name}" }
 fn Spool.report_path(self, name: Str) -> Path { "{@top}/failed/{name}" }
+
+spec fn Spool.belongs_to(self, path: Path, request: Request) -> Bool {
+  path == @record_path(request.name()) or path == @report_path(request.name())
+}
 
 // Puts the request on record. If that file has already been asked for, the earlier request stands,
 // and keeps its place in line.
@@ -50,9 +55,11 @@ pub fn Spool.submit(self, request: Request) {
 // Makes this process the spool's only worker until the lock is dropped, and clears away the reads
 // that an earlier worker didn't finish.
 pub fn Spool.take_over(self) -> io.Lock {
+  claim before io.remove_tree(path, _) { path == @partial_folder() and io.lock returned _ }
+
   lock = io.lock("{@top}/lock", 0s)
-  io.remove_tree("{@top}/partial")
-  io.make_folders("{@top}/partial")
+  io.remove_tree(@partial_folder())
+  io.make_folders(@partial_folder())
   lock
 }
 
@@ -116,12 +123,15 @@ pub fn Spool.reserve(self, request: Request) -> io.File {
 }
 
 pub fn Spool.discard_partial(self, request: Request) {
+  claim before io.remove(path, _) { path == @partial_path(request.name()) }
+
   io.remove(@partial_path(request.name()), durable: false)
 }
 
 // Moves a file that has been read in full to where its owner will find it.
 pub fn Spool.land(self, request: Request) {
   claim before io.remove(_, _) { io.rename(to: @file_path(request.name())) returned _ }
+  claim before io.remove(path, _) { @belongs_to(path, request) }
 
   io.rename(@partial_path(request.name()), @file_path(request.name()))
   @close_record(request)
@@ -129,6 +139,8 @@ pub fn Spool.land(self, request: Request) {
 
 // Finishes a request whose file was there already.
 pub fn Spool.confirm_landed(self, request: Request) {
+  claim before io.remove(path, _) { @belongs_to(path, request) and io.sync returned _ }
+
   io.sync("{@top}/files")  // The worker that put it there may have been killed before it synced.
   @close_record(request)
 }
@@ -142,6 +154,7 @@ fn Spool.close_record(self, request: Request) {
 // Gives up on the request, with a line for each try and then the conclusion.
 pub fn Spool.report(self, request: Request, conclusion: Str) {
   claim before io.remove(_, _) { io.save(path: @report_path(request.name())) returned _ }
+  claim before io.remove(path, _) { path == @record_path(request.name()) }
 
   var text = ""
   for failure in request.failures {

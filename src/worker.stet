@@ -92,6 +92,7 @@ fn read_to_disk(records: Spool, robot: Library, drive: Setup, request: Request) 
 
 fn Worker.coordinate(edit self, signals: sockets.SignalQueue) {
   claim @plan.is_drained()
+  claim before Worker.admit(worker, _) { not worker.plan.is_draining }
 
   loop {
     if not @plan.is_draining and Clock.monotonic() >= @next_scan {
@@ -143,6 +144,10 @@ fn Worker.scan(edit self) {
 }
 
 fn Worker.admit(edit self, name: Str) {
+  claim before Spool.confirm_landed(_, asked) {
+    Spool.landed_size(request: asked) returned some(asked.size)
+  }
+
   var request = @records.read_record(name) catch e {
     if @unreadable.add(name) { Log.line("skipping the record {name}: {e}") }
     return
@@ -185,6 +190,19 @@ fn Worker.finish(edit self, ended: Ended) {
   claim before Scheduler.finish(_, drive, outcome, _) {
     drive == ended.job.drive and outcome == ended.outcome
   }
+
+  // A record goes only on the scheduler's verdict, and in a drain only if its file has been read.
+  claim before Spool.land(_, request) {
+    ended.outcome is :done
+      and last Scheduler.finish returned verdicts
+      and verdicts.has(:landed(request))
+  }
+
+  claim before Spool.report(_, request, _) {
+    last Scheduler.finish returned verdicts and verdicts.has(:given_up(request))
+  }
+
+  claim if old @plan.is_draining { Spool.report never called }
 
   verdicts = @plan.finish(ended.job.drive, ended.outcome, Clock.now())
   match ended.outcome {
