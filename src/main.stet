@@ -26,6 +26,9 @@ claim never uses Spool.land except [worker.Worker.finish]
 claim never uses Spool.confirm_landed except [worker.Worker.admit]
 claim never uses Spool.report except [worker.Worker.finish, worker.Worker.admit]
 
+// Only a count of the files can free space.
+claim never uses Scheduler.set_landed except [worker.Worker.scan]
+
 // Recalls files from a library of tapes.
 type Command =
   | ask(folder: cli.File, file: cli.File?)  // request files, by lines of CARTRIDGE POSITION SIZE

@@ -91,8 +91,16 @@ pub fn Spool.update_record(self, request: Request) {
 // What the landed files take. A count can miss what's being moved from one folder to another, so
 // space is only taken to have been freed if a second count agrees.
 pub fn Spool.landed_bytes(self, expected: i128) -> i128 {
-  counted = @count_files()
-  if counted >= expected { counted } else { max(counted, @count_files()) }
+  claim if succeeds {
+    every Spool.count_files(_) returned counted { counted <= result }
+  }
+
+  claim if succeeds {
+    Spool.count_files.calls.size >= if result < expected { 2 } else { 1 }
+  }
+
+  first = @count_files()
+  if first >= expected { first } else { max(first, @count_files()) }
 }
 
 // Counts all that's under files/, since people may sort their files into folders there. It fails if
@@ -109,7 +117,9 @@ pub fn Spool.landed_size(self, request: Request) -> Int? {
 // Creates the file to read into, and has the disk set aside all of its space, so that other
 // programs can't take it. On a file system that can't do that, there's only the scheduler's count.
 pub fn Spool.reserve(self, request: Request) -> io.File {
-  claim if succeeds and request.size > 0 { Disk.reserve(at: 0, count: request.size) called }
+  claim if succeeds and request.size > 0 {
+    Disk.reserve(at: 0, count: request.size) returned :done | :failed(:unsupported)
+  }
 
   file = io.create_new(@partial_path(request.name()), none)
   if request.size > 0 {

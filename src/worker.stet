@@ -81,6 +81,10 @@ fn perform(records: Spool, robot: Library, drive: Setup, action: Action) -> Outc
 }
 
 fn read_to_disk(records: Spool, robot: Library, drive: Setup, request: Request) -> Outcome {
+  claim if succeeds and result is :done {
+    Library.read(request: request) returned :done and io.File.sync returned _
+  }
+
   file = records.reserve(request)
   outcome = robot.read(drive.name, request, file)
 
@@ -127,6 +131,8 @@ fn Worker.stop_for(edit self, failure: io.Error) {
 // Looks for new requests and freed space. It lists the folders, since a watch would miss what other
 // machines do to a shared one.
 fn Worker.scan(edit self) {
+  claim before Scheduler.set_landed(_, bytes) { Spool.landed_bytes returned bytes }
+
   began = Clock.monotonic()
   @plan.set_landed(@records.landed_bytes(expected: @plan.landed))
   names = @records.waiting_names()
