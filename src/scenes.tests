@@ -206,6 +206,15 @@ test "a request that needs no read, or could never have one, ends at once" with 
   })
 }
 
+test "a folder that has a request's name isn't taken for its file" with scenarios {
+  with_library(() => {
+    write_file("spool/files/AL8.1/notes", "mine")
+    _ = run_command("ask spool", input: "AL8 1 4096")  // That's the size of a folder.
+    expect run_command("{work} --space 1G --until-done").exit_code == 0 and reads().is_empty()
+    expect report_on("AL8.1") == "its name in files/ is taken by something that isn't a file\n"
+  })
+}
+
 test "a record from the far future doesn't wait for its date" with scenarios {
   with_library(() => {
     ask_for(["BL7.1"])

@@ -110,9 +110,8 @@ fn Spool.count_files(self) -> i128 {
   entries.sum(entry => if entry.stat.kind is :folder { 0 } else { i128(entry.stat.size) })
 }
 
-pub fn Spool.landed_size(self, request: Request) -> Int? {
-  io.stat(@file_path(request.name()))?.size
-}
+// Whatever is already where the request's file would land.
+pub fn Spool.occupant(self, request: Request) -> io.Stat? { io.stat(@file_path(request.name())) }
 
 // Creates the file to read into, and has the disk set aside all of its space, so that other
 // programs can't take it. On a file system that can't do that, there's only the scheduler's count.

@@ -17,7 +17,7 @@ fn spool_with_request() -> Spool {
 test "a file takes its whole size from the start, but is only seen once it has landed" {
   records = spool_with_request()
   file = records.reserve(asked)
-  expect file.size() == 5 and records.landed_size(asked) is none
+  expect file.size() == 5 and records.occupant(asked) is none
   file.write_at(0, "hello")
   records.land(asked)
   expect io.read_text("spool/files/AL8.7") == "hello" and records.landed_bytes(expected: 0) == 5

@@ -151,7 +151,9 @@ fn Worker.scan(edit self) {
 
 fn Worker.admit(edit self, name: Str) {
   claim before Spool.confirm_landed(_, asked) {
-    Spool.landed_size(request: asked) returned some(asked.size)
+    any Spool.occupant(_, request) returned found {
+      request == asked and found is some(stat) and stat.kind is :file and stat.size == asked.size
+    }
   }
 
   var request = @records.read_record(name) catch e {
@@ -160,9 +162,13 @@ fn Worker.admit(edit self, name: Str) {
   }
 
   @unreadable.swap_remove(name)
-  if @records.landed_size(request) is some(size) {
-    if size != request.size {
-      return @report(request, "the file has landed, with {size} bytes")
+  if @records.occupant(request) is some(stat) {
+    if stat.kind is not :file {
+      return @report(request, "its name in files/ is taken by something that isn't a file")
+    }
+
+    if stat.size != request.size {
+      return @report(request, "the file has landed, with {stat.size} bytes")
     }
 
     @records.confirm_landed(request)
