@@ -39,6 +39,16 @@ test "asking again keeps the first request's place in line" with scenarios {
   })
 }
 
+test "a request whose record is damaged isn't said to be on record" with scenarios {
+  with_tool(() => {
+    write_file("spool/waiting/AL8.7", "junk")
+    expect ask_for("AL8 7 100") == CommandResult {
+      exit_code: 1,
+      stderr: "recall: line 1: that file already has a record, which is damaged\n",
+    }
+  })
+}
+
 test "of two people who give different sizes at once, just one is accepted" with scenarios {
   with_tool(() => {
     results = simulate(only: [], () => tasks.map_index(2, size => ask_for("AL8 7 {size}")))

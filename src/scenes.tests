@@ -150,6 +150,44 @@ test "a signal drains the worker, and the next run reads the rest" with scenario
   })
 }
 
+test "a drain at any moment empties the drives, and leaves the unread on record" with scenarios {
+  set_time_limit(120s)
+  with_library(() => {
+    names: [Str] = ["AL8.1", "AL8.2", "BL7.1", "CL7.1"]
+    Hardware.break_job("read d1 AL8 2", 1)
+    ask_for(names)
+    worker = start_worker()
+    wait(500ms + 2s * each(0..16))
+    begun = Hardware.jobs().size
+    worker.signal(:term)
+    expect worker.wait_for_exit(20s) == 0 and Hardware.loaded().is_empty()
+    expect Hardware.jobs()[begun..].all(job => job.starts_with("unload"))
+
+    scenarios.power_loss()
+    for name in names {
+      expect is_waiting(name) != has_landed(name) and report_on(name) is none
+    }
+  })
+}
+
+test "a drive gives up its tape once --overdue has passed, whatever a change costs" with scenarios {
+  with_library(() => {
+    _worker = start_command(
+      "work spool --library robot --drive d1=L8 --space 1G --overdue 40s --change-time 9h"
+    )
+
+    ask_for(["AL8.1"])
+    expect becomes_true(20s, () => has_landed("AL8.1"))
+    ask_for(["CL8.1"])
+    wait(1s)
+    ask_for(["BL8.1", "BL8.2", "BL8.3"])
+    wait(37s)
+    expect Hardware.jobs().last() == "read d1 AL8 1"
+    expect becomes_true(10s, () => reads().size == 2)
+    expect reads().last() == "read d1 CL8 1"
+  })
+}
+
 fn report_on(name: Str) -> Text? { read_file("spool/failed/{name}") }
 
 test "a failed read lands from another drive, or is reported after that one fails" with scenarios {
@@ -269,6 +307,17 @@ test "no read starts if the disk itself is full" with scenarios {
     expect reads().is_empty() and is_waiting("AL8.1") and worker.stderr().contains("is put off")
     scenarios.set_disk_fault(:ok)
     expect becomes_true(90s, () => has_landed("AL8.1"))
+  })
+}
+
+test "a worker that can't land a file empties the drives, and keeps the request" with scenarios {
+  with_library(() => {
+    ask_for(["AL8.1"])
+    worker = start_worker()
+    expect becomes_true(20s, () => has_begun("read d1 AL8 1"))
+    write_file("spool/files/AL8.1/in-the-way", "")
+    expect worker.wait_for_exit(20s) == 1 and worker.stderr().contains("the spool failed")
+    expect Hardware.loaded().is_empty() and is_waiting("AL8.1")
   })
 }
 
