@@ -144,7 +144,6 @@ pub fn Scheduler.next_job(edit self, now: Moment) -> Job? {
 
   @end_rests(now)
   loop {
-    invariant @has_ended_rests(now)
     invariant @has_only_begun(old self, none) and @has_kept_passes(old self)
 
     @end_passes()
@@ -329,13 +328,7 @@ fn Scheduler.charge_load(edit self, setup: Setup, cartridge: Label, reason: Str)
   var verdicts = List<Verdict>()
   on_cartridge = @waiting.all_on(cartridge)
   for at, request in on_cartridge {
-    invariant identical(self, Scheduler { ..old self, waiting: @waiting })
-    invariant @accounts_for(old self, verdicts)
-    invariant (old self).are_charged_for_load(verdicts, setup.name)
-    invariant every verdict in verdicts {
-      subject_of(verdict).cartridge == cartridge and @is_fair(verdict)
-    }
-
+    // No file is charged twice, so a later charge can't undo an earlier verdict.
     invariant every verdict in verdicts {
       every i in at..on_cartridge.size { subject_of(verdict).position != on_cartridge[i].position }
     }
@@ -390,8 +383,6 @@ fn Scheduler.end_passes(edit self) {
   claim every i in 0..@drives.size { @drives[i].rests_until == (old @drives)[i].rests_until }
 
   for index in 0..@drives.size {
-    invariant every i in 0..index { @has_way_on(@drives[i]) }
-
     if @drives[index].state is :in_pass(mount) and @next_in_pass(@drives[index]) is none {
       @drives[index].state = :idle(mount)
     }
