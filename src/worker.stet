@@ -66,7 +66,11 @@ pub fn run(
 fn perform(records: Spool, robot: Library, drive: Setup, action: Action) -> Outcome {
   claim before Library.read(_, _, wanted, _) { Spool.reserve(request: wanted) returned _ }
 
-  // An unload is done only if the library said so, of this drive.
+  // A read or an unload is done only if the library said so.
+  claim if action is :read(wanted) and result is :done {
+    read_to_disk(request: wanted) returned :done
+  }
+
   claim if action is :unload and result is :done {
     Library.unload(drive: drive.name) returned :done
   }
