@@ -15,6 +15,9 @@
   cartridge, the first failure is reported.
 - **Is a failed load a try on another drive?** It's taken to be one if it comes after the failed
   read, or a cartridge that no longer loads would never be reported. One that came before isn't.
+- **What if a drive won't unload at the start?** Nobody knows which cartridge it has, if any. The
+  other drives go on, so that one dead drive doesn't stop the library, and one of them may be sent
+  for that cartridge. Its requests then wait for the stuck drive.
 
 ## Rules that must always hold
 1. A read starts only when disk space for the whole file is reserved.
