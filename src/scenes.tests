@@ -1,4 +1,5 @@
 // Runs the real main on a simulated machine, with a fake library as its program.
+import file_details
 import io
 import tasks
 import server/scenarios {
@@ -249,6 +250,16 @@ test "a folder that has a request's name isn't taken for its file" with scenario
     write_file("spool/files/AL8.1/notes", "mine")
     _ = run_command("ask spool", input: "AL8 1 4096")  // That's the size of a folder.
     expect run_command("{work} --space 1G --until-done").exit_code == 0 and reads().is_empty()
+    expect report_on("AL8.1") == "its name in files/ is taken by something that isn't a file\n"
+  })
+}
+
+test "a link that's left in place of a file doesn't stop the worker" with scenarios {
+  with_library(() => {
+    ask_for(["AL8.1", "BL7.1"])
+    write_file("home/AL8.1", contents_of("AL8.1"))
+    file_details.make_symlink("../../home/AL8.1", "spool/files/AL8.1")
+    expect finish_work() == 0 and has_landed("BL7.1")
     expect report_on("AL8.1") == "its name in files/ is taken by something that isn't a file\n"
   })
 }
