@@ -264,6 +264,34 @@ test "a link that's left in place of a file doesn't stop the worker" with scenar
   })
 }
 
+// What people may leave in files/ that isn't the file that was asked for.
+type Clutter = other_file | folder | pipe | link_out | link_in | link_to_nothing | link_to_itself
+
+fn leave(clutter: Clutter) {
+  at: Path = "spool/files/AL8.1"
+  for elsewhere in ["home/mine", "spool/files/mine"] { write_file(elsewhere, "ten bytes!") }
+  match clutter {
+    :other_file => write_file("spool/files/AL8.1", "my notes")
+    :folder => io.make_folders(at)
+    :pipe => file_details.make_pipe(at, 0o644)
+    :link_out => file_details.make_symlink("../../home/mine", at)
+    :link_in => file_details.make_symlink("mine", at)
+    :link_to_nothing => file_details.make_symlink("nothing", at)
+    :link_to_itself => file_details.make_symlink("AL8.1", at)
+  }
+}
+
+test "whatever has a request's name is left alone and reported, and others land" with scenarios {
+  set_time_limit(120s)
+  with_library(() => {
+    ask_for(["AL8.1", "AL8.2"])
+    leave(each(Clutter.all))
+    left = io.stat_no_follow("spool/files/AL8.1")
+    expect finish_work() == 0 and has_landed("AL8.2")
+    expect report_on("AL8.1") is not none and io.stat_no_follow("spool/files/AL8.1") == left
+  })
+}
+
 test "a record from the far future doesn't wait for its date" with scenarios {
   with_library(() => {
     ask_for(["BL7.1"])
