@@ -110,8 +110,11 @@ fn Spool.count_files(self) -> i128 {
   entries.sum(entry => if entry.stat.kind is :folder { 0 } else { i128(entry.stat.size) })
 }
 
-// Whatever is already where the request's file would land.
-pub fn Spool.occupant(self, request: Request) -> io.Stat? { io.stat(@file_path(request.name())) }
+// Whatever is already where the request's file would land. A link isn't followed, since it may lead
+// anywhere, even where the worker isn't allowed to look.
+pub fn Spool.occupant(self, request: Request) -> io.Stat? {
+  io.stat_no_follow(@file_path(request.name()))
+}
 
 // Creates the file to read into, and has the disk set aside all of its space, so that other
 // programs can't take it. On a file system that can't do that, there's only the scheduler's count.
