@@ -264,6 +264,18 @@ test "a link that's left in place of a file doesn't stop the worker" with scenar
   })
 }
 
+test "a file that's put in files/ during the read isn't overwritten" with scenarios {
+  with_library(() => {
+    ask_for(["AL8.1"])
+    worker = start_command("{work} --space 1000 --until-done")
+    expect becomes_true(20s, () => has_begun("read d1 AL8 1"))
+    write_file("spool/files/AL8.1", "my notes")
+    expect worker.wait_for_exit(20s) == 0
+    expect read_file("spool/files/AL8.1") == "my notes"
+    expect report_on("AL8.1") == "the file has landed, with 8 bytes\n"
+  })
+}
+
 // What people may leave in files/ that isn't the file that was asked for.
 type Clutter = other_file | folder | pipe | link_out | link_in | link_to_nothing | link_to_itself
 
