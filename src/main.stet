@@ -20,11 +20,14 @@ claim never uses io.remove except [
   Spool.discard_partial,
 ]
 
-claim never uses io.rename except [Spool.land]
+claim never uses io.rename_new except [Spool.land]
 claim never uses io.remove_tree except [Spool.take_over]
 claim never uses Spool.land except [worker.Worker.finish]
 claim never uses Spool.confirm_landed except [worker.Worker.admit]
 claim never uses Spool.report except [worker.Worker.finish, worker.Worker.admit]
+
+// This would replace whatever someone has put in files/.
+claim never uses io.rename
 
 // Only a count of the files can free space.
 claim never uses Scheduler.set_landed except [worker.Worker.scan]

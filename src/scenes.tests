@@ -297,9 +297,17 @@ test "whatever has a request's name is left alone and reported, and others land"
   set_time_limit(120s)
   with_library(() => {
     ask_for(["AL8.1", "AL8.2"])
-    leave(each(Clutter.all))
+    clutter = each(Clutter.all)
+    during = each("", "load d1 AL8", "read d1 AL8 1")
+    if during.is_empty() { leave(clutter) }
+    worker = start_command("{work} --space 1000 --until-done")
+    if not during.is_empty() {
+      expect becomes_true(20s, () => has_begun(during))
+      leave(clutter)
+    }
+
     left = io.stat_no_follow("spool/files/AL8.1")
-    expect finish_work() == 0 and has_landed("AL8.2")
+    expect worker.wait_for_exit(30s) == 0 and has_landed("AL8.2")
     expect report_on("AL8.1") is not none and io.stat_no_follow("spool/files/AL8.1") == left
   })
 }
