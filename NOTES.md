@@ -34,7 +34,8 @@
 - In `--space`, K, M, G and T are powers of 1,000, and Ki, Mi, Gi and Ti of 1,024.
 - Asking again for a file that's waiting keeps its place in line. A different size is refused.
 - Asking for a file that has landed needs no read, unless it has been moved. A different size is
-  reported, and so is a folder or a link that has the file's name.
+  reported, and so is a folder or a link that has the file's name. The same goes for what's put
+  there while the request waits, which is never replaced.
 - A reported file can be asked for again. The old report stays until the new request ends.
 - A request that no drive can read, or that's larger than `--space`, is reported at once.
 - A read fails if it gives too many or too few bytes, or runs past `--read-timeout`.

@@ -309,6 +309,7 @@ test "whatever has a request's name is left alone and reported, and others land"
     left = io.stat_no_follow("spool/files/AL8.1")
     expect worker.wait_for_exit(30s) == 0 and has_landed("AL8.2")
     expect report_on("AL8.1") is not none and io.stat_no_follow("spool/files/AL8.1") == left
+    expect io.list_names("spool/partial").is_empty()
   })
 }
 
@@ -374,7 +375,7 @@ test "a worker that can't land a file empties the drives, and keeps the request"
     ask_for(["AL8.1"])
     worker = start_worker()
     expect becomes_true(20s, () => has_begun("read d1 AL8 1"))
-    write_file("spool/files/AL8.1/in-the-way", "")
+    file_details.chmod("spool/files", 0o555)
     expect worker.wait_for_exit(20s) == 1 and worker.stderr().contains("the spool failed")
     expect Hardware.loaded().is_empty() and is_waiting("AL8.1")
   })

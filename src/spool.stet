@@ -140,13 +140,23 @@ pub fn Spool.discard_partial(self, request: Request) {
   io.remove(@partial_path(request.name()), durable: false)
 }
 
-// Moves a file that has been read in full to where its owner will find it.
-pub fn Spool.land(self, request: Request) {
-  claim before io.remove(_, _) { io.rename(to: @file_path(request.name())) returned _ }
+// Moves a file that has been read in full to where its owner will find it. If something else has
+// taken that name, it returns false, and the request stays on record.
+pub fn Spool.land(self, request: Request) -> Bool {
   claim before io.remove(path, _) { @belongs_to(path, request) }
+  claim before io.remove(_, _) {
+    io.rename_new(from: @partial_path(request.name()), to: @file_path(request.name())) returned _
+  }
 
-  io.rename(@partial_path(request.name()), @file_path(request.name()))
+  io.rename_new(
+    @partial_path(request.name()),
+    @file_path(request.name()),
+  ) catch io.Error { reason: :exists, .. } {
+    return false
+  }
+
   @close_record(request)
+  true
 }
 
 // Finishes a request whose file was there already.

@@ -19,7 +19,7 @@ test "a file takes its whole size from the start, but is only seen once it has l
   file = records.reserve(asked)
   expect file.size() == 5 and records.occupant(asked) is none
   file.write_at(0, "hello")
-  records.land(asked)
+  expect records.land(asked)
   expect io.read_text("spool/files/AL8.7") == "hello" and records.landed_bytes(expected: 0) == 5
   expect records.waiting_names().is_empty()
 }
@@ -82,7 +82,7 @@ test "a report lists the tries, and lasts until the file lands" {
   records.submit(asked)
   expect io.exists("spool/failed/AL8.7") and records.read_record("AL8.7") == asked
   _ = records.reserve(asked)
-  records.land(asked)
+  expect records.land(asked)
   expect not io.exists("spool/failed/AL8.7")
 }
 

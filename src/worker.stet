@@ -237,9 +237,15 @@ fn Worker.finish(edit self, ended: Ended) {
 fn Worker.record(edit self, verdict: Verdict) {
   match verdict {
     :landed(request) => {
-      @records.land(request)
+      if @records.land(request) {
+        log("{request.name()} has landed")
+      } else {
+        // The next scan admits it afresh, and judges what's there.
+        @records.discard_partial(request)
+        log("{request.name()} was read, but its name in files/ has been taken")
+      }
+
       @admitted.swap_remove(request.name())
-      log("{request.name()} has landed")
     }
     :try_again(request) => @records.update_record(request)
     :given_up(request) => {
