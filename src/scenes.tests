@@ -346,6 +346,24 @@ test "a drain that leaves a cartridge in a drive says so" with scenarios {
   })
 }
 
+test "after a restart, a retry still waits for the drive where its tape is jammed" with scenarios {
+  with_library(() => {
+    ask_for(["AL8.1"])
+    first = start_worker()
+    expect becomes_true(20s, () => has_begun("read d1 AL8 1"))
+    for job in ["read d1 AL8 1", "unload d1", "load d2 AL8"] { Hardware.break_job(job, 1) }
+    wait(10s)
+    first.signal(:term)
+    expect first.wait_for_exit(20s) == 1
+
+    _second = start_worker()
+    wait(20s)
+    expect report_on("AL8.1") is none and is_waiting("AL8.1")
+    for job in ["unload d1", "load d2 AL8"] { Hardware.break_job(job, 0) }
+    expect becomes_true(90s, () => has_landed("AL8.1"))
+  })
+}
+
 test "a library that's down fails no request" with scenarios {
   with_library(() => {
     Hardware.break_job("load d2 BL7", 75)
