@@ -364,6 +364,25 @@ test "after a restart, a retry still waits for the drive where its tape is jamme
   })
 }
 
+// The fake library fails the test if it's asked for a cartridge that's in another drive.
+test "whenever the power fails, no drive is sent for a tape that's left in another" with scenarios {
+  set_time_limit(120s)
+  with_library(() => {
+    names: [Str] = ["AL8.1", "BL8.1", "BL8.2", "CL8.1", "CL8.2"]
+    ask_for(names)
+    _first = start_worker()
+    wait(4500ms + 2s * each(0..9))
+    scenarios.power_loss()
+
+    jammed = "unload {each("d1", "d2")}"
+    Hardware.break_job(jammed, 1)
+    _second = start_worker()
+    wait(40s)
+    Hardware.break_job(jammed, 0)
+    expect becomes_true(90s, () => names.all(has_landed))
+  })
+}
+
 test "a library that's down fails no request" with scenarios {
   with_library(() => {
     Hardware.break_job("load d2 BL7", 75)
