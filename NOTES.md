@@ -15,9 +15,10 @@
   cartridge, the first failure is reported.
 - **Is a failed load a try on another drive?** It's taken to be one if it comes after the failed
   read, or a cartridge that no longer loads would never be reported. One that came before isn't.
-- **What if a drive won't unload at the start?** Nobody knows which cartridge it has, if any. The
-  other drives go on, so that one dead drive doesn't stop the library, and one of them may be sent
-  for that cartridge. Its requests then wait for the stuck drive.
+- **What if a drive won't unload at the start?** The other drives go on, so that one dead drive
+  doesn't stop the library. A cartridge that the worker left in it waits until it unloads, or until
+  the worker is started without that drive. One that someone else put there is unknown, so another
+  drive may be sent for it, and that counts as a failed load.
 
 ## Rules that must always hold
 1. A read starts only when disk space for the whole file is reserved.
@@ -47,8 +48,8 @@
   drives that could retry that request are resting.
 - A drive whose next file doesn't fit keeps its tape and waits. Other drives' files that fit go
   ahead until that request is overdue, and then newer ones wait behind it.
-- If the disk itself has no room, or the library's program can't be started, it's as if that program
-  had exited with 75.
+- If the disk itself has no room for a file, or for the note of a load in drives/, or the library's
+  program can't be started, it's as if that program had exited with 75.
 - A drive that's unavailable or won't unload rests for a minute, and twice as long each time after
   that, up to 30 minutes, until it reads a file. `--until-done` waits for it.
 - An idle drive keeps its cartridge until another needs the drive, or until a drain.

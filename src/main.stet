@@ -12,12 +12,13 @@ import ./scheduler { Scheduler }
 import ./spool { Spool }
 import ./worker
 
-// These are the only ways to take a request off the record, and each claims when it may.
+// These are the only ways to remove a record or any other file, and each claims what it may remove.
 claim never uses io.remove except [
   Spool.land,
   Spool.confirm_landed,
   Spool.report,
   Spool.discard_partial,
+  Spool.forget_tape,
 ]
 
 claim never uses io.rename_new except [Spool.land]
@@ -127,7 +128,11 @@ fn work(folder: Path, options: Work) -> u8 {
     rewind_time: options.rewind_time,
   }
 
-  plan = Scheduler.new(options.drives, rules, options.space.bytes)
+  var plan = Scheduler.new(options.drives, rules, options.space.bytes)
+  for index, drive in options.drives {
+    if records.tape_left_in(drive.name) is some(cartridge) { plan.remember_tape(index, cartridge) }
+  }
+
   is_clean = sockets.receive_signals([:term, :int, :hup], signals => {
     worker.run(records, robot, plan, options.until_done, signals)
   })

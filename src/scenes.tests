@@ -383,6 +383,26 @@ test "whenever the power fails, no drive is sent for a tape that's left in anoth
   })
 }
 
+test "after a restart, a dead drive doesn't hold up a tape that it hasn't got" with scenarios {
+  with_library(() => {
+    // The tape either comes out of d1 in the drain, or never goes in.
+    is_down = each(false, true)
+    ask_for(["AL8.1", "AL8.2"])
+    first = start_worker()
+    expect becomes_true(20s, () => has_begun("load d1 AL8"))
+    if is_down {
+      for job in ["load d1 AL8", "unload d1"] { Hardware.break_job(job, 75) }
+    }
+
+    first.signal(:term)
+    expect first.wait_for_exit(20s) == if is_down { 1 } else { 0 }
+
+    Hardware.break_job("unload d1", 1)
+    _second = start_worker()
+    expect becomes_true(30s, () => has_landed("AL8.2"))
+  })
+}
+
 test "a library that's down fails no request" with scenarios {
   with_library(() => {
     Hardware.break_job("load d2 BL7", 75)

@@ -53,6 +53,20 @@ pub fn Scheduler.new(setups: [Setup], rules: Policy, space: FileSize) -> Schedul
   Scheduler { policy: rules, space, landed: space, drives: setups.map(setup => Drive { setup }) }
 }
 
+// Keeps a cartridge that an earlier run left in the drive from the others, until it has come out.
+// If two drives are said to have it, the first is believed.
+pub fn Scheduler.remember_tape(edit self, index: Size, cartridge: Label) {
+  require index < @drives.size and @drives[index].state == :to_unload(none)
+  claim any drive in @drives { tape_in(drive) == cartridge }
+  claim identical(self, Scheduler { ..old self, drives: @drives }) and @is_set_up_as(old self)
+  claim every i in 0..@drives.size {
+    @drives[i] == (old @drives)[i] or (i == index and @drives[i].state == :to_unload(cartridge))
+  }
+
+  if @drives.any(drive => drive.state.cartridge() == cartridge) { return }
+  @drives[index].state = :to_unload(cartridge)
+}
+
 pub table Refusal | message: Str {
   no_drive        | "no drive can read it"
   too_large       | "the file is larger than all of the disk space"

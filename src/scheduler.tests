@@ -239,7 +239,16 @@ test "a stuck cartridge isn't sent to another drive until it's out" {
   expect story.done("d1") == "d2 load AL8"
 }
 
-test "a cartridge that was left in a stuck drive isn't reported for not loading elsewhere" {
+test "a cartridge that two drives are said to have is kept for the first" {
+  var story = Story(["d1=L8", "d2=L8"])
+  story.plan = Scheduler.new(story.plan.drives.map(drive => drive.setup), usual, 100)  // A restart.
+  for index in 0..2 { story.plan.remember_tape(index, "AL8") }
+  expect story.ask(["AL8 1 1"]) == "d1 unload"
+  expect story.fault("d1") == "d2 unload" and story.done("d2") == ""
+  expect story.wait(1m) == "d1 unload" and story.done("d1") == "d1 load AL8"
+}
+
+test "an unknown cartridge in a stuck drive isn't reported for not loading elsewhere" {
   var story = Story(["d1=L8", "d2=L8"])
   story.plan = Scheduler.new(story.plan.drives.map(drive => drive.setup), usual, 100)  // A restart.
   expect story.leave_on_disk(0) == "d1 unload"

@@ -1,16 +1,17 @@
-// The folder that physicists and the worker share. Each file in it is named after its request.
+// The folder that physicists and the worker share. A request's files all have its name.
 //
 //   waiting/  a record of each unread request
 //   partial/  the files that are being read
 //   files/    the files that have landed
 //   failed/   a report on each request that was given up
+//   drives/   for each drive that may hold a cartridge, a note of its label
 //
 // A record is removed last, so a crash at any point leaves the request on record or finished. Only
 // the worker touches a report, so one that has a record beside it is about an earlier request.
 import io
 import json
 import system
-import ./requests { FileSize, Request }
+import ./requests { FileSize, Label, Request }
 
 pub type Spool { top: Path }
 
@@ -28,6 +29,7 @@ fn Spool.record_path(self, name: Str) -> Path { "{@top}/waiting/{name}" }
 fn Spool.partial_path(self, name: Str) -> Path { "{@top}/partial/{name}" }
 fn Spool.file_path(self, name: Str) -> Path { "{@top}/files/{name}" }
 fn Spool.report_path(self, name: Str) -> Path { "{@top}/failed/{name}" }
+fn Spool.note_path(self, drive: Str) -> Path { "{@top}/drives/{drive}" }
 
 spec fn Spool.belongs_to(self, path: Path, request: Request) -> Bool {
   path == @record_path(request.name()) or path == @report_path(request.name())
@@ -60,6 +62,7 @@ pub fn Spool.take_over(self) -> io.Lock {
   lock = io.lock("{@top}/lock", 0s)
   io.remove_tree(@partial_folder())
   io.make_folders(@partial_folder())
+  io.make_folders("{@top}/drives")
   lock
 }
 
@@ -185,4 +188,23 @@ pub fn Spool.report(self, request: Request, conclusion: Str) {
 
   io.save(@report_path(request.name()), "{text}{conclusion}\n")
   io.remove(@record_path(request.name()))
+}
+
+// Lets a later run know where the cartridge is, in case the drive then won't unload.
+pub fn Spool.note_tape(self, drive: Str, cartridge: Label) {
+  claim if succeeds { io.save(path: @note_path(drive)) returned _ }
+
+  io.save(@note_path(drive), cartridge)
+}
+
+pub fn Spool.forget_tape(self, drive: Str) {
+  claim before io.remove(path, _) { path == @note_path(drive) }
+
+  io.remove(@note_path(drive))
+}
+
+// A note that's damaged is as good as none, since every drive is unloaded at the start anyway.
+pub fn Spool.tape_left_in(self, drive: Str) -> Label? {
+  note = io.read(@note_path(drive)) catch io.Error { reason: :missing, .. } { return none }
+  Label.of(try note.utf8())
 }

@@ -7,7 +7,7 @@ import system
 import tasks
 import ./drives { Setup }
 import ./library { Library }
-import ./requests { Request }
+import ./requests { Label, Request }
 import ./scheduler { Action, Job, Outcome, Scheduler, Verdict }
 import ./spool { Spool }
 
@@ -65,6 +65,9 @@ pub fn run(
 
 fn perform(records: Spool, robot: Library, drive: Setup, action: Action) -> Outcome {
   claim before Library.read(_, _, wanted, _) { Spool.reserve(request: wanted) returned _ }
+  claim before Library.load(_, name, label) {
+    Spool.note_tape(drive: name, cartridge: label) returned _
+  }
 
   // A read or an unload is done only if the library said so.
   claim if action is :read(wanted) and result is :done {
@@ -76,12 +79,31 @@ fn perform(records: Spool, robot: Library, drive: Setup, action: Action) -> Outc
   }
 
   match action {
-    :load(cartridge) => robot.load(drive.name, cartridge)
-    :unload => robot.unload(drive.name)
-    :read(request) => read_to_disk(records, robot, drive, request) catch e {
-      :unavailable("the disk failed: {e.unquoted()}")
-    }
+    :load(cartridge) => load(records, robot, drive, cartridge)
+    :unload => unload(records, robot, drive)
+    :read(request) => read_to_disk(records, robot, drive, request)
+  } catch e {
+    :unavailable("the disk failed: {e.unquoted()}")
   }
+}
+
+fn load(records: Spool, robot: Library, drive: Setup, cartridge: Label) -> Outcome {
+  records.note_tape(drive.name, cartridge)
+  outcome = robot.load(drive.name, cartridge)
+  if outcome is :unavailable(_) { forget_tape(records, drive) }
+  outcome
+}
+
+fn unload(records: Spool, robot: Library, drive: Setup) -> Outcome {
+  outcome = robot.unload(drive.name)
+  if outcome is :done { forget_tape(records, drive) }
+  outcome
+}
+
+// A failing disk mustn't make an empty drive look stuck. A note that's left behind only makes its
+// cartridge wait for this drive's first unload of the next run.
+fn forget_tape(records: Spool, drive: Setup) {
+  records.forget_tape(drive.name) catch e { log("{drive.name}: its note stays: {e.unquoted()}") }
 }
 
 fn read_to_disk(records: Spool, robot: Library, drive: Setup, request: Request) -> Outcome {
