@@ -122,6 +122,16 @@ test "an overdue cartridge gets the next free drive, which waits for the arm to 
   expect story.done("d1") == "d1 load LATEL8"
 }
 
+test "a free drive waits for an overdue cartridge that's on its way out of another" {
+  var story = Story(["d1=L8", "d2=L8"])
+  _ = story.ask(["AL8 1 1", "BL8 1 1"])
+  expect story.done("d1") == "d1 read AL8.1, d2 load BL8"
+  expect story.done("d2") == "d2 read BL8.1" and story.done("d2") == ""
+  expect story.wait(2h) == "" and story.fault("d1") == "d1 unload"
+  expect story.ask(["BL8 2 1"]) == ""
+  expect story.done("d1") == "d2 unload" and story.done("d2") == "d2 load AL8"
+}
+
 test "a read waits until the whole file fits, beside what has landed and what's being read" {
   var story = Story(["d1=L8", "d2=L8"])
   _ = story.ask(["AL8 1 60", "BL8 1 41"])
