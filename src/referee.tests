@@ -51,11 +51,15 @@ fn Referee.is_on_shelf(self, cartridge: Label) -> Bool {
   @bays.all(bay => bay.cartridge != cartridge)
 }
 
-// The requests that nothing stops the drive from fetching.
+fn Referee.is_coming_out(self, cartridge: Label) -> Bool {
+  @bays.any(bay => bay.cartridge == cartridge and bay.job == :unload)
+}
+
+// The requests that nothing stops the drive from fetching, once the arm is free.
 fn Referee.on_offer(self, drive: Size) -> List<Request> {
   @wanted.map(each => each.request).filter(request => {
     fits(drive, request.cartridge)
-      and @is_on_shelf(request.cartridge)
+      and (@is_on_shelf(request.cartridge) or @is_coming_out(request.cartridge))
       and not @wanted.any(other => {
         other.request.cartridge == request.cartridge
           and other.request.asked_at <= request.asked_at

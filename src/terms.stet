@@ -161,8 +161,13 @@ spec fn Scheduler.is_up_to_date(self, now: Moment) -> Bool {
   @has_ended_rests(now) and every drive in @drives { @has_way_on(drive) }
 }
 
-// The request's cartridge is in no other drive, and this one could read the request, and all the
-// older ones there.
+// The cartridge is in the drive or on its way in, and isn't due to come out.
+spec fn keeps_tape(drive: Drive, cartridge: Label) -> Bool {
+  tape_in(drive) == cartridge and drive.state is not :to_unload(_) | :unloading(_)
+}
+
+// No other drive is keeping the request's cartridge, and this one could read the request, and all
+// the older ones there.
 spec fn Scheduler.suits(self, index: Int, request: Request) -> Bool {
   0 <= index < @drives.size
     and @waiting.holds(request)
@@ -173,7 +178,7 @@ spec fn Scheduler.suits(self, index: Int, request: Request) -> Bool {
         may_try(@drives[index].setup, other)
       }
     }
-    and every i in 0..@drives.size { i == index or tape_in(@drives[i]) != request.cartridge }
+    and every i in 0..@drives.size { i == index or not keeps_tape(@drives[i], request.cartridge) }
 }
 
 spec fn Scheduler.could_take(self, index: Int, request: Request) -> Bool {
