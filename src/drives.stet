@@ -68,6 +68,8 @@ pub fn State.cartridge(self) -> Label? {
   }
 }
 
+pub fn State.is_giving_up_tape(self) -> Bool { self is :to_unload(_) | :unloading(_) }
+
 // A drive holds disk space for the whole of the file that it's reading.
 pub fn State.reserved(self) -> FileSize {
   if self is :reading(request) { request.size } else { 0 }

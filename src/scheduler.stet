@@ -457,11 +457,7 @@ fn Scheduler.start_read(edit self, now: Moment) -> Job? {
 
 // These come before any load, since the cartridge that comes out may be the next one wanted.
 fn Scheduler.start_unload(edit self) -> Job? {
-  claim if result is none { identical(self, old self) }
-  claim if result is none and @is_arm_idle() {
-    every drive in @drives { drive.state is not :to_unload(_) }
-  }
-
+  claim if result is none { identical(self, old self) and @has_put_unloads_first() }
   claim @has_only_begun(old self, result) and @has_kept_passes(old self)
 
   if not @is_arm_free() { return none }
@@ -483,8 +479,14 @@ fn Scheduler.offer(self, index: Size, cartridge: Label) -> Offer? {
   if not drive.is_free() { return none }
   if not drive.setup.is_compatible(cartridge) { return none }
 
+  // One that's coming out of another drive is worth waiting for. Unloads get the arm first, so it's
+  // on its shelf by the time that this offer can start.
   is_own = drive.state.cartridge() == cartridge
-  if not is_own and @drives.any(other => other.state.cartridge() == cartridge) { return none }
+  is_kept = @drives.any(other => {
+    other.state.cartridge() == cartridge and not other.state.is_giving_up_tape()
+  })
+
+  if is_kept and not is_own { return none }
 
   // A drive that took it just for newer requests could keep it from the one that the oldest needs.
   demand = try @demand(cartridge)
@@ -545,7 +547,7 @@ fn Scheduler.best_offer(self, now: Moment) -> Offer? {
 // Returns the arm's job, if the offer needs one. A change only unloads the drive. What goes in is
 // chosen afresh once it's empty, since by then another cartridge may be overdue.
 fn Scheduler.accept(edit self, offer: Offer, now: ProofOnly<Moment>) -> Job? {
-  proved require @is_up_to_date(now) and @may_accept(offer, now)
+  proved require @is_up_to_date(now) and @has_put_unloads_first() and @may_accept(offer, now)
   claim @has_only_begun(old self, result) and @has_kept_passes(old self)
   claim if result is some(job) { job.drive == offer.drive }
   claim if result is some(Job { action: :load(loaded), .. }) {

@@ -54,6 +54,10 @@ spec fn Scheduler.is_arm_idle(self) -> Bool {
   every drive in @drives { not has_arm(drive) }
 }
 
+spec fn Scheduler.has_put_unloads_first(self) -> Bool {
+  not @is_arm_idle() or every drive in @drives { drive.state is not :to_unload(_) }
+}
+
 spec fn Scheduler.is_set_up_as(self, before: Scheduler) -> Bool {
   @policy == before.policy
     and @space == before.space
@@ -216,7 +220,7 @@ spec fn Scheduler.is_possible(self, offer: Offer) -> Bool {
     and is_available(@drives[offer.drive])
     and @waiting.holds(offer.demand.oldest)
     and may_try(@drives[offer.drive].setup, offer.demand.oldest)
-    and every i in 0..@drives.size { i == offer.drive or tape_in(@drives[i]) != cartridge }
+    and every i in 0..@drives.size { i == offer.drive or not keeps_tape(@drives[i], cartridge) }
     and match offer.approach {
       :carry_on | :rewind =>
         @drives[offer.drive].state is :idle(mount) and mount.cartridge == cartridge
