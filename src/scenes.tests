@@ -427,6 +427,16 @@ test "no read starts if the disk itself is full" with scenarios {
   })
 }
 
+test "a file that's larger than the file system allows is reported" with scenarios {
+  with_library(() => {
+    scenarios.main_host().edit_disk(disk => { disk.max_file_size = 5000 })
+    _ = run_command("ask spool", input: "AL8 1 5001")
+    _worker = start_worker(space: 10_000)
+    expect becomes_true(1m, () => report_on("AL8.1") is not none)
+    expect (report_on("AL8.1") else "").contains("the disk can't hold a file that large")
+  })
+}
+
 test "a worker that can't land a file empties the drives, and keeps the request" with scenarios {
   with_library(() => {
     ask_for(["AL8.1"])
