@@ -437,6 +437,25 @@ test "a file that's larger than the file system allows is reported" with scenari
   })
 }
 
+test "a request that can never be served holds up no others, even when overdue" with scenarios {
+  set_time_limit(120s)
+  with_library(() => {
+    scenarios.main_host().edit_disk(disk => { disk.max_file_size = 5000 })
+    for drive in ["d1", "d2"] {
+      for job in ["load {drive} GONEL8", "read {drive} AL8 0"] { Hardware.break_job(job, 1) }
+    }
+
+    wrong_sizes: List<Text> = [0, 9, 11, 5000, 5001, 10_001].map(size => "AL8 1 {size}")
+    hopeless = each(wrong_sizes + ["AL8 0 10", "AL9 1 10", "GONEL8 1 10"])
+    name = run_command("ask spool", input: hopeless).stdout.trim()
+    wait(2s)
+    ask_for(["AL8.2", "BL8.1"])
+    worker = start_command("{work} --space 10000 --overdue 1s --until-done")
+    expect worker.wait_for_exit(1m) == 0 and report_on(name) is not none
+    expect has_landed("AL8.2") and has_landed("BL8.1")
+  })
+}
+
 test "a worker that can't land a file empties the drives, and keeps the request" with scenarios {
   with_library(() => {
     ask_for(["AL8.1"])
