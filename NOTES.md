@@ -39,7 +39,8 @@
   there while the request waits, which is never replaced.
 - A reported file can be asked for again. The old report stays until the new request ends.
 - A request that no drive can read, or that's larger than `--space`, is reported at once.
-- A read fails if it gives too many or too few bytes, or runs past `--read-timeout`.
+- A read fails if it gives too many or too few bytes, runs past `--read-timeout`, or is of a file
+  that's over the file system's limit for one file.
 - A request is reported after two failed reads, or once every compatible drive has failed at it. If
   a first failed read would end it, its earlier failed loads are forgotten, and those drives retry.
 - A failed load counts against that drive for all of the cartridge's requests, but not as a read.

@@ -81,7 +81,11 @@ fn perform(records: Spool, robot: Library, drive: Setup, action: Action) -> Outc
   match action {
     :load(cartridge) => load(records, robot, drive, cartridge)
     :unload => unload(records, robot, drive)
-    :read(request) => read_to_disk(records, robot, drive, request)
+    :read(request) => read_to_disk(
+      records, robot, drive, request,
+    ) catch io.Error { reason: :too_large, .. } {
+      :failed("the disk can't hold a file that large")  // Waiting wouldn't change that.
+    }
   } catch e {
     :unavailable("the disk failed: {e.unquoted()}")
   }
