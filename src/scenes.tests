@@ -171,6 +171,18 @@ test "a drain at any moment empties the drives, and leaves the unread on record"
   })
 }
 
+test "a signal that comes while a file is landing starts no other read" with scenarios {
+  with_library(() => {
+    ask_for(["AL8.1", "AL8.2"])
+    worker = start_worker()
+    expect becomes_true(20s, () => has_begun("read d1 AL8 1"))
+    scenarios.set_disk_fault(:slow(2s))
+    expect becomes_true(20s, () => has_landed("AL8.1"))
+    worker.signal(:term)
+    expect worker.wait_for_exit(1m) == 0 and reads() == ["read d1 AL8 1"]
+  })
+}
+
 test "a drive gives up its tape once --overdue has passed, whatever a change costs" with scenarios {
   with_library(() => {
     _worker = start_command(
