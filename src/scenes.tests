@@ -183,6 +183,25 @@ test "a signal that comes while a file is landing starts no other read" with sce
   })
 }
 
+fn loads_and_reads_logged(worker: HostProcess) -> Int {
+  worker.stderr().lines().count(line => line.words().list() is [_, "load" | "read", _])
+}
+
+test "whatever a slow disk has the worker doing, a signal is heeded first" with scenarios {
+  set_time_limit(120s)
+  with_library(() => {
+    Hardware.break_job("read d1 AL8 2", 1)
+    ask_for(["AL8.1", "AL8.2", "AL8.3", "AL9.1", "BL7.1", "BL7.2"])
+    worker = start_worker()
+    wait(100ms)
+    scenarios.set_disk_fault(:slow(700ms))
+    wait(1500ms * each(0..20))
+    chosen = loads_and_reads_logged(worker)
+    worker.signal(:term)
+    expect worker.wait_for_exit(1m) == 0 and loads_and_reads_logged(worker) == chosen
+  })
+}
+
 test "a drive gives up its tape once --overdue has passed, whatever a change costs" with scenarios {
   with_library(() => {
     _worker = start_command(
