@@ -133,6 +133,8 @@ fn Worker.coordinate(edit self, signals: sockets.SignalQueue) {
       @scan() catch e { @stop_for(e) }
     }
 
+    // A scan or a save can be slow, and a read that began now would prolong the drain.
+    if signals.next(wait: 0s) is not none { @drain() }
     @start_jobs()
     if @plan.is_drained() { return }
 
