@@ -53,6 +53,24 @@ test "a folder that's renamed while the files are counted isn't taken for freed 
   expect counted == 5
 }
 
+test "a folder that's replaced by a link while the files are counted doesn't fail the count" {
+  records = spool_with_request()
+  io.make_folders("spool/files/mine")
+  io.save("spool/files/AL8.1", "12345")
+  (counted, _) = simulate(
+    only: [],
+    () => tasks.all(
+      () => records.landed_bytes(expected: 0),
+      () => {
+        _ = tasks.yield_now()
+        io.rename("spool/files/mine", "home", durable: false)
+        file_details.make_symlink("../../home", "spool/files/mine")
+      },
+    ),
+  )
+  expect counted >= 5
+}
+
 test "a folder that can't be looked into isn't taken to be empty" {
   records = spool_with_request()
   io.make_folders("spool/files/mine")
