@@ -71,6 +71,41 @@ test "a folder that's replaced by a link while the files are counted doesn't fai
   expect counted >= 5
 }
 
+type Replacement = nothing | file | folder | link_out | link_in | link_to_itself
+
+fn replace_my_folder(replacement: Replacement) {
+  at: Path = "spool/files/mine"
+  io.rename(at, "home", durable: false)
+  match replacement {
+    :nothing => {}
+    :file => io.save(at, "", durable: false)
+    :folder => io.make_folders(at, durable: false)
+    :link_out => file_details.make_symlink("../../home", at)
+    :link_in => file_details.make_symlink("stays", at)
+    :link_to_itself => file_details.make_symlink("mine", at)
+  }
+}
+
+test "whatever takes a folder's place, at any point in a count, the rest is counted" {
+  records = spool_with_request()
+  io.make_folders("spool/files/mine/2019/june")
+  io.make_folders("spool/files/stays")
+  io.save("spool/files/stays/AL8.1", "x".repeat(1000))
+  replacement = each(Replacement.all)
+  turns = each(0..8)
+  (counted, _) = simulate(
+    only: [],
+    () => tasks.all(
+      () => records.landed_bytes(expected: 0),
+      () => {
+        for _ in 0..turns { _ = tasks.yield_now() }
+        replace_my_folder(replacement)
+      },
+    ),
+  )
+  expect 1000 <= counted <= 1000 + "../../home".size
+}
+
 test "a folder that can't be looked into isn't taken to be empty" {
   records = spool_with_request()
   io.make_folders("spool/files/mine")
