@@ -109,7 +109,12 @@ pub fn Spool.landed_bytes(self, expected: i128) -> i128 {
 // Counts all that's under files/, since people may sort their files into folders there. It fails if
 // it can't look into one of those.
 fn Spool.count_files(self) -> i128 {
-  entries = io.walk("{@top}/files", enter: _ => true)
+  files = io.Folder.open_to_read("{@top}/files")
+  entries = files.walk(enter: _ => true, on_failure: (_, failure) => {
+    // A folder that has just been replaced is as gone as one that has been removed.
+    if failure.reason is not :not_folder | :link { fail failure }
+  })
+
   entries.sum(entry => if entry.stat.kind is :folder { 0 } else { i128(entry.stat.size) })
 }
 
