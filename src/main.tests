@@ -49,6 +49,15 @@ test "a request whose record is damaged isn't said to be on record" with scenari
   })
 }
 
+test "a record of another file isn't taken for the request's" with scenarios {
+  with_tool(() => {
+    _ = ask_for("AL8 8 100")
+    io.copy_file("spool/waiting/AL8.8", "spool/waiting/AL8.7")
+    result = ask_for("AL8 7 100")
+    expect result.exit_code == 1 and result.stdout == ""
+  })
+}
+
 test "of two people who give different sizes at once, just one is accepted" with scenarios {
   with_tool(() => {
     results = simulate(only: [], () => tasks.map_index(2, size => ask_for("AL8 7 {size}")))
