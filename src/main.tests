@@ -1,4 +1,5 @@
 // These tests run the real main on a simulated machine.
+import file_details
 import tasks
 import server/scenarios { CommandResult, power_loss, read_file, run_command, write_file }
 
@@ -55,6 +56,30 @@ test "a record of another file isn't taken for the request's" with scenarios {
     io.copy_file("spool/waiting/AL8.8", "spool/waiting/AL8.7")
     result = ask_for("AL8 7 100")
     expect result.exit_code == 1 and result.stdout == ""
+  })
+}
+
+type BadRecord = folder | pipe | private | junk | of_another_file | link_to_nothing | link_to_itself
+
+test "any record that the worker would skip is refused, and the next line is taken" with scenarios {
+  with_tool(() => {
+    at: Path = "spool/waiting/AL8.7"
+    _ = ask_for("AL8 8 100")
+    match each(BadRecord.all) {
+      :folder => io.make_folders(at)
+      :pipe => file_details.make_pipe(at, 0o644)
+      :private => {
+        _ = ask_for("AL8 7 100")
+        file_details.chmod(at, 0)
+      }
+      :junk => io.save(at, "junk")
+      :of_another_file => io.copy_file("spool/waiting/AL8.8", at)
+      :link_to_nothing => file_details.make_symlink("nothing", at)
+      :link_to_itself => file_details.make_symlink("AL8.7", at)
+    }
+
+    result = ask_for("AL8 7 100\nAL8 9 1")
+    expect result.exit_code == 1 and result.stdout == "AL8.9\n"
   })
 }
 
