@@ -57,6 +57,7 @@
 - Every start unloads all the drives first, and reads again any file that hadn't landed.
 - New requests and freed space are noticed within about a second, or later if the folders are huge.
 - A record that can't be read is logged and left in waiting/, and `--until-done` then exits with 1.
+  Asking for its file is refused until it's removed.
 - To withdraw a request, stop the worker and remove its record.
 - If the worker can't list the folders or save a result, it drains and exits with 1. That includes a
   folder that someone made under files/, since the space that it takes is then unknown.

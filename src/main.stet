@@ -1,7 +1,6 @@
 // The command line. README.md describes the commands.
 import cli
 import io
-import json
 import settings
 import sockets
 import ./drives { Setup }
@@ -99,7 +98,7 @@ fn submit_line(records: Spool, line: [u8]) -> LogLine? {
   records.submit(request) catch e {
     match e {
       spool.OtherSize(other) => return "that file is already waiting, with a size of {other.size}"
-      json.Error(_) => return "that file already has a record, which is damaged"
+      spool.UnreadableRecord(_) => return "that file already has a record, which can't be read"
       io.Error(failure) => fail failure
     }
   }

@@ -45,7 +45,7 @@ test "a request whose record is damaged isn't said to be on record" with scenari
     write_file("spool/waiting/AL8.7", "junk")
     expect ask_for("AL8 7 100") == CommandResult {
       exit_code: 1,
-      stderr: "recall: line 1: that file already has a record, which is damaged\n",
+      stderr: "recall: line 1: that file already has a record, which can't be read\n",
     }
   })
 }

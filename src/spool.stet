@@ -18,6 +18,9 @@ pub type Spool { top: Path }
 // The same position is already being recalled, and the two requests disagree about the file.
 pub data OtherSize { size: FileSize }
 
+// The file already has a record, which the worker would skip.
+pub data UnreadableRecord {}
+
 // Creates the folders that are missing.
 pub fn Spool.open(top: Path) -> Spool {
   for folder in ["waiting", "files", "failed"] { io.make_folders("{top}/{folder}") }
@@ -41,9 +44,15 @@ pub fn Spool.submit(self, request: Request) {
   path = @record_path(request.name())
   loop {
     io.save_new(path, json.encode(request)) catch io.Error { reason: :exists, .. } {
-      // If the earlier request has just been finished, this one starts afresh.
-      saved = io.read(path) catch io.Error { reason: :missing, .. } { continue }
-      earlier = json.decode_saved<Request>(saved)
+      earlier = @read_record(request.name()) catch e {
+        // If the earlier request has just been finished, this one starts afresh.
+        if e is io.Error { reason: :missing, .. } and io.stat_no_follow(path)?.kind != :link {
+          continue
+        }
+
+        fail UnreadableRecord {}
+      }
+
       if earlier.size != request.size { fail OtherSize { size: earlier.size } }
 
       // Whoever saved it may have been killed before its name was durable.
