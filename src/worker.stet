@@ -81,13 +81,14 @@ fn perform(records: Spool, robot: Library, drive: Setup, action: Action) -> Outc
   match action {
     :load(cartridge) => load(records, robot, drive, cartridge)
     :unload => unload(records, robot, drive)
-    :read(request) => read_to_disk(
-      records, robot, drive, request,
-    ) catch io.Error { reason: :too_large, .. } {
-      :failed("the disk can't hold a file that large")  // Waiting wouldn't change that.
-    }
+    :read(request) => read_to_disk(records, robot, drive, request)
   } catch e {
-    :unavailable("the disk failed: {e.unquoted()}")
+    // A disk may get more room, but its limit for one file stays.
+    if action is :read(_) and e.reason is :too_large {
+      :failed("the disk can't hold a file that large")
+    } else {
+      :unavailable("the disk failed: {e.unquoted()}")
+    }
   }
 }
 
