@@ -37,6 +37,8 @@ type TooLong {}
 
 // Copies the file from tape, and never writes past the request's size.
 pub fn Library.read(self, drive: Str, request: Request, into: io.File) -> Outcome {
+  claim if succeeds and result is :done { last outcome_of returned :done }
+
   command: Command =
     "{@program} read {any_argument(drive)} {any_argument(request.cartridge)} {request.position}"
   var written = 0
