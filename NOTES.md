@@ -1,6 +1,15 @@
 # Notes
 
 ## Open questions about the spec
+- **Should one person's folder be able to stop the worker?** A folder under files/ that it can't
+  read makes it drain and exit with 1, at every start, since the space in use is then unknown. It
+  could count that folder as empty, at the risk of going over `--space`.
+- **Should a mistyped option end requests?** A start with `--space 500` for `500G`, or without a
+  kind's only drive, reports every request that then can't be served, and each has to be asked for
+  again. They could stay on record, but then a request that's really hopeless would wait for ever.
+- **What if `--space` is more than the disk has?** A file that fits the one but not the other is put
+  off for as long as that lasts. It holds up the rest of its tape, and sends each drive that tries
+  it to rest. It could be reported, but a disk that's full for an hour would then end requests.
 - **How is the hardware reached?** The spec doesn't say. The worker runs a program that the
   operator names, once for each load, read and unload.
 - **How does a request name a file?** The spec has no catalog, so a request gives the cartridge,
@@ -9,12 +18,15 @@
   landed. Reads wait until someone moves files away or removes them.
 - **When is a cartridge overdue?** When its oldest request has waited for a time that the operator
   sets.
-- **Is a drive that has a cartridge in it free?** It's taken to be free once nothing lies ahead of
-  its head. An overdue cartridge doesn't interrupt a pass.
+- **Is a drive that has a cartridge in it free?** It's taken to be free once its pass has ended,
+  with nothing ahead of its head. An overdue cartridge doesn't interrupt a pass, even one that's
+  waiting for disk space.
 - **What if there's no other drive to try a failed read on?** If just one drive reads that kind of
   cartridge, the first failure is reported.
 - **Is a failed load a try on another drive?** It's taken to be one if it comes after the failed
-  read, or a cartridge that no longer loads would never be reported. One that came before isn't.
+  read, or a cartridge that no longer loads would never be reported. One that came before isn't. So
+  if the only other drive loads nothing, files are reported after one read. The alternative is to
+  keep them waiting until it's mended.
 - **What if a drive won't unload at the start?** The other drives go on, so that one dead drive
   doesn't stop the library. A cartridge that the worker left in it waits until it unloads, or until
   the worker is started without that drive. One that someone else put there is unknown, so another
@@ -54,11 +66,12 @@
 - A drive that's unavailable or won't unload rests for a minute, and twice as long each time after
   that, up to 30 minutes, until it reads a file. `--until-done` waits for it.
 - An idle drive keeps its cartridge until another needs the drive, or until a drain.
+- An idle drive's next pass has to reach its cartridge's oldest request. If that lies behind, newer
+  ones that lie ahead wait for the rewind too.
 - Every start unloads all the drives first, and reads again any file that hadn't landed.
 - New requests and freed space are noticed within about a second, or later if the folders are huge.
 - A record that can't be read is logged and left in waiting/, and `--until-done` then exits with 1.
   Asking for its file is refused until it's removed.
 - To withdraw a request, stop the worker and remove its record.
-- If the worker can't list the folders or save a result, it drains and exits with 1. That includes a
-  folder that someone made under files/, since the space that it takes is then unknown.
+- If the worker can't list the folders or save a result, it drains and exits with 1.
 - Only one worker can use a folder at a time.
