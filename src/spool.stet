@@ -130,7 +130,9 @@ fn Spool.count_files(self) -> i128 {
 // Whatever is already where the request's file would land. A link isn't followed, since it may lead
 // anywhere, even where the worker isn't allowed to look.
 pub fn Spool.occupant(self, request: Request) -> io.Stat? {
-  claim if succeeds { io.stat_no_follow(path: @file_path(request.name())) returned result }
+  claim if succeeds {
+    io.stat_no_follow(path: @file_path(request.name())) returned result
+  }
 
   io.stat_no_follow(@file_path(request.name()))
 }
