@@ -138,6 +138,15 @@ test "files that are sorted into a folder still take their space" with scenarios
   })
 }
 
+test "a private folder under files/ doesn't stop the worker" with scenarios {
+  with_library(() => {
+    write_file("spool/files/private/notes", "mine")
+    file_details.chmod("spool/files/private", each(0o000, 0o444))
+    ask_for(["AL8.1"])
+    expect finish_work() == 0 and has_landed("AL8.1")
+  })
+}
+
 test "a signal drains the worker, and the next run reads the rest" with scenarios {
   with_library(() => {
     ask_for(["AL8.1", "AL8.2"])
