@@ -147,6 +147,20 @@ test "a private folder under files/ doesn't stop the worker" with scenarios {
   })
 }
 
+test "whenever a folder is made private, and whatever its name, others' files land" with scenarios {
+  set_time_limit(120s)
+  with_library(() => {
+    folder: Path = "spool/files/{each("mine", "AL8.1", "two\nlines")}"
+    io.make_folders(folder)
+    io.save("{folder}/notes", "mine")
+    ask_for(["AL8.1", "AL8.2", "BL7.1"])
+    worker = start_command("{work} --space 1000 --until-done")
+    wait(500ms + 4s * each(0..4))
+    file_details.chmod(folder, 0)
+    expect worker.wait_for_exit(30s) == 0 and has_landed("AL8.2") and has_landed("BL7.1")
+  })
+}
+
 test "a signal drains the worker, and the next run reads the rest" with scenarios {
   with_library(() => {
     ask_for(["AL8.1", "AL8.2"])

@@ -106,12 +106,41 @@ test "whatever takes a folder's place, at any point in a count, the rest is coun
   expect 1000 <= counted <= 1000 + "../../home".size
 }
 
-test "a folder that can't be looked into isn't taken to be empty" {
+// Sizing up what's in a folder takes the rights to list it and to enter it.
+fn lets_worker_look(mode: Int) -> Bool { mode & 0o500 == 0o500 }
+
+test "whatever the modes below files/, just what can be looked at is counted" {
   records = spool_with_request()
-  io.make_folders("spool/files/mine")
-  io.save("spool/files/mine/AL8.1", "1")
-  file_details.chmod("spool/files/mine", 0)
+  io.make_folders("spool/files/mine/2019")
+  io.make_folders("spool/files/yours")
+  io.save("spool/files/AL8.1", "1")
+  io.save("spool/files/mine/AL8.2", "22")
+  io.save("spool/files/mine/2019/AL8.3", "4444")
+  io.save("spool/files/yours/AL8.4", "88888888")
+  outer = 0o111 * each(0..8)
+  inner = 0o111 * each(0..8)
+  file_details.chmod("spool/files/AL8.1", 0)  // A file's size is known without opening it.
+  file_details.chmod("spool/files/mine/2019", inner)
+  file_details.chmod("spool/files/mine", outer)
+
+  mine = if not lets_worker_look(outer) { 0 } else if not lets_worker_look(inner) { 2 } else { 6 }
+  expect records.landed_bytes(expected: each(0, 99)) == 1 + mine + 8
+}
+
+test "files/ itself isn't taken to be empty if it can't be looked into" {
+  records = spool_with_request()
+  io.save("spool/files/AL8.1", "1")
+  file_details.chmod("spool/files", each(0o000, 0o111, 0o333, 0o444, 0o666))
   expect records.landed_bytes(expected: 0) fails io.Error { reason: :denied, .. }
+}
+
+test "a failing disk fails a count, and never makes it too low" {
+  records = spool_with_request()
+  io.make_folders("spool/files/mine/2019")
+  io.save("spool/files/mine/2019/AL8.1", "12345")
+  Fs.failing_calls = [each(0..20)]
+  counted = records.landed_bytes(expected: 0) catch _ { return }
+  expect counted == 5
 }
 
 test "a new worker clears away unfinished reads, and keeps their records" {
