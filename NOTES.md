@@ -1,9 +1,6 @@
 # Notes
 
 ## Open questions about the spec
-- **Should one person's folder be able to stop the worker?** A folder under files/ that it can't
-  read makes it drain and exit with 1, at every start, since the space in use is then unknown. It
-  could count that folder as empty, at the risk of going over `--space`.
 - **Should a mistyped option end requests?** A start with `--space 500` for `500G`, or without a
   kind's only drive, reports every request that then can't be served, and each has to be asked for
   again. They could stay on record, but then a request that's really hopeless would wait for ever.
@@ -41,6 +38,7 @@
 5. A failed read is tried on another drive before it's reported.
 6. The arm makes one move at a time, and a cartridge is never sent to two drives.
 7. A drive reads in position order, and picks up new requests that lie ahead of it.
+8. Nobody's private folder under files/ stops other people's reads.
 
 ## Other rules that a user would notice
 - A label is 1 to 32 capitals and digits. A drive's name has letters, digits and underscores.
@@ -73,5 +71,9 @@
 - A record that can't be read is logged and left in waiting/, and `--until-done` then exits with 1.
   Asking for its file is refused until it's removed.
 - To withdraw a request, stop the worker and remove its record.
-- If the worker can't list the folders or save a result, it drains and exits with 1.
+- A folder below files/ that the worker isn't allowed to look into counts as empty until it's allowed
+  in again, and doesn't change the exit code. It's logged once, and again only if it was open or
+  gone in between.
+- If the worker can't list waiting/ or files/ itself, can't count the files for any other reason, or
+  can't save a result, it drains and exits with 1.
 - Only one worker can use a folder at a time.

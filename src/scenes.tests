@@ -161,6 +161,28 @@ test "whenever a folder is made private, and whatever its name, others' files la
   })
 }
 
+test "a private folder is logged once, and counts again when it's opened" with scenarios {
+  with_library(() => {
+    folder: Path = "spool/files/mine/2019"
+    write_file("spool/files/mine/2019/old", "x".repeat(1000))
+    file_details.chmod(folder, each(0o000, 0o444))
+    ask_for(["AL8.1"])
+    worker = start_worker(space: 1000)
+    expect becomes_true(20s, () => has_landed("AL8.1"))
+
+    file_details.chmod(folder, 0o755)
+    wait(2s)
+    ask_for(["AL8.2"])
+    wait(20s)
+    expect reads().size == 1 and worker.stderr().count("spool/files/mine/2019") == 1
+
+    file_details.chmod(folder, 0)
+    expect becomes_true(20s, () => has_landed("AL8.2"))
+    worker.signal(:term)
+    expect worker.wait_for_exit(20s) == 0 and worker.stderr().count("spool/files/mine/2019") == 2
+  })
+}
+
 test "a signal drains the worker, and the next run reads the rest" with scenarios {
   with_library(() => {
     ask_for(["AL8.1", "AL8.2"])

@@ -100,31 +100,42 @@ pub fn Spool.update_record(self, request: Request) {
   io.save(@record_path(request.name()), json.encode(request))
 }
 
-// What the landed files take. A count can miss what's being moved from one folder to another, so
-// space is only taken to have been freed if a second count agrees.
-pub fn Spool.landed_bytes(self, expected: i128) -> i128 {
+// What the landed files take, apart from those in the folders that the worker may not look into.
+pub data Usage { bytes: i128, private_folders: Set<Text> }
+
+// A count can miss what's being moved from one folder to another, so space is only taken to have
+// been freed if a second count agrees.
+pub fn Spool.usage(self, expected: i128) -> Usage {
   claim if succeeds {
-    every Spool.count_files(_) returned counted { counted <= result }
+    every Spool.count_files(_) returned counted { counted.bytes <= result.bytes }
   }
 
   claim if succeeds {
-    Spool.count_files.calls.size >= if result < expected { 2 } else { 1 }
+    Spool.count_files.calls.size >= if result.bytes < expected { 2 } else { 1 }
   }
 
   first = @count_files()
-  if first >= expected { first } else { max(first, @count_files()) }
+  if first.bytes >= expected { return first }
+
+  second = @count_files()
+  if second.bytes > first.bytes { second } else { first }
 }
 
-// Counts all that's under files/, since people may sort their files into folders there. It fails if
-// it can't look into one of those.
-fn Spool.count_files(self) -> i128 {
+// Counts all that's under files/, since people may sort their files into folders there.
+fn Spool.count_files(self) -> Usage {
   files = io.Folder.open_to_read("{@top}/files")
-  entries = files.walk(enter: _ => true, on_failure: (_, failure) => {
-    // A folder that has just been replaced is as gone as one that has been removed.
-    if failure.reason is not :not_folder | :link { fail failure }
+  var private_folders = Set<Text>()
+  entries = files.walk(enter: _ => true, on_failure: (folder, failure) => {
+    match failure.reason {
+      :denied => private_folders.add(files.name_of(folder))
+      // A folder that has just been replaced is as gone as one that has been removed.
+      :not_folder | :link => {}
+      else => fail failure
+    }
   })
 
-  entries.sum(entry => if entry.stat.kind is :folder { 0 } else { i128(entry.stat.size) })
+  bytes = entries.sum(entry => if entry.stat.kind is :folder { 0 } else { i128(entry.stat.size) })
+  Usage { bytes, private_folders }
 }
 
 // Whatever is already where the request's file would land. A link isn't followed, since it may lead

@@ -20,7 +20,7 @@ test "a file takes its whole size from the start, but is only seen once it has l
   expect file.size() == 5 and records.occupant(asked) is none
   file.write_at(0, "hello")
   expect records.land(asked)
-  expect io.read_text("spool/files/AL8.7") == "hello" and records.landed_bytes(expected: 0) == 5
+  expect io.read_text("spool/files/AL8.7") == "hello" and records.usage(expected: 0).bytes == 5
   expect records.waiting_names().is_empty()
 }
 
@@ -28,12 +28,12 @@ test "files count wherever they are under files/, and folders themselves take no
   records = spool_with_request()
   io.make_folders("spool/files/mine/2019")
   io.make_folders("spool/files/unused")
-  expect records.landed_bytes(expected: 0) == 0
+  expect records.usage(expected: 0).bytes == 0
 
   io.save("spool/files/AL8.1", "1")
   io.save("spool/files/mine/.hidden", "22")
   io.save("spool/files/mine/2019/AL8.2", "4444")
-  expect records.landed_bytes(expected: each(0, 7, 99)) == 7
+  expect records.usage(expected: each(0, 7, 99)).bytes == 7
 }
 
 test "a folder that's renamed while the files are counted isn't taken for freed space" {
@@ -43,7 +43,7 @@ test "a folder that's renamed while the files are counted isn't taken for freed 
   (counted, _) = simulate(
     only: [],
     () => tasks.all(
-      () => records.landed_bytes(expected: 5),
+      () => records.usage(expected: 5).bytes,
       () => {
         _ = tasks.yield_now()
         io.rename("spool/files/mine", "spool/files/ours")
@@ -60,7 +60,7 @@ test "a folder that's replaced by a link while the files are counted doesn't fai
   (counted, _) = simulate(
     only: [],
     () => tasks.all(
-      () => records.landed_bytes(expected: 0),
+      () => records.usage(expected: 0).bytes,
       () => {
         _ = tasks.yield_now()
         io.rename("spool/files/mine", "home", durable: false)
@@ -96,7 +96,7 @@ test "whatever takes a folder's place, at any point in a count, the rest is coun
   (counted, _) = simulate(
     only: [],
     () => tasks.all(
-      () => records.landed_bytes(expected: 0),
+      () => records.usage(expected: 0).bytes,
       () => {
         for _ in 0..turns { _ = tasks.yield_now() }
         replace_my_folder(replacement)
@@ -124,14 +124,14 @@ test "whatever the modes below files/, just what can be looked at is counted" {
   file_details.chmod("spool/files/mine", outer)
 
   mine = if not lets_worker_look(outer) { 0 } else if not lets_worker_look(inner) { 2 } else { 6 }
-  expect records.landed_bytes(expected: each(0, 99)) == 1 + mine + 8
+  expect records.usage(expected: each(0, 99)).bytes == 1 + mine + 8
 }
 
 test "files/ itself isn't taken to be empty if it can't be looked into" {
   records = spool_with_request()
   io.save("spool/files/AL8.1", "1")
   file_details.chmod("spool/files", each(0o000, 0o111, 0o333, 0o444, 0o666))
-  expect records.landed_bytes(expected: 0) fails io.Error { reason: :denied, .. }
+  expect records.usage(expected: 0) fails io.Error { reason: :denied, .. }
 }
 
 test "a failing disk fails a count, and never makes it too low" {
@@ -139,7 +139,7 @@ test "a failing disk fails a count, and never makes it too low" {
   io.make_folders("spool/files/mine/2019")
   io.save("spool/files/mine/2019/AL8.1", "12345")
   Fs.failing_calls = [each(0..20)]
-  counted = records.landed_bytes(expected: 0) catch _ { return }
+  counted = records.usage(expected: 0).bytes catch _ { return }
   expect counted == 5
 }
 

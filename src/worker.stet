@@ -24,9 +24,10 @@ type Worker {
   plan: Scheduler,
   stops_when_done: Bool,
   next_scan: MonotonicTime,
-  admitted: Set<Text> = Set(),        // The names of the requests that the scheduler has.
-  unreadable: Set<Text> = Set(),      // The records that have been logged as unreadable.
-  short_of_space: Set<Text> = Set(),  // The reads that have been logged as waiting for space.
+  admitted: Set<Text> = Set(),         // The names of the requests that the scheduler has.
+  unreadable: Set<Text> = Set(),       // The records that have been logged as unreadable.
+  short_of_space: Set<Text> = Set(),   // The reads that have been logged as waiting for space.
+  private_folders: Set<Text> = Set(),  // The folders that have been logged as not counted.
   has_spool_failed: Bool = false,
 }
 
@@ -164,13 +165,17 @@ fn Worker.stop_for(edit self, failure: io.Error) {
 // Looks for new requests and freed space. It lists the folders, since a watch would miss what other
 // machines do to a shared one.
 fn Worker.scan(edit self) {
-  claim before Scheduler.set_landed(_, bytes) { Spool.landed_bytes returned bytes }
+  claim before Scheduler.set_landed(_, bytes) {
+    last Spool.usage returned counted and counted.bytes == bytes
+  }
 
   began = Clock.monotonic()
-  @plan.set_landed(@records.landed_bytes(expected: @plan.landed))
+  usage = @records.usage(expected: @plan.landed)
+  @plan.set_landed(usage.bytes)
   names = @records.waiting_names()
   listing_time = Clock.monotonic() - began
 
+  @note_private(usage.private_folders)
   if not @unreadable.is_empty() { @unreadable = @unreadable.intersection(Set.of(names)) }
   for name in names {
     if @admitted.has(name) { continue }
@@ -180,6 +185,14 @@ fn Worker.scan(edit self) {
 
   @next_scan = Clock.monotonic() + max(1s, listing_time * 10)
   if @stops_when_done and @plan.waiting.is_empty() { @drain() }
+}
+
+fn Worker.note_private(edit self, take folders: Set<Text>) {
+  for folder in folders.difference(@private_folders) {
+    Log.line("can't look into {folder}, so it counts as empty")
+  }
+
+  @private_folders = folders
 }
 
 fn Worker.admit(edit self, name: Str) {
