@@ -97,3 +97,73 @@ test "whatever fails, a request that ask has named is on record" with scenarios 
     expect result.stdout.lines().all(is_waiting)
   })
 }
+
+// With echo as the library, a read gives its own arguments as the file.
+fn echo() -> u8 {
+  words: List<Text> = Env.args().map(word => "{word}")
+  Console.print(words.join(" "))
+  0
+}
+
+fn with_echo(scene: fn()) {
+  scenarios.run(main, autostart: false, other_programs: _ => echo(), scene)
+}
+
+fn expect_run(options: Str, exit_code: Int, logged: Str) {
+  result = run_command(
+    "work spool --library echo --change-time 10ms --rewind-time 10ms --until-done {options}"
+  )
+
+  expect result.exit_code == exit_code and result.stdout == "" and result.stderr.count(logged) == 1
+}
+
+test "a start with too little space and a drive missing doesn't end the backlog" with scenarios {
+  with_echo(() => {
+    expect ask_for("AL8 10 15\nBL7 1 14\nAL8 1 14\n")
+      == CommandResult { stdout: "AL8.10\nBL7.1\nAL8.1\n" }
+    expect_run(
+      "--drive d1=L8 --space 14",
+      1,
+      "AL8.10 is held: the file is larger than all of the disk space",
+    )
+
+    expect ask_for("BL7 1 99\nAL8 10 15\n") == CommandResult {
+      exit_code: 1,
+      stdout: "AL8.10\n",
+      stderr: "recall: line 1: that file is already waiting, with a size of 14\n",
+    }
+
+    expect_run("--drive d1=L7,L8 --space 1G", 0, "BL7.1 has landed")
+    expect read_file("spool/files/AL8.10") == "read d1 AL8 10\n"
+  })
+}
+
+test "a retry outlasts a start without the drive that it's waiting for" with scenarios {
+  with_echo(() => {
+    write_file(
+      "spool/waiting/AL8.1",
+      `{"cartridge": "AL8", "position": 1, "size": 14, "asked_at": "2027-01-01T00:00:00Z", `
+        + `"failures": [{"drive": "d1", "step": "read", "reason": "media error"}]}`,
+    )
+
+    expect_run("--drive d1=L8 --space 1G", 1, "AL8.1 is held: no drive can read it")
+    expect_run("--drive d1=L8 --drive d2=L8 --space 1G", 0, "d2: read AL8.1")
+  })
+}
+
+test "a held request doesn't keep a newer one on its cartridge waiting" with scenarios {
+  with_echo(() => {
+    _ = ask_for("AL8 1 600")
+    scenarios.wait(24h)
+    _ = ask_for("AL8 2 14")
+    expect_run("--drive d1=L8 --space 14", 1, "AL8.2 has landed")
+  })
+}
+
+test "a request whose file has landed isn't held for want of a drive" with scenarios {
+  with_echo(() => {
+    _ = ask_for("BL7 1 6")
+    write_file("spool/files/BL7.1", "muons\n")
+    expect_run("--drive d1=L8 --space 1G", 0, "BL7.1 has already landed")
+  })
+}
