@@ -1,11 +1,13 @@
 // Runs the real main on a simulated machine, with a fake library as its program.
 import file_details
 import io
+import json
 import tasks
 import server/scenarios {
   HostProcess, becomes_true, read_file, remove_file, run_command, start_command, wait, write_file,
 }
 import ./main
+import ./requests { Failure, Label, Request, Step }
 
 shared port Hardware = Tapes { begin, end, break_job, jobs, loaded, most_at_once }
 
@@ -318,6 +320,102 @@ test "a request that needs no read, or could never have one, ends at once" with 
     expect report_on("AL8.2") == "the file has landed, with 3 bytes\n"
     expect report_on("AL8.3") == "the file is larger than all of the disk space\n"
     expect report_on("AL9.1") == "no drive can read it\n"
+  })
+}
+
+table Tape | label: Label {
+  a        | "AL8"
+  b        | "BL8"
+  c        | "CL7"
+}
+
+type DriveName = d1 | d2
+
+// A request that an earlier run, with any options, left on record.
+type Leftover {
+  tape: Tape,
+  position: Int where 0 <= it <= 2,
+  is_huge: Bool,
+  hours_old: Int where 0 <= it <= 8,
+  failure: (DriveName, Step)?,
+}
+
+type Leftovers = List<Leftover> where it.size <= 8
+
+fn Leftover.request(self) -> Request {
+  Request {
+    cartridge: @tape.label,
+    position: @position,
+    size: if @is_huge { 1001 } else { 10 },
+    asked_at: Clock.now() - 1h * @hours_old,
+    failures: if @failure is some((drive, step)) {
+      [Failure { drive: drive.name, step, reason: "clunk" }]
+    } else {
+      []
+    },
+  }
+}
+
+table Start | drives: Str {
+  with_d1   | "--drive d1=L8"
+  with_d2   | "--drive d2=L7,L8"
+  with_both | "--drive d1=L8 --drive d2=L7,L8"
+}
+
+fn reason_to_hold(start: Start, request: Request) -> Str? {
+  failed_on = request.failures.map(failure => failure.drive)
+  d1_can = start is not :with_d2 and request.cartridge != "CL7" and not failed_on.has("d1")
+  d2_can = start is not :with_d1 and not failed_on.has("d2")
+  if not d1_can and not d2_can { return "no drive can read it" }
+  if request.size > 1000 { "the file is larger than all of the disk space" } else { none }
+}
+
+// Works through the backlog in a new spool. Returns how that ended, and the library's jobs.
+fn work_through(backlog: [Request], start: Start) -> (scenarios.CommandResult, List<Text>) {
+  io.remove_tree("spool")
+  for request in backlog {
+    write_file("spool/waiting/{request.name()}", json.encode(request))
+  }
+
+  begun = Hardware.jobs().size
+  result = run_command(
+    "work spool --library robot {start.drives} --space 1000 --change-time 4s --rewind-time 2s"
+      + " --until-done"
+  )
+
+  (result, copy Hardware.jobs()[begun..])
+}
+
+test "what a start can't serve stays as it is, and the rest goes as it would without it" (
+  leftovers: Leftovers,
+  start: Start,
+  wont_load: Tape?,
+) with scenarios {
+  set_time_limit(120s)
+  with_library(() => {
+    if wont_load is some(tape) {
+      for drive in DriveName.all { Hardware.break_job("load {drive.name} {tape.label}", 1) }
+    }
+
+    all = leftovers.map(leftover => leftover.request())
+    backlog = Map.of(all, request => (request.name(), request)).values()
+    (result, jobs) = work_through(backlog, start)
+    for request in backlog {
+      name = request.name()
+      if reason_to_hold(start, request) is some(reason) {
+        expect read_file("spool/waiting/{name}") == json.encode(request)
+        expect report_on(name) is none
+        expect result.stderr.lines().filter(line => line.contains(name))
+          == ["{name} is held: {reason}"]
+      } else {
+        expect not is_waiting(name)
+        expect has_landed(name) == (wont_load?.label != request.cartridge)
+      }
+    }
+
+    served = backlog.filter(request => reason_to_hold(start, request) is none)
+    expect result.exit_code == if served.size == backlog.size { 0 } else { 1 }
+    expect work_through(served, start).1 == jobs
   })
 }
 
