@@ -1,9 +1,6 @@
 # Notes
 
 ## Open questions about the spec
-- **Should a mistyped option end requests?** A start with `--space 500` for `500G`, or without a
-  kind's only drive, reports every request that then can't be served, and each has to be asked for
-  again. They could stay on record, but then a request that's really hopeless would wait for ever.
 - **What if `--space` is more than the disk has?** A file that fits the one but not the other is put
   off for as long as that lasts. It holds up the rest of its tape, and sends each drive that tries
   it to rest. It could be reported, but a disk that's full for an hour would then end requests.
@@ -39,6 +36,8 @@
 6. The arm makes one move at a time, and a cartridge is never sent to two drives.
 7. A drive reads in position order, and picks up new requests that lie ahead of it.
 8. Nobody's private folder under files/ stops other people's reads.
+9. Starting the worker with other drives or less space never ends a request that was on record.
+10. A held request never delays another.
 
 ## Other rules that a user would notice
 - A label is 1 to 32 capitals and digits. A drive's name has letters, digits and underscores.
@@ -48,7 +47,11 @@
   reported, and so is a folder or a link that has the file's name. The same goes for what's put
   there while the request waits, which is never replaced.
 - A reported file can be asked for again. The old report stays until the new request ends.
-- A request that no drive can read, or that's larger than `--space`, is reported at once.
+- A request that no drive can read, or that's larger than `--space`, is held if it was on record at
+  the start, even in a record that couldn't be read until later. Otherwise it's reported at once.
+  What already has its name in files/ is judged first.
+- A held request counts as waiting when it's asked for again or withdrawn. A failed load of its
+  cartridge isn't held against it. One that no run can serve stays held until it's withdrawn.
 - A read fails if it gives too many or too few bytes, runs past `--read-timeout`, or is of a file
   that's over the file system's limit for one file.
 - A request is reported after two failed reads, or once every compatible drive has failed at it. If

@@ -26,6 +26,9 @@ claim never uses Spool.land except [worker.Worker.finish]
 claim never uses Spool.confirm_landed except [worker.Worker.admit]
 claim never uses Spool.report except [worker.Worker.finish, worker.Worker.admit]
 
+// Only the end of a job changes a record, so a held request's stays as it is.
+claim never uses Spool.update_record except [worker.Worker.finish]
+
 // This would replace whatever someone has put in files/.
 claim never uses io.rename
 

@@ -310,16 +310,100 @@ test "after a power cut, the drives are emptied and a failure is remembered" wit
   })
 }
 
-test "a request that needs no read, or could never have one, ends at once" with scenarios {
+test "a request that needs no read ends at once, even one that would be held" with scenarios {
   with_library(() => {
-    write_file("spool/files/AL8.1", contents_of("AL8.1"))
-    write_file("spool/files/AL8.2", "abc")
-    _ = run_command("ask spool", input: "AL8 1 10\nAL8 2 10\nAL8 3 1001\nAL9 1 10")
-    expect finish_work() == 0 and reads().is_empty() and not is_waiting("AL8.1")
-    expect report_on("AL8.1") is none
-    expect report_on("AL8.2") == "the file has landed, with 3 bytes\n"
+    tape = each("AL8", "AL9")
+    write_file("spool/files/{tape}.1", contents_of("{tape}.1"))
+    write_file("spool/files/{tape}.2", "abc")
+    ask_for(["{tape}.1", "{tape}.2"])
+    expect finish_work() == 0 and reads().is_empty() and not is_waiting("{tape}.1")
+    expect report_on("{tape}.1") is none
+    expect report_on("{tape}.2") == "the file has landed, with 3 bytes\n"
+  })
+}
+
+test "a request that comes in during a run, and can't be served, ends at once" with scenarios {
+  with_library(() => {
+    _worker = start_worker()
+    wait(100ms)
+    _ = run_command("ask spool", input: "AL8 3 1001\nAL9 1 10")
+    wait(2s)
+    expect reads().is_empty() and not is_waiting("AL8.3") and not is_waiting("AL9.1")
     expect report_on("AL8.3") == "the file is larger than all of the disk space\n"
     expect report_on("AL9.1") == "no drive can read it\n"
+  })
+}
+
+test "a request that comes in during the first count of files/ isn't held" with scenarios {
+  with_library(() => {
+    write_file("spool/files/mine/old", "x")
+    scenarios.set_disk_fault(:stalled("spool/files/mine"))
+    _worker = start_worker()
+    wait(5s)
+    ask_for(["AL9.1"])
+    scenarios.set_disk_fault(:ok)
+    expect becomes_true(5s, () => report_on("AL9.1") == "no drive can read it\n")
+  })
+}
+
+test "a held request is logged once, and fails a drain only with --until-done" with scenarios {
+  with_library(() => {
+    ask_for(["AL9.1", "AL8.1", "AL8.2"])
+    record = read_file("spool/waiting/AL9.1")
+    (option, exit_code) = each(("", 0), ("--until-done", 1))
+    worker = start_command("{work} --space 10 {option}")  // AL8.2 keeps it waiting for space.
+    wait(10s)
+    ask_for(["AL9.1"])
+    wait(10s)
+    worker.signal(:term)
+    expect worker.wait_for_exit(20s) == exit_code and worker.stderr().count("AL9.1") == 1
+    expect read_file("spool/waiting/AL9.1") == record and report_on("AL9.1") is none
+  })
+}
+
+test "a held request keeps its place in line" with scenarios {
+  with_library(() => {
+    ask_for(["CL7.1"])
+    wait(2s)
+    ask_for(["BL7.1"])
+    only_drive = "work spool --library robot --space 1000 --overdue 1s --until-done --drive"
+    expect run_command("{only_drive} d1=L8").exit_code == 1
+    ask_for(["AL7.1"])
+    expect run_command("{only_drive} d1=L7").exit_code == 0
+    expect reads() == ["read d1 CL7 1", "read d1 BL7 1", "read d1 AL7 1"]
+  })
+}
+
+test "a record that can't be read at the start is held once it can be" with scenarios {
+  with_library(() => {
+    ask_for(["AL9.1"])
+    file_details.chmod("spool/waiting/AL9.1", 0)
+    worker = start_worker()
+    wait(5s)
+    file_details.chmod("spool/waiting/AL9.1", 0o644)
+    wait(5s)
+    expect is_waiting("AL9.1") and worker.stderr().count("AL9.1 is held") == 1
+  })
+}
+
+type FirstRequest = landed | held | damaged
+
+test "a request is new if the one from before the start has ended or been removed" with scenarios {
+  with_library(() => {
+    first = each(FirstRequest.all)
+    match first {
+      :landed => ask_for(["AL8.1"])
+      :held => _ = run_command("ask spool", input: "AL8 1 2000")
+      :damaged => write_file("spool/waiting/AL8.1", "junk")
+    }
+
+    _worker = start_worker()
+    wait(15s)
+    remove_file(if first is :landed { "spool/files/AL8.1" } else { "spool/waiting/AL8.1" })
+    wait(2s)
+    _ = run_command("ask spool", input: "AL8 1 1001")
+    wait(2s)
+    expect report_on("AL8.1") == "the file is larger than all of the disk space\n"
   })
 }
 
@@ -621,11 +705,13 @@ test "a request that can never be served holds up no others, even when overdue" 
 
     wrong_sizes: List<Text> = [0, 9, 11, 5000, 5001, 10_001].map(size => "AL8 1 {size}")
     hopeless = each(wrong_sizes + ["AL8 0 10", "AL9 1 10", "GONEL8 1 10"])
+    is_held = hopeless is "AL8 1 10001" | "AL9 1 10"
     name = run_command("ask spool", input: hopeless).stdout.trim()
     wait(2s)
     ask_for(["AL8.2", "BL8.1"])
     worker = start_command("{work} --space 10000 --overdue 1s --until-done")
-    expect worker.wait_for_exit(1m) == 0 and report_on(name) is not none
+    expect worker.wait_for_exit(1m) == if is_held { 1 } else { 0 }
+    expect is_waiting(name) == is_held and (report_on(name) is none) == is_held
     expect has_landed("AL8.2") and has_landed("BL8.1")
   })
 }

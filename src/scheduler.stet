@@ -75,7 +75,7 @@ pub table Refusal | message: Str {
 // Refuses a request that could never be read, since it would hold up others forever.
 pub fn Scheduler.add(edit self, take request: Request) {
   claim succeeds == (request.size <= @space and @can_be_tried(request))
-  claim if succeeds { @waiting.holds(request) }
+  claim if succeeds { @waiting.holds(request) } else { identical(self, old self) }
   claim @keeps_others(old self, request)
   claim identical(self, Scheduler { ..old self, waiting: @waiting })
 

@@ -25,6 +25,8 @@ type Worker {
   stops_when_done: Bool,
   next_scan: MonotonicTime,
   admitted: Set<Text> = Set(),         // The names of the requests that the scheduler has.
+  inherited: Set<Text> = Set(),        // The records from before the start, until they're judged.
+  held: Set<Text> = Set(),             // The inherited requests that this run can't serve.
   unreadable: Set<Text> = Set(),       // The records that have been logged as unreadable.
   short_of_space: Set<Text> = Set(),   // The reads that have been logged as waiting for space.
   private_folders: Set<Text> = Set(),  // The folders that have been logged as not counted.
@@ -130,6 +132,8 @@ fn Worker.coordinate(edit self, signals: sockets.SignalQueue) {
   claim @plan.is_drained()
   claim before Worker.admit(worker, _) { not worker.plan.is_draining }
 
+  // This can't be left to the first scan, whose count of the files may take a long time.
+  @inherit() catch e { @stop_for(e) }
   loop {
     if not @plan.is_draining and Clock.monotonic() >= @next_scan {
       @scan() catch e { @stop_for(e) }
@@ -149,6 +153,8 @@ fn Worker.coordinate(edit self, signals: sockets.SignalQueue) {
     }
   }
 }
+
+fn Worker.inherit(edit self) { @inherited = Set.of(@records.waiting_names()) }
 
 fn Worker.drain(edit self) {
   if not @plan.is_draining { Log.line("draining") }
@@ -176,9 +182,9 @@ fn Worker.scan(edit self) {
   listing_time = Clock.monotonic() - began
 
   @note_private(usage.private_folders)
-  if not @unreadable.is_empty() { @unreadable = @unreadable.intersection(Set.of(names)) }
+  @forget_withdrawn(names)
   for name in names {
-    if @admitted.has(name) { continue }
+    if @admitted.has(name) or @held.has(name) { continue }
     @admit(name)
     _ = tasks.yield_now()  // Keeps the drives streaming during a flood of requests.
   }
@@ -195,11 +201,33 @@ fn Worker.note_private(edit self, take folders: Set<Text>) {
   @private_folders = folders
 }
 
+fn Worker.forget_withdrawn(edit self, names: [Text]) {
+  if @unreadable.is_empty() and @inherited.is_empty() and @held.is_empty() { return }
+  on_record = Set.of(names)
+  @unreadable = @unreadable.intersection(on_record)
+  @inherited = @inherited.intersection(on_record)
+  @held = @held.intersection(on_record)
+}
+
 fn Worker.admit(edit self, name: Str) {
   claim before Spool.confirm_landed(_, asked) {
     any Spool.occupant(_, request) returned found {
       request == asked and found is some(stat) and stat.kind is :file and stat.size == asked.size
     }
+  }
+
+  // A request from before the start is reported only for what has its name in files/.
+  claim before Spool.report(_, asked, _) {
+    not (old @inherited).has(name)
+      or any Spool.occupant(_, request) returned found { request == asked and found is not none }
+  }
+
+  // Only such a request is held, and then it's neither ended nor given to the scheduler.
+  claim if @held.has(name) and not (old @held).has(name) {
+    (old @inherited).has(name)
+      and identical(@plan, old @plan)
+      and Spool.report never called
+      and Spool.confirm_landed never called
   }
 
   var request = @records.read_record(name) catch e {
@@ -208,6 +236,7 @@ fn Worker.admit(edit self, name: Str) {
   }
 
   @unreadable.swap_remove(name)
+  is_inherited = @inherited.swap_remove(name)
   if @records.occupant(request) is some(stat) {
     if stat.kind is not :file {
       return @report(request, "its name in files/ is taken by something that isn't a file")
@@ -223,7 +252,14 @@ fn Worker.admit(edit self, name: Str) {
 
   // A request from a clock that's ahead would otherwise not start to age until this one caught up.
   request.asked_at = min(request.asked_at, Clock.now())
-  @plan.add(request) catch refusal { return @report(request, refusal.message) }
+  @plan.add(request) catch refusal {
+    if not is_inherited { return @report(request, refusal.message) }
+
+    // It may be this run's options that are wrong.
+    @held.add(name)
+    return log("{name} is held: {refusal.message}")
+  }
+
   @admitted.add(name)
 }
 
@@ -306,7 +342,7 @@ fn Worker.conclude(self) -> Bool {
   claim result
     == ((every drive in @plan.drives { drive.state is :empty })
       and not @has_spool_failed
-      and (not @stops_when_done or @unreadable.is_empty()))
+      and (not @stops_when_done or (@unreadable.is_empty() and @held.is_empty())))
 
   stuck = @plan.drives.filter(drive => drive.state is not :empty)
   for drive in stuck {
@@ -314,7 +350,7 @@ fn Worker.conclude(self) -> Bool {
   }
 
   log("stopped")
-  has_skipped_work = @stops_when_done and not @unreadable.is_empty()
+  has_skipped_work = @stops_when_done and not (@unreadable.is_empty() and @held.is_empty())
   stuck.is_empty() and not @has_spool_failed and not has_skipped_work
 }
 
