@@ -1,10 +1,9 @@
 # Notes
 
 ## Open questions about the spec
-- **Does rule 9 cover a tape that's still in a drive that the start leaves out?** After a crash or a
-  jam, such a start sends another drive for the tape. Those loads fail and count as usual, so its
-  requests can be reported. They could be held, but then an operator who takes the tape out of a
-  dead drive by hand would also have to remove that drive's note from drives/.
+- **Should a file that two drives failed to read count against them?** It's reported, so no third
+  drive reads it, and neither earns a strike unless someone asks for it again. Two bad drives can
+  therefore still get files reported before they go down. Strikes follow the ticket's words.
 
 ## Rules that must always hold
 1. A read starts only when disk space for the whole file is reserved.
@@ -18,6 +17,8 @@
 8. Nobody's private folder under files/ stops other people's reads.
 9. Starting the worker with other drives or less space never ends a request that was on record.
 10. A held request never delays another.
+11. A drive that's down gets no load or read until someone puts it up, even after a crash.
+12. Taking a drive down never ends a request, or uses up its retry.
 
 ## Other rules that a user would notice
 - The hardware is reached through a program that the operator names, run once for each load, read
@@ -38,19 +39,25 @@
 - A request that no drive can read, or that's larger than `--space`, is held if it was on record at
   the start, even in a record that couldn't be read until later. Otherwise it's reported at once.
   What already has its name in files/ is judged first.
+- Any other request, old or new, is held while its cartridge is on record in an absent drive, or
+  else while only down drives could take it. It's served in the same run once that's over, at its
+  old place in line. It's logged each time that it's held, or that the reason changes.
+- A request isn't held while a down drive is still reading it or loading its cartridge, since that
+  job counts as usual. What's held when a drain begins stays held for the rest of that run.
 - A held request counts as waiting when it's asked for again or withdrawn. A failed load of its
   cartridge isn't held against it. One that no run can serve stays held until it's withdrawn.
 - A read fails if it gives too many or too few bytes, runs past `--read-timeout`, or is of a file
   that's over the file system's limit for one file.
 - A request is reported after two failed reads, or once every compatible drive has failed at it. If
   a first failed read would end it, its earlier failed loads are forgotten, and those drives retry.
-- If just one of this run's drives reads that kind of cartridge, the first failure is reported.
+- If just one of this run's drives reads that kind of cartridge, the first failure is reported. A
+  down drive counts as one that could serve or retry a request.
 - A failed load counts against that drive for all of the cartridge's requests, but not as a read.
 - A failed load after a failed read counts as its retry, and one that came before doesn't. So if the
   only other drive loads nothing, files are reported after one read.
 - A job that fails during a drain isn't held against any request.
 - A drive isn't compatible with a cartridge whose oldest request has failed on it, unless all the
-  drives that could retry that request are resting.
+  drives that could retry that request are resting or down.
 - A drive whose next file doesn't fit keeps its tape and waits. Other drives' files that fit go
   ahead until that request is overdue, and then newer ones wait behind it.
 - A file that fits `--space` but not the real disk is put off for as long as that lasts, and isn't
@@ -58,14 +65,34 @@
 - If the disk itself has no room for a file, or for the note of a load in drives/, or the library's
   program can't be started, it's as if that program had exited with 75.
 - A drive that's unavailable or won't unload rests for a minute, and twice as long each time after
-  that, up to 30 minutes, until it reads a file. `--until-done` waits for it.
-- An idle drive keeps its cartridge until another needs the drive, or until a drain.
+  that, up to 30 minutes, until it reads a file. `--until-done` waits for it. `up` on a down drive
+  ends its rest, but doesn't shorten the next one.
+- An idle drive keeps its cartridge until another needs the drive, it goes down, or a drain begins.
 - An idle drive's next pass has to reach its cartridge's oldest request. If that lies behind, newer
   ones that lie ahead wait for the rewind too.
-- Every start unloads all the drives first, and reads again any file that hadn't landed.
+- Every start unloads all the drives first, but for down ones with no cartridge on record, and reads
+  again any file that hadn't landed.
 - If a drive won't unload at the start, the others go on. A cartridge that the worker left in it
-  waits until it unloads, or until the worker is started without that drive. One that someone else
-  put there is unknown, so another drive may be sent for it, and that counts as a failed load.
+  waits until it unloads or is `emptied`. One that someone else put there is unknown, so another
+  drive may be sent for it, and that counts as a failed load.
+- A drive stays down across restarts, even ones that leave it out. Its running job counts as usual,
+  its pass ends there, and it's unloaded. With no cartridge on record it gets no job at all, and
+  counts as empty.
+- A drive that's put up again is unloaded before it's used, even if it was down for only a moment.
+  `up` on a drive that's up changes nothing.
+- `emptied` takes effect once the drive has no job running, even if it has been put up by then.
+  Until then `drives` still shows the cartridge.
+- The worker looks for `down`, `up` and `emptied` every second, even in a drain, and before it
+  starts any job. A scan of huge folders, or saving a failed load in many records, can delay that.
+- Until a worker of this version has started in a folder, no drive is known there. `down` and `up`
+  refuse them all, and `drives` lists only those with a cartridge on record, as absent.
+- If the record of which drives are down can't be read, the worker doesn't start, or drains and
+  exits with 1.
+- A drive earns a strike when another reads a file that it failed to read in this run, or loads a
+  cartridge that it failed to load. Exit code 75 is no failure. A good read, or coming back up,
+  wipes out its strikes and failures. At `--down-after` strikes it goes down.
+- One good job earns a drive one strike at most, however often it failed at that job, and so does
+  one failed job. A file that's asked for again with another size counts as another file.
 - New requests and freed space are noticed within about a second, or later if the folders are huge.
 - A record that can't be read is logged and left in waiting/, and `--until-done` then exits with 1.
   Asking for its file is refused until it's removed.
