@@ -82,20 +82,47 @@ pub fn State.has_job(self) -> Bool { @uses_arm() or self is :reading(_) }
 pub const shortest_rest = 1m
 const longest_rest = 30m
 
+pub type Duty =
+  | up
+  | down
+  | back_up  // It has been put up, and no unload has begun since. A test tape may be inside.
+
 pub data Drive {
   setup: Setup,
   state: State = :to_unload(none),
-  rests_until: Moment? = none,  // It's given no cartridge before then.
+  duty: Duty = :up,
+  has_disputed_tape: Bool = false,  // Its cartridge on record is taken to be in another drive.
+  rests_until: Moment? = none,      // It's given no cartridge before then.
   next_rest: Duration = shortest_rest,
 }
 
-pub fn Drive.is_in_service(self) -> Bool { @rests_until is none }
+pub fn Drive.is_in_service(self) -> Bool { @duty is not :down and @rests_until is none }
 
 pub fn Drive.is_free(self) -> Bool { @is_in_service() and @state is :empty | :idle(_) }
 
+// Someone may be working on a down drive that has no cartridge on record, so it gets no job.
+pub fn Drive.counts_as_empty(self) -> Bool {
+  @state is :empty
+    or (@duty is :down and not @has_disputed_tape and @state is :to_unload(none) | :stuck(none))
+}
+
+// Ends the pass of a drive that has gone down, and has one that's back up unloaded.
+pub fn Drive.follow_duty(edit self) {
+  match @state {
+    :in_pass(mount) | :idle(mount) if @duty is not :up => @state = :to_unload(mount.cartridge)
+    :empty if @duty is :back_up => @state = :to_unload(none)
+    else => {}
+  }
+}
+
+pub fn Drive.end_rest(edit self) {
+  @rests_until = none
+  if @state is :stuck(cartridge) { @state = :to_unload(cartridge) }
+}
+
 // Each rest is longer than the last, so that a dead drive takes little of the arm's time.
 pub fn Drive.rest(edit self, now: Moment) {
-  if not @is_in_service() { return }
+  if @rests_until is not none { return }
   @rests_until = now + @next_rest
   @next_rest = min(@next_rest * 2, longest_rest)
 }

@@ -22,7 +22,11 @@ type Bay {
   pass: Pass = :over,
   may_rest_until: Moment = Moment.epoch(),
   is_surely_empty: Bool = false,
+  is_down: Bool = false,
+  owes_unload: Bool = false,  // It has gone down or come up since its last unload began.
 }
+
+fn Bay.counts_as_empty(self) -> Bool { @is_surely_empty or (@is_down and @cartridge is none) }
 
 type Wanted { request: Request, failed_on: List<Size> = [], failed_reads: Int = 0 }
 
@@ -116,7 +120,11 @@ fn Referee.check_read(self, drive: Size, request: Request) {
 fn Referee.start(edit self, job: Job) {
   expect @bays[job.drive].job is none
   if is_move(job.action) { expect not @bays.any(bay => is_move(bay.job)) }
-  if @is_draining { expect job.action is :unload }
+  if @is_draining or @bays[job.drive].owes_unload { expect job.action is :unload }
+  if @bays[job.drive].is_down {
+    expect job.action is :unload and @bays[job.drive].cartridge is not none
+  }
+
   match job.action {
     :load(cartridge) => {
       @check_load(job.drive, cartridge)
@@ -128,7 +136,7 @@ fn Referee.start(edit self, job: Job) {
       @check_read(job.drive, request)
       @bays[job.drive].head = request.position
     }
-    :unload => {}
+    :unload => @bays[job.drive].owes_unload = false
   }
 
   @bays[job.drive].job = job.action
@@ -159,6 +167,12 @@ fn Referee.check_idle_drives(edit self) {
   for drive in 0..3 {
     bay = @bays[drive]
     if bay.job is not none { continue }
+    if bay.is_down or bay.owes_unload {
+      // If the arm is free, it has had any unload that it needs.
+      if is_arm_free and @now >= bay.may_rest_until { expect bay.is_down and bay.cartridge is none }
+      continue
+    }
+
     if is_short_of_space and not @readable(drive).is_empty() {
       if bay.pass is :over { @bays[drive].pass = :unknown }
       continue
@@ -185,11 +199,11 @@ fn is_hopeless(wanted: Wanted) -> Bool {
 fn Referee.end_job(edit self, drive: Size, outcome: Outcome) {
   action = @bays[drive].job.take() else return
   is_blamed = outcome is :failed(_) and not @is_draining
-  is_down = outcome is :unavailable(_) or (action is :unload and outcome is not :done)
-  if is_down { @bays[drive].may_rest_until = @now + longest_rest }
+  must_rest = outcome is :unavailable(_) or (action is :unload and outcome is not :done)
+  if must_rest { @bays[drive].may_rest_until = @now + longest_rest }
   goes_on = match action {
     :load(_) => outcome is :done
-    :read(_) => not is_down
+    :read(_) => not must_rest
     :unload => false
   }
 
@@ -198,7 +212,7 @@ fn Referee.end_job(edit self, drive: Size, outcome: Outcome) {
   var landed = List<Text>()
   match action {
     :load(cartridge) => {
-      if outcome is not :done and not is_blamed { @bays[drive].cartridge = none }
+      if outcome is :unavailable(_) { @bays[drive].cartridge = none }
       for edit each in @wanted {
         if is_blamed and each.request.cartridge == cartridge { each.failed_on.push(drive) }
       }
@@ -220,7 +234,7 @@ fn Referee.end_job(edit self, drive: Size, outcome: Outcome) {
     }
     :unload => if outcome is :done {
       @bays[drive].cartridge = none
-      @bays[drive].is_surely_empty = true
+      @bays[drive].is_surely_empty = not @bays[drive].owes_unload
     }
   }
 
@@ -250,8 +264,23 @@ fn Referee.clear_disk(edit self) {
   @plan.set_landed(0)
 }
 
+fn Referee.switch(edit self, drive: Size) {
+  edit bay = @bays[drive]
+  bay.is_down = not bay.is_down
+  bay.owes_unload = true
+  if bay.is_down {
+    @plan.take_down(drive)
+  } else {
+    bay.is_surely_empty = false
+    bay.may_rest_until = @now
+    @plan.put_up(drive)
+  }
+}
+
 fn Referee.play(edit self, steps: u8) {
+  has_repairs = Sim.below(2) == 1
   for _ in 0..steps {
+    if has_repairs and Sim.below(10) == 0 { @switch(Sim.below(3)) }
     match Sim.below(20) {
       0..=4 => @ask()
       5..=12 => @end_job(Sim.below(3), :done)
@@ -287,6 +316,10 @@ fn Referee.check_kept(self) {
 test "the rules hold on a bad day, and every request ends once it's over" (steps: u8) {
   var referee = Referee()
   referee.play(steps)
+  for drive in 0..3 {
+    if referee.bays[drive].is_down { referee.switch(drive) }
+  }
+
   for _ in 0..200 { referee.play_good_round() }
   expect referee.wanted.is_empty() and referee.plan.waiting.is_empty()
 }
@@ -296,7 +329,7 @@ test "a drain at any time empties every drive, and keeps every unread request" (
   referee.play(steps)
   referee.drain()
   for _ in 0..5 { referee.play_good_round() }
-  expect referee.plan.is_drained() and referee.bays.all(bay => bay.is_surely_empty)
+  expect referee.plan.is_drained() and referee.bays.all(bay => bay.counts_as_empty())
   referee.check_kept()
 }
 
@@ -312,7 +345,7 @@ test "a drain in which jobs fail ends, and knows which drives it emptied" (steps
   }
 
   expect referee.plan.is_drained() and referee.bays.all(bay => bay.job is none)
-  expect referee.plan.drives.map(drive => drive.state is :empty)
-    == referee.bays.map(bay => bay.is_surely_empty)
+  expect referee.plan.drives.map(drive => drive.counts_as_empty())
+    == referee.bays.map(bay => bay.counts_as_empty())
   referee.check_kept()
 }

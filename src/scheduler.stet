@@ -63,8 +63,28 @@ pub fn Scheduler.remember_tape(edit self, index: Size, cartridge: Label) {
     @drives[i] == (old @drives)[i] or (i == index and @drives[i].state == :to_unload(cartridge))
   }
 
-  if @drives.any(drive => drive.state.cartridge() == cartridge) { return }
-  @drives[index].state = :to_unload(cartridge)
+  if @drives.any(drive => drive.state.cartridge() == cartridge) {
+    @drives[index].has_disputed_tape = true
+  } else {
+    @drives[index].state = :to_unload(cartridge)
+  }
+}
+
+// Lets the drive's job finish, and then has it unloaded.
+pub fn Scheduler.take_down(edit self, index: Size) {
+  require index < @drives.size
+
+  @drives[index].duty = :down
+  @drives[index].follow_duty()
+}
+
+pub fn Scheduler.put_up(edit self, index: Size) {
+  require index < @drives.size and @drives[index].duty is :down
+
+  edit drive = @drives[index]
+  drive.duty = :back_up
+  drive.end_rest()
+  drive.follow_duty()
 }
 
 pub table Refusal | message: Str {
@@ -109,7 +129,7 @@ pub fn Scheduler.drain(edit self) {
 pub fn Scheduler.is_drained(self) -> Bool {
   claim result == (@is_draining and every drive in @drives { jobs_to_drain(drive) == 0 })
 
-  @is_draining and @drives.all(drive => drive.state is :empty | :stuck(_))
+  @is_draining and @drives.all(drive => drive.counts_as_empty() or drive.state is :stuck(_))
 }
 
 // Returns a job to start now, and takes it as started. Call it until it returns none.
@@ -269,9 +289,11 @@ pub fn Scheduler.finish(edit self, index: Size, outcome: Outcome, now: Moment) -
       verdicts = @charge_load(setup, cartridge, reason)
       :to_unload(cartridge)  // It may be partly in.
     }
-    (:loading(_), :unavailable(_)) => {
+    (:loading(cartridge), :unavailable(_)) => {
       @drives[index].rest(now)
-      :to_unload(none)  // The cartridge hasn't moved, so another drive can have it.
+
+      // Unless the load was tried, the cartridge hasn't moved, so another drive can have it.
+      if outcome is :failed(_) { :to_unload(cartridge) } else { :to_unload(none) }
     }
     (:reading(request), :done) => {
       @drives[index].next_rest = drives.shortest_rest
@@ -288,7 +310,10 @@ pub fn Scheduler.finish(edit self, index: Size, outcome: Outcome, now: Moment) -
       @drives[index].rest(now)
       :to_unload(request.cartridge)
     }
-    (:unloading(_), :done) => :empty
+    (:unloading(_), :done) => {
+      @drives[index].has_disputed_tape = false
+      :empty
+    }
     (:unloading(cartridge), :failed(_) | :unavailable(_)) => {
       @drives[index].rest(now)
       :stuck(cartridge)
@@ -296,6 +321,7 @@ pub fn Scheduler.finish(edit self, index: Size, outcome: Outcome, now: Moment) -
     (:empty | :in_pass(_) | :idle(_) | :to_unload(_) | :stuck(_), _) => panic("the drive has a job")
   }
 
+  @drives[index].follow_duty()
   verdicts
 }
 
@@ -384,10 +410,7 @@ fn Scheduler.end_rests(edit self, now: Moment) {
   claim @has_only_begun(old self, none) and @has_kept_passes(old self)
 
   for edit drive in @drives {
-    if drive.rests_until is some(time) and now >= time {
-      drive.rests_until = none
-      if drive.state is :stuck(cartridge) { drive.state = :to_unload(cartridge) }
-    }
+    if drive.rests_until is some(time) and now >= time { drive.end_rest() }
   }
 }
 
@@ -461,8 +484,11 @@ fn Scheduler.start_unload(edit self) -> Job? {
   claim @has_only_begun(old self, result) and @has_kept_passes(old self)
 
   if not @is_arm_free() { return none }
-  index = try @drives.find_where(drive => drive.state is :to_unload(_))
-  @drives[index].state = :unloading(@drives[index].state.cartridge())
+  index =
+    try @drives.find_where(drive => drive.state is :to_unload(_) and not drive.counts_as_empty())
+  edit drive = @drives[index]
+  drive.state = :unloading(drive.state.cartridge())
+  if drive.duty is :back_up { drive.duty = :up }
   Job { drive: index, action: :unload }
 }
 

@@ -62,6 +62,16 @@ fn Story.drain(edit self) -> Text {
   @jobs()
 }
 
+fn Story.down(edit self, drive: Str) -> Text {
+  @plan.take_down(@index_of(drive))
+  @jobs()
+}
+
+fn Story.up(edit self, drive: Str) -> Text {
+  @plan.put_up(@index_of(drive))
+  @jobs()
+}
+
 fn Story.wait(edit self, time: Duration) -> Text {
   @now += time
   @jobs()
@@ -311,4 +321,68 @@ test "a drain tries a stuck drive once more" {
   _ = story.ask(["AL8 1 1"])
   expect story.fault("d1") == "d1 unload" and story.fault("d1") == ""
   expect story.drain() == "d1 unload"
+}
+
+test "a drive that goes down finishes its read, and hands its cartridge on" {
+  var story = Story(["d1=L8", "d2=L8"])
+  _ = story.ask(["AL8 1 1", "AL8 2 1"])
+  expect story.done("d1") == "d1 read AL8.1" and story.down("d1") == ""
+  expect story.done("d1") == "d1 unload" and story.done("d1") == "d2 load AL8"
+  expect story.done("d2") == "d2 read AL8.2"
+  expect story.ask(["BL8 1 1"]) == "" and story.wait(2h) == ""
+}
+
+test "a drive that goes down is unloaded, whether it's idle or waiting for disk space" {
+  var story = Story(["d1=L8"])
+  _ = story.ask(["AL8 1 100"])
+  expect story.done("d1") == "d1 read AL8.1" and story.done("d1") == ""
+  if each(true, false) { expect story.ask(["AL8 2 1"]) == "" }
+  expect story.down("d1") == "d1 unload"
+}
+
+test "a down drive still counts as one that could retry a request" {
+  var story = Story(["d1=L8", "d2=L8"])
+  expect story.down("d2") == "" and story.ask(["AL8 1 1"]) == "d1 load AL8"
+  expect story.done("d1") == "d1 read AL8.1" and story.fault("d1") == ""
+  expect story.wait(2h) == "" and story.reported.is_empty()
+  expect story.ask(["AL8 2 1"]) == "d1 read AL8.2" and story.done("d1") == ""
+  expect story.up("d2") == "d1 unload" and story.done("d1") == "d2 unload"
+  expect story.done("d2") == "d2 load AL8" and story.done("d2") == "d2 read AL8.1"
+}
+
+test "a down drive that won't unload rests between tries, until it's put up" {
+  var story = Story(["d1=L8"])
+  _ = story.ask(["AL8 1 1"])
+  expect story.down("d1") == "" and story.done("d1") == "d1 unload"
+  expect story.fault("d1") == "" and story.wait(59s) == "" and story.wait(1s) == "d1 unload"
+  expect story.fault("d1") == "" and story.up("d1") == "d1 unload"
+  expect story.done("d1") == "d1 load AL8"
+}
+
+test "a drive that's put up during a job is unloaded after it" {
+  var story = Story(["d1=L8"])
+  _ = story.ask(["AL8 1 1", "AL8 2 1"])
+  for _ in ["load", "unload"] {
+    expect story.down("d1") == "" and story.up("d1") == "" and story.done("d1") == "d1 unload"
+  }
+
+  expect story.done("d1") == "d1 load AL8"
+}
+
+test "at a start and in a drain, a down drive is unloaded only if it has a cartridge on record" {
+  var story = Story(["d1=L8", "d2=L8", "d3=L8"])
+  story.plan = Scheduler.new(story.plan.drives.map(drive => drive.setup), usual, 100)  // A restart.
+  for index in 1..3 { story.plan.remember_tape(index, "AL8") }
+  for index in 0..3 { story.plan.take_down(index) }
+  expect story.jobs() == "d2 unload" and story.done("d2") == "d3 unload"
+  expect story.fault("d3") == "" and story.drain() == "d3 unload"
+  expect story.done("d3") == "" and story.plan.is_drained()
+  expect story.plan.drives.all(drive => drive.counts_as_empty())
+}
+
+test "a down drive whose load fails in a drain is unloaded" {
+  var story = Story(["d1=L8"])
+  expect story.ask(["AL8 1 1"]) == "d1 load AL8"
+  expect story.down("d1") == "" and story.drain() == ""
+  expect story.fault("d1") == "d1 unload"
 }

@@ -344,7 +344,7 @@ fn Worker.conclude(self) -> Bool {
       and not @has_spool_failed
       and (not @stops_when_done or (@unreadable.is_empty() and @held.is_empty())))
 
-  stuck = @plan.drives.filter(drive => drive.state is not :empty)
+  stuck = @plan.drives.filter(drive => not drive.counts_as_empty())
   for drive in stuck {
     log("{drive.setup.name} may still hold {drive.state.cartridge() else "a cartridge"}")
   }
