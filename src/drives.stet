@@ -5,6 +5,10 @@ import ./requests { FileSize, Label, Position, Request }
 // with one of its kinds.
 pub data Setup { name: Text, kinds: List<Label> }
 
+pub fn is_name(text: Str) -> Bool {
+  not text.is_empty() and text.bytes.all(c => c.is_letter() or c.is_digit() or c == '_')
+}
+
 pub Setup is Shown {
   fn text(self) -> Text { "{@name}={@kinds.join(",")}" }
 }
@@ -14,9 +18,7 @@ pub Setup is FromText {
 
   fn read(text: Str) -> Setup? {
     (name, some(list)) = text.cut('=') else return none
-    if name.is_empty() or not name.bytes.all(c => c.is_letter() or c.is_digit() or c == '_') {
-      return none
-    }
+    if not is_name(name) { return none }
 
     var kinds = List<Label>()
     for kind in list.split(',') { kinds.push(try Label.of(kind)) }

@@ -39,6 +39,7 @@ claim never uses Scheduler.set_landed except [worker.Worker.scan]
 type Command =
   | ask(folder: cli.File, file: cli.File?)  // request files, by lines of CARTRIDGE POSITION SIZE
   | work(folder: cli.File, Work)            // serve the requests, until a signal asks for a drain
+  | drives(folder: cli.File)                // list the drives, as NAME STATE CARTRIDGE
 
 Command is cli.Cli
 
@@ -110,6 +111,14 @@ fn submit_line(records: Spool, line: [u8]) -> LogLine? {
   none
 }
 
+fn list_drives(folder: Path) -> u8 {
+  for listing in Spool.at(folder).list_drives() {
+    io.write_stdout("{listing.drive} {listing.status.name} {listing.cartridge else "-"}\n")
+  }
+
+  0
+}
+
 fn work(folder: Path, options: Work) -> u8 {
   claim if succeeds { (result == 0) == (worker.run returned true) }
 
@@ -117,6 +126,8 @@ fn work(folder: Path, options: Work) -> u8 {
   _lock = records.take_over() catch io.Error { reason: :busy, .. } {
     return io.report(1, "recall: another worker is using {folder.display()}")
   }
+
+  records.note_start(options.drives.map(drive => drive.name))
 
   robot = Library {
     program: options.library.setting(),
@@ -150,6 +161,7 @@ fn main() -> u8 {
   match command {
     :ask(folder, file) => ask(folder.path(), file?.path())
     :work(folder, options) => work(folder.path(), options)
+    :drives(folder) => list_drives(folder.path())
   } catch e {
     io.report(1, "recall: {e}")
   }

@@ -167,3 +167,19 @@ test "a request whose file has landed isn't held for want of a drive" with scena
     expect_run("--drive d1=L8 --space 1G", 0, "BL7.1 has already landed")
   })
 }
+
+fn says(command: Str, output: Str) -> Bool {
+  run_command(command) == CommandResult { stdout: output }
+}
+
+test "drives lists the latest start's drives, and any other that has a cartridge" with scenarios {
+  with_echo(() => {
+    expect says("drives s", "") and not io.exists("s")
+    start = "work s --library echo --space 1G --until-done"
+    expect run_command("{start} --drive d1=L8 --drive gone=L8").exit_code == 0
+    expect run_command("{start} --drive d2=L8 --drive d10=L8 --drive Z=L8").exit_code == 0
+    for name in ["d1", "d2", "d2.bak"] { write_file("s/drives/{name}", "AL8") }
+    write_file("s/drives/d3", "not a label")
+    expect says("drives s", "Z up -\nd1 absent AL8\nd10 up -\nd2 up AL8\n")
+  })
+}

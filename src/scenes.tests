@@ -732,6 +732,8 @@ test "a second worker refuses to start" with scenarios {
     _worker = start_worker()
     wait(10s)
     expect finish_work() == 1 and Hardware.jobs() == ["unload d1", "unload d2"]
+    expect run_command("work spool --library robot --space 1G --drive d3=L8").exit_code == 1
+    expect run_command("drives spool").stdout == "d1 up -\nd2 up -\n"
   })
 }
 

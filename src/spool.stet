@@ -6,12 +6,16 @@
 //   failed/   a report on each request that was given up
 //   drives/   for each drive that may hold a cartridge, a note of its label
 //
+// Beside them, drives.json is the roster of the drives.
+//
 // A record is removed last, so a crash at any point leaves the request on record or finished. Only
 // the worker touches a report, so one that has a record beside it is about an earlier request.
 import io
 import json
 import system
+import ./drives
 import ./requests { FileSize, Label, Request }
+import ./roster { Listing, Roster }
 
 pub type Spool { top: Path }
 
@@ -20,6 +24,9 @@ pub data OtherSize { size: FileSize }
 
 // The file already has a record, which the worker would skip.
 pub data UnreadableRecord {}
+
+// Creates nothing, so that a command that's refused leaves no trace.
+pub fn Spool.at(top: Path) -> Spool { Spool { top } }
 
 // Creates the folders that are missing.
 pub fn Spool.open(top: Path) -> Spool {
@@ -33,6 +40,7 @@ fn Spool.partial_path(self, name: Str) -> Path { "{@top}/partial/{name}" }
 fn Spool.file_path(self, name: Str) -> Path { "{@top}/files/{name}" }
 fn Spool.report_path(self, name: Str) -> Path { "{@top}/failed/{name}" }
 fn Spool.note_path(self, drive: Str) -> Path { "{@top}/drives/{drive}" }
+fn Spool.roster_path(self) -> Path { "{@top}/drives.json" }
 
 spec fn Spool.belongs_to(self, path: Path, request: Request) -> Bool {
   path == @record_path(request.name()) or path == @report_path(request.name())
@@ -237,3 +245,45 @@ pub fn Spool.tape_left_in(self, drive: Str) -> Label? {
   note = io.read(@note_path(drive)) catch io.Error { reason: :missing, .. } { return none }
   Label.of(try note.utf8())
 }
+
+// The cartridge of each drive that has one on record, in order of the drives' names.
+pub fn Spool.tapes_left(self) -> Map<Text, Label> {
+  var tapes = Map<Text, Label>()
+  names = names_in("{@top}/drives") catch io.Error { reason: :missing, .. } { return tapes }
+  for name in names {
+    if drives.is_name(name) and @tape_left_in(name) is some(cartridge) { tapes[name] = cartridge }
+  }
+
+  tapes
+}
+
+// It's never taken for an empty roster, which would put every drive up.
+pub data DamagedRoster {}
+
+pub DamagedRoster is Shown {
+  fn text(self) -> LogLine { "drives.json is damaged" }
+}
+
+fn decode_roster(saved: [u8]) -> Roster {
+  json.decode_saved<Roster>(saved) catch _ { fail DamagedRoster {} }
+}
+
+pub fn Spool.roster(self) -> Roster {
+  saved = io.read(@roster_path()) catch io.Error { reason: :missing, .. } { return Roster {} }
+  decode_roster(saved)
+}
+
+// The worker and the commands take turns, so that nobody's change is lost.
+fn Spool.change_roster<E>(self, change: pure fn(edit Roster) fails E) {
+  io.update(@roster_path(), contents => {
+    var changed = if contents is some(saved) { decode_roster(saved) } else { Roster {} }
+    change(edit changed)
+    json.encode(changed).into_bytes()
+  })
+}
+
+pub fn Spool.note_start(self, names: [Text]) {
+  @change_roster((edit changed) => { changed.started = names })
+}
+
+pub fn Spool.list_drives(self) -> List<Listing> { @roster().listings(@tapes_left()) }
