@@ -7,6 +7,7 @@ import ./drives { Setup }
 import ./library { Library }
 import ./policy { Policy }
 import ./requests { FileSize }
+import ./roster { Refusal }
 import ./scheduler { Scheduler }
 import ./spool { Spool }
 import ./worker
@@ -40,6 +41,8 @@ type Command =
   | ask(folder: cli.File, file: cli.File?)  // request files, by lines of CARTRIDGE POSITION SIZE
   | work(folder: cli.File, Work)            // serve the requests, until a signal asks for a drain
   | drives(folder: cli.File)                // list the drives, as NAME STATE CARTRIDGE
+  | down(folder: cli.File, drive: Text)     // take a drive out of service
+  | up(folder: cli.File, drive: Text)       // put it back
 
 Command is cli.Cli
 
@@ -111,11 +114,25 @@ fn submit_line(records: Spool, line: [u8]) -> LogLine? {
   none
 }
 
-fn list_drives(folder: Path) -> u8 {
-  for listing in Spool.at(folder).list_drives() {
+fn list_drives(records: Spool) -> u8 {
+  for listing in records.list_drives() {
     io.write_stdout("{listing.drive} {listing.status.name} {listing.cartridge else "-"}\n")
   }
 
+  0
+}
+
+fn take_down(records: Spool, drive: Text) -> u8 {
+  if not records.roster().started.has(drive) { fail Refusal.not_started }
+  records.note_down(drive)
+  io.write_stdout("{drive} is down\n")
+  0
+}
+
+fn put_up(records: Spool, drive: Text) -> u8 {
+  if not records.roster().started.has(drive) { fail Refusal.not_started }
+  records.note_up(drive)
+  io.write_stdout("{drive} is up\n")
   0
 }
 
@@ -127,7 +144,7 @@ fn work(folder: Path, options: Work) -> u8 {
     return io.report(1, "recall: another worker is using {folder.display()}")
   }
 
-  records.note_start(options.drives.map(drive => drive.name))
+  at_start = records.note_start(options.drives.map(drive => drive.name))
 
   robot = Library {
     program: options.library.setting(),
@@ -147,7 +164,7 @@ fn work(folder: Path, options: Work) -> u8 {
   }
 
   is_clean = sockets.receive_signals([:term, :int, :hup], signals => {
-    worker.run(records, robot, plan, options.until_done, signals)
+    worker.run(records, robot, plan, at_start, options.until_done, signals)
   })
 
   if is_clean { 0 } else { 1 }
@@ -161,7 +178,9 @@ fn main() -> u8 {
   match command {
     :ask(folder, file) => ask(folder.path(), file?.path())
     :work(folder, options) => work(folder.path(), options)
-    :drives(folder) => list_drives(folder.path())
+    :drives(folder) => list_drives(Spool.at(folder.path()))
+    :down(folder, drive) => take_down(Spool.at(folder.path()), drive)
+    :up(folder, drive) => put_up(Spool.at(folder.path()), drive)
   } catch e {
     io.report(1, "recall: {e}")
   }

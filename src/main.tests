@@ -183,3 +183,65 @@ test "drives lists the latest start's drives, and any other that has a cartridge
     expect says("drives s", "Z up -\nd1 absent AL8\nd10 up -\nd2 up AL8\n")
   })
 }
+
+fn whole_disk() -> List<(Text, Text?)> {
+  io.walk(".", _ => true).map(entry => (entry.name, read_file(entry.name)))
+}
+
+fn is_refused(command: Str) -> Bool {
+  before = whole_disk()
+  result = run_command(command)
+  result.exit_code == 1 and result.stdout == "" and whole_disk() == before
+}
+
+fn start_with(drives: Str) {
+  expect run_command("work s --library echo --space 1G --until-done {drives}").exit_code == 0
+}
+
+test "a drive stays down until it's put up, even through a start that leaves it out"
+    with scenarios {
+  with_echo(() => {
+    expect is_refused("down s d1") and is_refused("up s d1")
+    start_with("--drive d1=L8 --drive d2=L8")
+    for _ in 0..2 { expect says("down s d1", "d1 is down\n") }
+    power_loss()
+
+    start_with("--drive d2=L8")
+    write_file("s/drives/d1", "AL8")
+    for drive in ["d1", "d9", "../d2"] {
+      expect is_refused("down s {drive}") and is_refused("up s {drive}")
+    }
+
+    start_with("--drive d1=L8 --drive d2=L8")
+    expect says("drives s", "d1 down -\nd2 up -\n")
+    for _ in 0..2 { expect says("up s d1", "d1 is up\n") }
+    power_loss()
+    expect says("drives s", "d1 up -\nd2 up -\n")
+  })
+}
+
+test "no change is lost when two operators and a start come at once" with scenarios {
+  with_echo(() => {
+    drives = "--drive d1=L8 --drive d2=L8"
+    start_with(drives)
+    _ = simulate(
+      only: [],
+      () => tasks.all(
+        () => start_with("{drives} --drive d3=L8"),
+        () => tasks.each_index(2, i => { expect says("down s d{i + 1}", "d{i + 1} is down\n") }),
+      ),
+    )
+    expect says("drives s", "d1 down -\nd2 down -\nd3 up -\n")
+  })
+}
+
+test "whatever fails, a drive that's said to be down is on record as down" with scenarios {
+  with_echo(() => {
+    start_with("--drive d1=L8")
+    results = simulate(() => [run_command("down s d1"), run_command("down s d1")])
+    power_loss()
+    listed = run_command("drives s").stdout
+    expect listed == "d1 down -\n"
+      or (listed == "d1 up -\n" and results.all(result => result.stdout == ""))
+  })
+}

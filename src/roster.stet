@@ -4,17 +4,35 @@ import ./requests { Label }
 
 pub data Roster {
   started: List<Text> = [],  // The latest start's drives.
+  down: Set<Text> = Set(),   // A drive stays here through starts that leave it out.
+
+  // This lets the worker see that a drive has been down, even if that was between two looks.
+  times_put_up: Map<Text, Int> = Map(),
 }
 
 pub Roster is Json { is_saved = true }
 
-pub type Status = up | absent
+pub type Status = up | down | absent
+
+pub table Refusal | message: LogLine {
+  not_started     | "the latest start had no such drive"
+}
+
+pub Refusal is Shown {
+  fn text(self) -> LogLine { @message }
+}
 
 pub data Listing { drive: Text, status: Status, cartridge: Label? }
 
 fn Roster.status_of(self, drive: Text) -> Status {
-  if not @started.has(drive) { :absent } else { :up }
+  if not @started.has(drive) { :absent } else if @down.has(drive) { :down } else { :up }
 }
+
+pub fn Roster.put_up(edit self, drive: Text) {
+  if @down.swap_remove(drive) { @times_put_up.increment(drive) }
+}
+
+pub fn Roster.times_up(self, drive: Text) -> Int { @times_put_up.get(drive) else 0 }
 
 // `tapes` has the cartridge of each drive that has one on record.
 pub fn Roster.listings(self, tapes: Map<Text, Label>) -> List<Listing> {

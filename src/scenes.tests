@@ -781,3 +781,74 @@ test "whatever fails, each request is waiting, has landed whole or is reported" 
     }
   })
 }
+
+fn operator(verb: Str, drive: Str) { expect run_command("{verb} spool {drive}").exit_code == 0 }
+fn listed() -> Text { run_command("drives spool").stdout }
+fn jobs_of(drive: Str) -> List<Text> { Hardware.jobs().filter(job => job.contains(drive)) }
+
+test "a drive is taken down in the middle of a pass, and put back after a repair" with scenarios {
+  with_library(() => {
+    ask_for(["AL8.1", "AL8.2"])
+    worker = start_worker()
+    expect becomes_true(20s, () => has_begun("read d1 AL8 1"))
+    operator("down", "d1")
+    expect becomes_true(1100ms, () => worker.stderr().contains("d1 is down"))
+    expect listed() == "d1 down AL8\nd2 up -\n"
+    expect becomes_true(30s, () => has_landed("AL8.2")) and has_landed("AL8.1")
+    expect jobs_of("d1") == ["unload d1", "load d1 AL8", "read d1 AL8 1", "unload d1"]
+    expect listed() == "d1 down -\nd2 up AL8\n"
+
+    ask_for(["BL8.1"])
+    operator("up", "d1")
+    expect becomes_true(30s, () => has_landed("BL8.1"))
+    expect jobs_of("d1")[4..] == ["unload d1", "load d1 BL8", "read d1 BL8 1"]
+    expect worker.stderr().count("d1 is down") == 1 and worker.stderr().count("d1 is up") == 1
+  })
+}
+
+test "a drive that was down for just a moment is unloaded, and one that wasn't isn't"
+    with scenarios {
+  with_library(() => {
+    worker = start_worker()
+    wait(10s)
+    operator("up", "d2")
+    for verb in ["down", "up"] { operator(verb, "d1") }
+    wait(10s)
+    expect Hardware.jobs() == ["unload d1", "unload d2", "unload d1"]
+    expect worker.stderr().lines().filter(line => line.contains(" is "))
+      == ["d1 is down", "d1 is up"]
+  })
+}
+
+test "whenever a drive goes down, a power cut gets it no load or read" with scenarios {
+  set_time_limit(120s)
+  with_library(() => {
+    names: [Str] = ["AL8.1", "AL8.2", "BL8.1"]
+    ask_for(names)
+    _worker = start_worker()
+    wait(500ms + 2s * each(0..8))
+    begun = jobs_of("d1").size
+    operator("down", "d1")
+    wait(each(0s, 5s))
+    scenarios.power_loss()
+
+    had_tape = not listed().contains("d1 down -")
+    before_restart = jobs_of("d1").size
+    expect finish_work() == 0 and names.all(has_landed) and Hardware.loaded().is_empty()
+    expect jobs_of("d1")[begun..].all(job => job == "unload d1")
+    expect jobs_of("d1").size - before_restart == if had_tape { 1 } else { 0 }
+  })
+}
+
+test "a damaged roster isn't taken to mean that every drive is up" with scenarios {
+  with_library(() => {
+    expect finish_work() == 0
+    operator("down", "d1")
+    worker = start_worker()
+    wait(10s)
+    write_file("spool/drives.json", "junk")
+    expect worker.wait_for_exit(20s) == 1 and worker.stderr().count("drives.json is damaged") == 1
+    expect finish_work() == 1 and run_command("up spool d1").exit_code == 1
+    expect jobs_of("d1") == ["unload d1"]
+  })
+}

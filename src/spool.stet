@@ -274,16 +274,27 @@ pub fn Spool.roster(self) -> Roster {
 }
 
 // The worker and the commands take turns, so that nobody's change is lost.
-fn Spool.change_roster<E>(self, change: pure fn(edit Roster) fails E) {
+fn Spool.change_roster<E>(self, change: pure fn(edit Roster) fails E) -> ignorable Roster {
+  var changed = Roster {}
   io.update(@roster_path(), contents => {
-    var changed = if contents is some(saved) { decode_roster(saved) } else { Roster {} }
+    changed = if contents is some(saved) { decode_roster(saved) } else { Roster {} }
     change(edit changed)
     json.encode(changed).into_bytes()
   })
+
+  // If it was like that already, whoever saved it may have been killed before its name was durable.
+  io.sync_parent(@roster_path())
+  changed
 }
 
-pub fn Spool.note_start(self, names: [Text]) {
+pub fn Spool.note_start(self, names: [Text]) -> Roster {
   @change_roster((edit changed) => { changed.started = names })
 }
+
+pub fn Spool.note_down(self, drive: Text) {
+  @change_roster((edit changed) => { changed.down.add(drive) })
+}
+
+pub fn Spool.note_up(self, drive: Text) { @change_roster((edit changed) => changed.put_up(drive)) }
 
 pub fn Spool.list_drives(self) -> List<Listing> { @roster().listings(@tapes_left()) }

@@ -8,8 +8,11 @@ import tasks
 import ./drives { Setup }
 import ./library { Library }
 import ./requests { Label, Request }
+import ./roster { Roster }
 import ./scheduler { Action, Job, Outcome, Scheduler, Verdict }
 import ./spool { Spool }
+
+const roster_interval = 1s
 
 data Ended { job: Job, outcome: Outcome }
 
@@ -22,6 +25,7 @@ fn endings(take request: queue.Request<Ended>) -> queue.Response<Ended> { Ending
 type Worker {
   records: Spool,
   plan: Scheduler,
+  roster: Roster,  // As it was at the last look.
   stops_when_done: Bool,
   next_scan: MonotonicTime,
   admitted: Set<Text> = Set(),         // The names of the requests that the scheduler has.
@@ -38,6 +42,7 @@ pub fn run(
   records: Spool,
   robot: Library,
   take plan: Scheduler,
+  at_start: Roster,
   stops_when_done: Bool,
   signals: sockets.SignalQueue,
 ) -> Bool {
@@ -45,7 +50,13 @@ pub fn run(
   claim last Worker.conclude returned is_clean and is_clean == result
 
   setups = plan.drives.map(drive => drive.setup)
-  var worker = Worker { records, plan, stops_when_done, next_scan: Clock.monotonic() }
+  var worker = Worker {
+    records,
+    plan,
+    roster: at_start,
+    stops_when_done,
+    next_scan: Clock.monotonic(),
+  }
 
   // A drive has one job at a time, so neither queue is ever full.
   with Jobs = queue.Queue<Job>.new(setups.size), Endings = queue.Queue<Ended>.new(setups.size) {
@@ -133,10 +144,16 @@ fn Worker.coordinate(edit self, signals: sockets.SignalQueue) {
   claim before Worker.admit(worker, _) { not worker.plan.is_draining }
 
   // This can't be left to the first scan, whose count of the files may take a long time.
-  @inherit() catch e { @stop_for(e) }
+  @inherit() catch e { @stop_for("{e}") }
+  @follow(@roster)
   loop {
     if not @plan.is_draining and Clock.monotonic() >= @next_scan {
-      @scan() catch e { @stop_for(e) }
+      @scan() catch e { @stop_for("{e}") }
+    }
+
+    // This comes before every job, and goes on in a drain.
+    @follow(@records.roster()) catch e {
+      if not @has_spool_failed { @stop_for("{e}") }
     }
 
     // A scan or a save can be slow, and a read that began now would prolong the drain.
@@ -145,11 +162,12 @@ fn Worker.coordinate(edit self, signals: sockets.SignalQueue) {
     if @plan.is_drained() { return }
 
     // The next scan is also the next look at who is overdue.
-    pause = if @plan.is_draining { forever } else { max(@next_scan - Clock.monotonic(), 0s) }
+    until_scan = if @plan.is_draining { forever } else { max(@next_scan - Clock.monotonic(), 0s) }
+    pause = min(until_scan, roster_interval)
     (ending, signal) = tasks.race(() => queue.pop(endings), () => signals.next(wait: pause))
     if signal is not none { @drain() }
     if ending is :ok(ended) {
-      @finish(ended) catch e { @stop_for(e) }
+      @finish(ended) catch e { @stop_for("{e}") }
     }
   }
 }
@@ -162,10 +180,31 @@ fn Worker.drain(edit self) {
 }
 
 // The worker can't go on without its records, but it can still empty the drives.
-fn Worker.stop_for(edit self, failure: io.Error) {
+fn Worker.stop_for(edit self, failure: LogLine) {
   Log.line("the spool failed: {failure}")
   @has_spool_failed = true
   @drain()
+}
+
+// Acts on what has changed in the roster since the last look.
+fn Worker.follow(edit self, take latest: Roster) {
+  for index, name in @plan.drives.map(drive => drive.setup.name) {
+    for _ in @roster.times_up(name)..latest.times_up(name) {
+      @take_down(index)
+      @plan.put_up(index)
+      log("{name} is up")
+    }
+
+    if latest.down.has(name) { @take_down(index) }
+  }
+
+  @roster = latest
+}
+
+fn Worker.take_down(edit self, index: Size) {
+  if @plan.drives[index].duty is :down { return }
+  @plan.take_down(index)
+  log("{@plan.drives[index].setup.name} is down")
 }
 
 // Looks for new requests and freed space. It lists the folders, since a watch would miss what other
