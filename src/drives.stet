@@ -81,6 +81,15 @@ pub fn State.uses_arm(self) -> Bool { self is :loading(_) | :unloading(_) }
 
 pub fn State.has_job(self) -> Bool { @uses_arm() or self is :reading(_) }
 
+// Whether the outcome of the drive's job may count for or against the request.
+pub fn State.has_job_for(self, request: Request) -> Bool {
+  match self {
+    :loading(cartridge) => cartridge == request.cartridge
+    :reading(read) => read.cartridge == request.cartridge and read.position == request.position
+    else => false
+  }
+}
+
 pub const shortest_rest = 1m
 const longest_rest = 30m
 

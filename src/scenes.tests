@@ -852,3 +852,86 @@ test "a damaged roster isn't taken to mean that every drive is up" with scenario
     expect jobs_of("d1") == ["unload d1"]
   })
 }
+
+fn holds_logged(worker: HostProcess) -> List<Text> {
+  worker.stderr().lines().filter(line => line.contains(" is held: ")).map(line => copy line)
+}
+
+test "what only a down drive could take is held, and then served at its old place" with scenarios {
+  with_library(() => {
+    expect finish_work() == 0
+    operator("down", "d2")
+    ask_for(["CL7.1"])
+    worker = start_command("{work} --space 1000 --overdue 1s")
+    wait(5s)
+    ask_for(["BL7.1"])
+    wait(5s)
+    for verb in ["down", "up"] { operator(verb, "d1") }
+    wait(5s)
+    expect holds_logged(worker)
+      == ["CL7.1 is held: its drives are down", "BL7.1 is held: its drives are down"]
+
+    operator("up", "d2")
+    ask_for(["AL7.1", "AL7.2"])
+    expect becomes_true(1m, () => has_landed("AL7.2"))
+    expect reads() == ["read d2 CL7 1", "read d2 BL7 1", "read d2 AL7 1", "read d2 AL7 2"]
+  })
+}
+
+test "a request that fails on the only drive that's up is held for its retry" with scenarios {
+  with_library(() => {
+    expect finish_work() == 0
+    operator("down", "d2")
+    Hardware.break_job(each("load d1 AL8", "read d1 AL8 1"), 1)
+    ask_for(["AL8.1"])
+    worker = start_command("{work} --space 1000 --until-done")
+    expect worker.wait_for_exit(30s) == 1
+    expect holds_logged(worker) == ["AL8.1 is held: its drives are down"]
+
+    operator("up", "d2")
+    expect finish_work() == 0 and has_landed("AL8.1")
+  })
+}
+
+test "the job of a drive that goes down counts as usual, and only then is the rest held"
+    with scenarios {
+  set_time_limit(120s)
+  with_library(() => {
+    job = each("load d2 BL7", "read d2 BL7 1")
+    exit_code = each(0, 1, 75)
+    Hardware.break_job(job, u8(exit_code))
+    ask_for(["BL7.1", "BL7.2"])
+    worker = start_command("{work} --space 1000 --until-done")
+    expect becomes_true(20s, () => has_begun(job))
+    operator("down", "d2")
+
+    held: List<Text> = match (job.starts_with("load"), exit_code) {
+      (true, 1) => []
+      (false, 0 | 1) => ["BL7.2"]
+      else => ["BL7.1", "BL7.2"]
+    }
+
+    expect worker.wait_for_exit(30s) == if held.is_empty() { 0 } else { 1 }
+    expect holds_logged(worker).sorted() == held.map(name => "{name} is held: its drives are down")
+    expect io.list_names("spool/waiting") == held and Hardware.loaded().is_empty()
+    expect (report_on("BL7.1") is not none) == (exit_code == 1)
+  })
+}
+
+test "--until-done exits with 0 only if the drive came up in time to serve what was held"
+    with scenarios {
+  with_library(() => {
+    expect finish_work() == 0
+    operator("down", "d2")
+    ask_for(["AL8.1", "BL7.1"])
+    worker = start_command("{work} --space 1000 --until-done")
+    is_in_time = each(true, false)
+    expect becomes_true(
+      20s,
+      () => worker.stderr().contains(if is_in_time { "read" } else { "draining" }),
+    )
+    operator("up", "d2")
+    expect worker.wait_for_exit(30s) == if is_in_time { 0 } else { 1 }
+    expect has_landed("BL7.1") == is_in_time and worker.stderr().contains("d2: unload")
+  })
+}

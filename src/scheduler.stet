@@ -104,6 +104,21 @@ pub fn Scheduler.add(edit self, take request: Request) {
   @waiting.put(request)
 }
 
+// Why a waiting request can't be read until the operator acts.
+pub type Hold = drives_down
+
+pub Hold is Shown {
+  fn text(self) -> Text { "its drives are down" }
+}
+
+pub fn Scheduler.hold_on(self, request: Request) -> Hold? {
+  has_drive = @drives.any(drive => {
+    drive.setup.may_read(request) and (drive.duty is not :down or drive.state.has_job_for(request))
+  })
+
+  if has_drive { none } else { :drives_down }
+}
+
 pub fn Scheduler.set_landed(edit self, bytes: i128) {
   claim identical(self, Scheduler { ..old self, landed: bytes })
 

@@ -9,7 +9,7 @@ import ./drives { Setup }
 import ./library { Library }
 import ./requests { Label, Request }
 import ./roster { Roster }
-import ./scheduler { Action, Job, Outcome, Scheduler, Verdict }
+import ./scheduler { Action, Hold, Job, Outcome, Scheduler, Verdict }
 import ./spool { Spool }
 
 const roster_interval = 1s
@@ -31,6 +31,7 @@ type Worker {
   admitted: Set<Text> = Set(),         // The names of the requests that the scheduler has.
   inherited: Set<Text> = Set(),        // The records from before the start, until they're judged.
   held: Set<Text> = Set(),             // The inherited requests that this run can't serve.
+  on_hold: Map<Text, Hold> = Map(),    // The admitted requests that wait for the operator.
   unreadable: Set<Text> = Set(),       // The records that have been logged as unreadable.
   short_of_space: Set<Text> = Set(),   // The reads that have been logged as waiting for space.
   private_folders: Set<Text> = Set(),  // The folders that have been logged as not counted.
@@ -147,7 +148,8 @@ fn Worker.coordinate(edit self, signals: sockets.SignalQueue) {
   @inherit() catch e { @stop_for("{e}") }
   @follow(@roster)
   loop {
-    if not @plan.is_draining and Clock.monotonic() >= @next_scan {
+    is_scan_due = not @plan.is_draining and Clock.monotonic() >= @next_scan
+    if is_scan_due {
       @scan() catch e { @stop_for("{e}") }
     }
 
@@ -155,6 +157,8 @@ fn Worker.coordinate(edit self, signals: sockets.SignalQueue) {
     @follow(@records.roster()) catch e {
       if not @has_spool_failed { @stop_for("{e}") }
     }
+
+    if is_scan_due and @stops_when_done and @admitted.size == @on_hold.size { @drain() }
 
     // A scan or a save can be slow, and a read that began now would prolong the drain.
     if signals.next(wait: 0s) is not none { @drain() }
@@ -198,6 +202,7 @@ fn Worker.follow(edit self, take latest: Roster) {
     if latest.down.has(name) { @take_down(index) }
   }
 
+  if latest != @roster { @review_holds() }
   @roster = latest
 }
 
@@ -205,6 +210,25 @@ fn Worker.take_down(edit self, index: Size) {
   if @plan.drives[index].duty is :down { return }
   @plan.take_down(index)
   log("{@plan.drives[index].setup.name} is down")
+}
+
+fn Worker.review_holds(edit self) {
+  for cartridge in @plan.waiting.cartridges() {
+    for request in @plan.waiting.all_on(cartridge) { @review_hold(request) }
+  }
+}
+
+fn Worker.review_hold(edit self, request: Request) {
+  // It's too late to serve what's held, so that still has to count in the exit code.
+  if @plan.is_draining { return }
+
+  name = request.name()
+  if @plan.hold_on(request) is some(hold) {
+    if @on_hold.get(name) != hold { log("{name} is held: {hold}") }
+    @on_hold[name] = hold
+  } else {
+    @on_hold.swap_remove(name)
+  }
 }
 
 // Looks for new requests and freed space. It lists the folders, since a watch would miss what other
@@ -229,7 +253,6 @@ fn Worker.scan(edit self) {
   }
 
   @next_scan = Clock.monotonic() + max(1s, listing_time * 10)
-  if @stops_when_done and @plan.waiting.is_empty() { @drain() }
 }
 
 fn Worker.note_private(edit self, take folders: Set<Text>) {
@@ -300,6 +323,7 @@ fn Worker.admit(edit self, name: Str) {
   }
 
   @admitted.add(name)
+  @review_hold(request)
 }
 
 fn Worker.start_jobs(edit self) {
@@ -349,6 +373,7 @@ fn Worker.finish(edit self, ended: Ended) {
   }
 
   for verdict in verdicts { @record(verdict) }
+  if @plan.drives[ended.job.drive].duty is :down { @review_holds() }
 }
 
 fn Worker.record(edit self, verdict: Verdict) {
@@ -364,7 +389,10 @@ fn Worker.record(edit self, verdict: Verdict) {
 
       @admitted.swap_remove(request.name())
     }
-    :try_again(request) => @records.update_record(request)
+    :try_again(request) => {
+      @records.update_record(request)
+      @review_hold(request)
+    }
     :given_up(request) => {
       @report(request, "there are no more tries")
       @admitted.swap_remove(request.name())
@@ -381,7 +409,8 @@ fn Worker.conclude(self) -> Bool {
   claim result
     == ((every drive in @plan.drives { drive.state is :empty })
       and not @has_spool_failed
-      and (not @stops_when_done or (@unreadable.is_empty() and @held.is_empty())))
+      and (not @stops_when_done
+        or (@unreadable.is_empty() and @held.is_empty() and @on_hold.is_empty())))
 
   stuck = @plan.drives.filter(drive => not drive.counts_as_empty())
   for drive in stuck {
@@ -389,7 +418,8 @@ fn Worker.conclude(self) -> Bool {
   }
 
   log("stopped")
-  has_skipped_work = @stops_when_done and not (@unreadable.is_empty() and @held.is_empty())
+  has_skipped_work =
+    @stops_when_done and not (@unreadable.is_empty() and @held.is_empty() and @on_hold.is_empty())
   stuck.is_empty() and not @has_spool_failed and not has_skipped_work
 }
 
