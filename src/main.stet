@@ -43,6 +43,7 @@ type Command =
   | drives(folder: cli.File)                // list the drives, as NAME STATE CARTRIDGE
   | down(folder: cli.File, drive: Text)     // take a drive out of service
   | up(folder: cli.File, drive: Text)       // put it back
+  | emptied(folder: cli.File, drive: Text)  // say that its cartridge was taken out by hand
 
 Command is cli.Cli
 
@@ -136,6 +137,12 @@ fn put_up(records: Spool, drive: Text) -> u8 {
   0
 }
 
+fn note_emptied(records: Spool, drive: Text) -> u8 {
+  records.note_emptied(drive)
+  io.write_stdout("{drive} is empty\n")
+  0
+}
+
 fn work(folder: Path, options: Work) -> u8 {
   claim if succeeds { (result == 0) == (worker.run returned true) }
 
@@ -144,6 +151,7 @@ fn work(folder: Path, options: Work) -> u8 {
     return io.report(1, "recall: another worker is using {folder.display()}")
   }
 
+  _drives_lock = records.take_over_drives()
   at_start = records.note_start(options.drives.map(drive => drive.name))
 
   robot = Library {
@@ -181,6 +189,7 @@ fn main() -> u8 {
     :drives(folder) => list_drives(Spool.at(folder.path()))
     :down(folder, drive) => take_down(Spool.at(folder.path()), drive)
     :up(folder, drive) => put_up(Spool.at(folder.path()), drive)
+    :emptied(folder, drive) => note_emptied(Spool.at(folder.path()), drive)
   } catch e {
     io.report(1, "recall: {e}")
   }

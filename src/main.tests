@@ -245,3 +245,17 @@ test "whatever fails, a drive that's said to be down is on record as down" with 
       or (listed == "d1 up -\n" and results.all(result => result.stdout == ""))
   })
 }
+
+test "emptied forgets the cartridge of a down or absent drive, and refuses any other"
+    with scenarios {
+  with_echo(() => {
+    expect is_refused("emptied s d1")
+    start_with("--drive d1=L8 --drive d2=L8")
+    for name in ["d1", "d2", "d3"] { write_file("s/drives/{name}", "AL8") }
+    _ = run_command("down s d1")
+    for drive in ["d2", "d9", "../lock"] { expect is_refused("emptied s {drive}") }
+    for drive in ["d1", "d1", "d3"] { expect says("emptied s {drive}", "{drive} is empty\n") }
+    power_loss()
+    expect says("drives s", "d1 down -\nd2 up AL8\n") and is_refused("emptied s d3")
+  })
+}

@@ -277,10 +277,17 @@ fn Referee.switch(edit self, drive: Size) {
   }
 }
 
+fn Referee.empty_by_hand(edit self, drive: Size) {
+  if not @bays[drive].is_down or @bays[drive].job is not none { return }
+  @bays[drive].cartridge = none
+  @plan.mark_emptied(drive)
+}
+
 fn Referee.play(edit self, steps: u8) {
   has_repairs = Sim.below(2) == 1
   for _ in 0..steps {
     if has_repairs and Sim.below(10) == 0 { @switch(Sim.below(3)) }
+    if has_repairs and Sim.below(10) == 0 { @empty_by_hand(Sim.below(3)) }
     match Sim.below(20) {
       0..=4 => @ask()
       5..=12 => @end_job(Sim.below(3), :done)

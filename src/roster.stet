@@ -8,6 +8,9 @@ pub data Roster {
 
   // This lets the worker see that a drive has been down, even if that was between two looks.
   times_put_up: Map<Text, Int> = Map(),
+
+  // The drives that were emptied by hand while a worker ran, until a worker has acted on that.
+  emptied: Set<Text> = Set(),
 }
 
 pub Roster is Json { is_saved = true }
@@ -16,6 +19,8 @@ pub type Status = up | down | absent
 
 pub table Refusal | message: LogLine {
   not_started     | "the latest start had no such drive"
+  not_listed      | "no such drive is listed"
+  is_up           | "that drive is up"
 }
 
 pub Refusal is Shown {
@@ -30,6 +35,11 @@ fn Roster.status_of(self, drive: Text) -> Status {
 
 pub fn Roster.put_up(edit self, drive: Text) {
   if @down.swap_remove(drive) { @times_put_up.increment(drive) }
+}
+
+pub fn Roster.note_emptied(edit self, drive: Text) {
+  if @status_of(drive) is :up { fail Refusal.is_up }
+  @emptied.add(drive)
 }
 
 pub fn Roster.times_up(self, drive: Text) -> Int { @times_put_up.get(drive) else 0 }

@@ -9,7 +9,7 @@ import server/scenarios {
 import ./main
 import ./requests { Failure, Label, Request, Step }
 
-shared port Hardware = Tapes { begin, end, break_job, jobs, loaded, most_at_once }
+shared port Hardware = Tapes { begin, end, break_job, take_out, jobs, loaded, most_at_once }
 
 type Tapes {
   in_drive: Map<Text, Text> = Map(),
@@ -21,6 +21,7 @@ type Tapes {
 }
 
 fn Tapes.break_job(edit self, job: Str, exit_code: u8) { @broken[job] = exit_code }
+fn Tapes.take_out(edit self, drive: Str) { @in_drive.swap_remove(drive) }
 fn Tapes.jobs(self) -> List<Text> { @begun }
 fn Tapes.loaded(self) -> List<Text> { @in_drive.values() }
 fn Tapes.most_at_once(self) -> (Int, Int) { (@most_reads, @most_moves) }
@@ -933,5 +934,83 @@ test "--until-done exits with 0 only if the drive came up in time to serve what 
     operator("up", "d2")
     expect worker.wait_for_exit(30s) == if is_in_time { 0 } else { 1 }
     expect has_landed("BL7.1") == is_in_time and worker.stderr().contains("d2: unload")
+  })
+}
+
+// Returns once d1 is down and reading AL8.1, which will fail. AL8 won't come out of it.
+fn start_jam() -> HostProcess {
+  ask_for(["AL8.1"])
+  worker = start_worker()
+  expect becomes_true(20s, () => has_begun("read d1 AL8 1"))
+  for job in ["read d1 AL8 1", "unload d1"] { Hardware.break_job(job, 1) }
+  operator("down", "d1")
+  worker
+}
+
+fn empty_by_hand(drive: Str) {
+  Hardware.take_out(drive)
+  operator("emptied", drive)
+}
+
+test "a jammed tape goes to another drive once it has been taken out by hand" with scenarios {
+  with_library(() => {
+    worker = start_jam()
+    wait(80s)
+    expect jobs_of("d1")[3..] == ["unload d1", "unload d1"] and jobs_of("d2") == ["unload d2"]
+    empty_by_hand("d1")
+    expect becomes_true(1100ms, () => worker.stderr().contains("d1 is empty"))
+    expect becomes_true(10s, () => has_landed("AL8.1")) and listed() == "d1 down -\nd2 up AL8\n"
+    worker.signal(:term)
+    expect worker.wait_for_exit(20s) == 0 and jobs_of("d1").size == 5
+  })
+}
+
+test "a drain with a jammed drive that's down is clean only if it's emptied" with scenarios {
+  with_library(() => {
+    worker = start_jam()
+    wait(10s)
+    worker.signal(:term)
+    wait(500ms)
+    is_emptied = each(true, false)
+    if is_emptied { empty_by_hand("d1") }
+    expect worker.wait_for_exit(20s) == if is_emptied { 0 } else { 1 }
+  })
+}
+
+test "emptied waits for the drive's job, and outlasts a power cut or an up" with scenarios {
+  with_library(() => {
+    _worker = start_jam()
+    empty_by_hand("d1")
+    is_put_up = each(true, false)
+    if is_put_up { operator("up", "d1") }
+    wait(2s)
+    state = if is_put_up { "up" } else { "down" }
+    expect listed() == "d1 {state} AL8\nd2 up -\n" and jobs_of("d2") == ["unload d2"]
+
+    _next: HostProcess? = if each(true, false) {
+      scenarios.power_loss()
+      expect listed() == "d1 {state} -\nd2 up -\n"
+      start_worker()
+    } else {
+      none
+    }
+
+    expect becomes_true(20s, () => has_landed("AL8.1")) and listed() == "d1 {state} -\nd2 up AL8\n"
+    expect jobs_of("d1")[3..].size == if is_put_up { 1 } else { 0 }
+  })
+}
+
+test "a drive that was emptied once has its next cartridge on record as usual" with scenarios {
+  with_library(() => {
+    _worker = start_jam()
+    wait(10s)
+    empty_by_hand("d1")
+    Hardware.break_job("unload d1", 0)
+    operator("up", "d1")
+    expect becomes_true(20s, () => has_landed("AL8.1"))
+    ask_for(["BL8.1"])
+    expect becomes_true(20s, () => has_landed("BL8.1"))
+    scenarios.power_loss()
+    expect listed() == "d1 up BL8\nd2 up AL8\n"
   })
 }

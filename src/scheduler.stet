@@ -87,6 +87,15 @@ pub fn Scheduler.put_up(edit self, index: Size) {
   drive.follow_duty()
 }
 
+// Someone has taken the drive's cartridge out by hand. It's still unloaded before it's used again.
+pub fn Scheduler.mark_emptied(edit self, index: Size) {
+  require index < @drives.size
+
+  edit drive = @drives[index]
+  drive.has_disputed_tape = false
+  if drive.state is :to_unload(_) | :stuck(_) { drive.state = :to_unload(none) }
+}
+
 pub table Refusal | message: Str {
   no_drive        | "no drive can read it"
   too_large       | "the file is larger than all of the disk space"

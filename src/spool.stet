@@ -6,7 +6,8 @@
 //   failed/   a report on each request that was given up
 //   drives/   for each drive that may hold a cartridge, a note of its label
 //
-// Beside them, drives.json is the roster of the drives.
+// Beside them, drives.json is the roster of the drives. A running worker holds drives.lock, and
+// nobody else changes a note in drives/ meanwhile.
 //
 // A record is removed last, so a crash at any point leaves the request on record or finished. Only
 // the worker touches a report, so one that has a record beside it is about an earlier request.
@@ -15,7 +16,7 @@ import json
 import system
 import ./drives
 import ./requests { FileSize, Label, Request }
-import ./roster { Listing, Roster }
+import ./roster { Listing, Refusal, Roster }
 
 pub type Spool { top: Path }
 
@@ -41,6 +42,7 @@ fn Spool.file_path(self, name: Str) -> Path { "{@top}/files/{name}" }
 fn Spool.report_path(self, name: Str) -> Path { "{@top}/failed/{name}" }
 fn Spool.note_path(self, drive: Str) -> Path { "{@top}/drives/{drive}" }
 fn Spool.roster_path(self) -> Path { "{@top}/drives.json" }
+fn Spool.drives_lock_path(self) -> Path { "{@top}/drives.lock" }
 
 spec fn Spool.belongs_to(self, path: Path, request: Request) -> Bool {
   path == @record_path(request.name()) or path == @report_path(request.name())
@@ -297,4 +299,52 @@ pub fn Spool.note_down(self, drive: Text) {
 
 pub fn Spool.note_up(self, drive: Text) { @change_roster((edit changed) => changed.put_up(drive)) }
 
-pub fn Spool.list_drives(self) -> List<Listing> { @roster().listings(@tapes_left()) }
+// Tells the commands that a worker is running, until the file is dropped. They can't try the lock
+// of `take_over` for that, since a worker that started just then would be turned away.
+pub fn Spool.take_over_drives(self) -> io.File {
+  file = io.open_to_write(@drives_lock_path(), durable: false)
+  file.lock()
+  file
+}
+
+// Tells `action` whether a worker is running. If not, one that starts has to wait for it.
+fn Spool.with_drives<T, E>(self, action: fn(Bool) -> T fails E) -> T {
+  file = io.open(@drives_lock_path()) catch io.Error { reason: :missing, .. } {
+    return action(false)
+  }
+
+  file.lock(0s, shared: true) catch io.Error { reason: :busy, .. } { return action(true) }
+  action(false)
+}
+
+pub fn Spool.list_drives(self) -> List<Listing> {
+  @with_drives(has_worker => @listings(has_worker))
+}
+
+fn Spool.listings(self, has_worker: Bool) -> List<Listing> {
+  latest = @roster()
+  var tapes = @tapes_left()
+
+  // The worker stopped before it could forget these, and the next one does that first.
+  if not has_worker { tapes.retain((drive, _) => not latest.emptied.has(drive)) }
+  latest.listings(tapes)
+}
+
+// A running worker forgets the cartridge itself, since only it knows when the drive has no job.
+pub fn Spool.note_emptied(self, drive: Text) {
+  @with_drives(has_worker => {
+    listing =
+      @listings(has_worker).first_where(each => each.drive == drive) else fail Refusal.not_listed
+    if listing.status is :up { fail Refusal.is_up }
+    if has_worker {
+      _ = @change_roster((edit changed) => changed.note_emptied(drive))
+    } else {
+      @forget_tape(drive)
+    }
+  })
+}
+
+pub fn Spool.finish_emptying(self, drive: Text) {
+  @forget_tape(drive)
+  @change_roster((edit changed) => { changed.emptied.swap_remove(drive) })
+}

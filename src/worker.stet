@@ -146,7 +146,7 @@ fn Worker.coordinate(edit self, signals: sockets.SignalQueue) {
 
   // This can't be left to the first scan, whose count of the files may take a long time.
   @inherit() catch e { @stop_for("{e}") }
-  @follow(@roster)
+  @follow(@roster) catch e { @stop_for("{e}") }
   loop {
     is_scan_due = not @plan.is_draining and Clock.monotonic() >= @next_scan
     if is_scan_due {
@@ -191,7 +191,7 @@ fn Worker.stop_for(edit self, failure: LogLine) {
 }
 
 // Acts on what has changed in the roster since the last look.
-fn Worker.follow(edit self, take latest: Roster) {
+fn Worker.follow(edit self, latest: Roster) {
   for index, name in @plan.drives.map(drive => drive.setup.name) {
     for _ in @roster.times_up(name)..latest.times_up(name) {
       @take_down(index)
@@ -202,8 +202,19 @@ fn Worker.follow(edit self, take latest: Roster) {
     if latest.down.has(name) { @take_down(index) }
   }
 
-  if latest != @roster { @review_holds() }
-  @roster = latest
+  earlier = replace(edit @roster, latest)
+  for name in latest.emptied { @forget_emptied(name) }
+  if latest != earlier { @review_holds() }
+}
+
+fn Worker.forget_emptied(edit self, name: Text) {
+  if @plan.drives.find_where(drive => drive.setup.name == name) is some(index) {
+    if @plan.drives[index].state.has_job() { return }
+    @plan.mark_emptied(index)
+  }
+
+  @records.finish_emptying(name)
+  log("{name} is empty")
 }
 
 fn Worker.take_down(edit self, index: Size) {
