@@ -138,6 +138,9 @@ pub fn Drive.rest(edit self, now: Moment) {
   @next_rest = min(@next_rest * 2, longest_rest)
 }
 
+// A drive that this run's start left out, and that has a cartridge on record.
+pub data AbsentDrive { name: Text, cartridge: Label }
+
 test "a drive's description is read back as it's written" {
   setup = Setup.read("d_1=L7,L8") else panic("it's valid")
   expect "{setup}" == "d_1=L7,L8"

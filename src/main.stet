@@ -3,7 +3,7 @@ import cli
 import io
 import settings
 import sockets
-import ./drives { Setup }
+import ./drives { AbsentDrive, Setup }
 import ./library { Library }
 import ./policy { Policy }
 import ./requests { FileSize }
@@ -167,8 +167,13 @@ fn work(folder: Path, options: Work) -> u8 {
   }
 
   var plan = Scheduler.new(options.drives, rules, options.space.bytes)
+  tapes = records.tapes_left()
   for index, drive in options.drives {
-    if records.tape_left_in(drive.name) is some(cartridge) { plan.remember_tape(index, cartridge) }
+    if tapes.get(drive.name) is some(cartridge) { plan.remember_tape(index, cartridge) }
+  }
+
+  for name, cartridge in tapes {
+    if not at_start.started.has(name) { plan.remember_absent(AbsentDrive { name, cartridge }) }
   }
 
   is_clean = sockets.receive_signals([:term, :int, :hup], signals => {

@@ -259,3 +259,17 @@ test "emptied forgets the cartridge of a down or absent drive, and refuses any o
     expect says("drives s", "d1 down -\nd2 up AL8\n") and is_refused("emptied s d3")
   })
 }
+
+test "a cartridge in an absent drive is sent to no other until that's emptied" with scenarios {
+  with_echo(() => {
+    _ = ask_for("AL8 1 14")
+    write_file("spool/drives/d1", "AL8")
+    expect_run("--space 1G --drive d2=L8", 1, "AL8.1 is held: its cartridge is in d1")
+    if each(true, false) {
+      expect says("emptied spool d1", "d1 is empty\n")
+      expect_run("--space 1G --drive d2=L8", 0, "AL8.1 has landed")
+    } else {
+      expect_run("--space 1G --drive d2=L8 --drive d1=L8", 0, "AL8.1 has landed")
+    }
+  })
+}

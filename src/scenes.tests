@@ -456,8 +456,19 @@ fn reason_to_hold(start: Start, request: Request) -> Str? {
 }
 
 // Works through the backlog in a new spool. Returns how that ended, and the library's jobs.
-fn work_through(backlog: [Request], start: Start) -> (scenarios.CommandResult, List<Text>) {
+fn work_through(
+  backlog: [Request],
+  start: Start,
+  down: DriveName? = none,
+  in_absent_drive: Tape? = none,
+) -> (scenarios.CommandResult, List<Text>) {
   io.remove_tree("spool")
+  if in_absent_drive is some(tape) { write_file("spool/drives/d3", tape.label) }
+  if down is some(drive) {
+    expect finish_work() == 0
+    operator("down", drive.name)
+  }
+
   for request in backlog {
     write_file("spool/waiting/{request.name()}", json.encode(request))
   }
@@ -1012,5 +1023,77 @@ test "a drive that was emptied once has its next cartridge on record as usual" w
     expect becomes_true(20s, () => has_landed("BL8.1"))
     scenarios.power_loss()
     expect listed() == "d1 up BL8\nd2 up AL8\n"
+  })
+}
+
+test "a tape that's left in an absent drive is held after the old reasons, and before down drives"
+    with scenarios {
+  with_library(() => {
+    ask_for(["AL8.1"])
+    _first = start_worker()
+    expect becomes_true(20s, () => has_begun("read d1 AL8 1"))
+    operator("down", "d2")
+    scenarios.power_loss()
+
+    _ = run_command("ask spool", input: "AL8 2 1001")
+    worker = start_command("work spool --library robot --drive d2=L8 --space 1000")
+    wait(2s)
+    _ = run_command("ask spool", input: "AL8 3 10\nAL8 4 1001")
+    wait(2s)
+    expect listed() == "d1 absent AL8\nd2 down -\n" and report_on("AL8.4") is not none
+    empty_by_hand("d1")
+    wait(2s)
+    expect listed() == "d2 down -\n"
+      and holds_logged(worker) == [
+        "AL8.1 is held: its cartridge is in d1",
+        "AL8.2 is held: the file is larger than all of the disk space",
+        "AL8.3 is held: its cartridge is in d1",
+        "AL8.1 is held: its drives are down",
+        "AL8.3 is held: its drives are down",
+      ]
+
+    operator("up", "d2")
+    expect becomes_true(20s, () => has_landed("AL8.1") and has_landed("AL8.3"))
+  })
+}
+
+test "what's held for the operator stays as it is, and the rest goes as it would without it" (
+  leftovers: Leftovers,
+  down: DriveName?,
+  in_absent_drive: Tape?,
+  wont_load: Tape?,
+) with scenarios {
+  set_time_limit(120s)
+  with_library(() => {
+    if wont_load is some(tape) {
+      for drive in DriveName.all { Hardware.break_job("load {drive.name} {tape.label}", 1) }
+    }
+
+    // No two are of the same age, since a tie may go either way.
+    all = List.filled_by(leftovers.size, i => {
+      request = leftovers[i].request()
+      Request { ..request, size: 10, asked_at: request.asked_at - 7s * i }
+    })
+
+    backlog = Map.of(all, request => (request.name(), request)).values()
+    served = backlog.filter(request => {
+      request.cartridge != in_absent_drive?.label and DriveName.all.any(drive => {
+        drive != down
+          and (drive is :d2 or request.cartridge != "CL7")
+          and not request.failures.any(failure => failure.drive == drive.name)
+      })
+    })
+
+    (_, jobs) = work_through(backlog, :with_both, down, in_absent_drive)
+    for request in backlog {
+      name = request.name()
+      if served.has(request) {
+        expect has_landed(name) == (wont_load?.label != request.cartridge)
+      } else {
+        expect read_file("spool/waiting/{name}") == json.encode(request)
+      }
+    }
+
+    expect work_through(served, :with_both, down, in_absent_drive).1 == jobs
   })
 }

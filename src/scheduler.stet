@@ -3,7 +3,7 @@
 part terms
 
 import ./backlog { Backlog, Demand, is_same_file }
-import ./drives { Drive, Mount, Setup, State }
+import ./drives { AbsentDrive, Drive, Mount, Setup, State }
 import ./policy { Approach, Offer, Policy }
 import ./requests { Failure, FileSize, Label, Request, Step }
 
@@ -28,6 +28,7 @@ pub type Scheduler {
   space: FileSize,            // The most that landed files and reads in progress may take together.
   pub readonly landed: i128,  // What the landed files take. It's too high if some were removed.
   pub readonly drives: List<Drive>,
+  pub readonly absent: List<AbsentDrive> = [],
   pub readonly waiting: Backlog = Backlog.new(),
   pub readonly is_draining: Bool = false,
 }
@@ -69,6 +70,11 @@ pub fn Scheduler.remember_tape(edit self, index: Size, cartridge: Label) {
     @drives[index].state = :to_unload(cartridge)
   }
 }
+
+// Keeps the drive's cartridge from all the others, until `forget_absent`.
+pub fn Scheduler.remember_absent(edit self, take drive: AbsentDrive) { @absent.push(drive) }
+
+pub fn Scheduler.forget_absent(edit self, name: Str) { @absent.retain(drive => drive.name != name) }
 
 // Lets the drive's job finish, and then has it unloaded.
 pub fn Scheduler.take_down(edit self, index: Size) {
@@ -114,13 +120,22 @@ pub fn Scheduler.add(edit self, take request: Request) {
 }
 
 // Why a waiting request can't be read until the operator acts.
-pub type Hold = drives_down
+pub type Hold = in_absent_drive(name: Text) | drives_down
 
 pub Hold is Shown {
-  fn text(self) -> Text { "its drives are down" }
+  fn text(self) -> Text {
+    match self {
+      :in_absent_drive(name) => "its cartridge is in {name}"
+      :drives_down => "its drives are down"
+    }
+  }
 }
 
 pub fn Scheduler.hold_on(self, request: Request) -> Hold? {
+  if @absent.first_where(drive => drive.cartridge == request.cartridge) is some(drive) {
+    return :in_absent_drive(drive.name)
+  }
+
   has_drive = @drives.any(drive => {
     drive.setup.may_read(request) and (drive.duty is not :down or drive.state.has_job_for(request))
   })
@@ -528,6 +543,7 @@ fn Scheduler.offer(self, index: Size, cartridge: Label) -> Offer? {
   drive = @drives[index]
   if not drive.is_free() { return none }
   if not drive.setup.is_compatible(cartridge) { return none }
+  if @absent.any(other => other.cartridge == cartridge) { return none }
 
   // One that's coming out of another drive is worth waiting for. Unloads get the arm first, so it's
   // on its shelf by the time that this offer can start.

@@ -211,6 +211,8 @@ fn Worker.forget_emptied(edit self, name: Text) {
   if @plan.drives.find_where(drive => drive.setup.name == name) is some(index) {
     if @plan.drives[index].state.has_job() { return }
     @plan.mark_emptied(index)
+  } else {
+    @plan.forget_absent(name)
   }
 
   @records.finish_emptying(name)
