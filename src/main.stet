@@ -10,6 +10,7 @@ import ./requests { FileSize }
 import ./roster { Refusal }
 import ./scheduler { Scheduler }
 import ./spool { Spool }
+import ./strikes { Strikes }
 import ./worker
 
 // These are the only ways to remove a record or any other file, and each claims what it may remove.
@@ -56,6 +57,7 @@ data Work {
   rewind_time: Span = 1m,    // about how long winding back takes
   move_timeout: Span = 15m,  // the time limit for a load or an unload
   read_timeout: Span = 6h,   // the time limit for reading one file
+  down_after: Size = 3,      // the strikes at which a drive goes down by itself, or 0 for never
   until_done: Bool,          // drain once no request is waiting
 }
 
@@ -176,8 +178,9 @@ fn work(folder: Path, options: Work) -> u8 {
     if not at_start.started.has(name) { plan.remember_absent(AbsentDrive { name, cartridge }) }
   }
 
+  tallies = Strikes.new(options.drives.size, options.down_after)
   is_clean = sockets.receive_signals([:term, :int, :hup], signals => {
-    worker.run(records, robot, plan, at_start, options.until_done, signals)
+    worker.run(records, robot, plan, at_start, tallies, options.until_done, signals)
   })
 
   if is_clean { 0 } else { 1 }

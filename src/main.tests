@@ -273,3 +273,28 @@ test "a cartridge in an absent drive is sent to no other until that's emptied" w
     }
   })
 }
+
+// The library of the ticket's cases, in which d1 fails every read.
+fn dirty_head() -> u8 {
+  words: List<Text> = Env.args().map(word => "{word}")
+  if words[0] != "read" { return 0 }
+  _ = tasks.sleep(100ms)
+  if words[1] == "d1" { return io.report(1, "dirty head") }
+  io.write_stdout("x") catch _ { return 1 }
+  0
+}
+
+test "a drive with a dirty head goes down by itself, and stays down until it's put up"
+    with scenarios {
+  scenarios.run(main, autostart: false, other_programs: _ => dirty_head(), () => {
+    options = "--space 1G --drive d2=L8 --drive d1=L7,L8"
+    _ = ask_for("AL8 1 1\nAL8 2 1\nAL8 3 1\nBL8 1 1\nBL8 2 1\nBL8 3 1")
+    expect_run(options, 0, "d1 is down: 3 strikes")
+    _ = ask_for("CL7 1 1\nCL8 1 1")
+    expect_run(options, 1, "CL7.1 is held: its drives are down")
+    expect io.list_names("spool/files").size == 7 and io.list_names("spool/waiting") == ["CL7.1"]
+
+    expect says("down spool d2", "d2 is down\n") and says("up spool d1", "d1 is up\n")
+    expect is_refused("down spool d9") and says("drives spool", "d1 up -\nd2 down -\n")
+  })
+}

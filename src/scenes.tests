@@ -757,6 +757,7 @@ test "options that can't work are refused" with scenarios {
       "--space 1G --drive d1=L8 --drive d1=L7",
       "--space lots --drive d1=L8",
       "--space 1G --drive d1=L8 --overdue 0s",
+      "--space 1G --drive d1=L8 --down-after -1",
     )
     expect run_command("work spool --library robot {options}").exit_code == 2
   })
@@ -1095,5 +1096,39 @@ test "what's held for the operator stays as it is, and the rest goes as it would
     }
 
     expect work_through(served, :with_both, down, in_absent_drive).1 == jobs
+  })
+}
+
+test "a drive goes down at --down-after strikes, and a power cut doesn't undo that" with scenarios {
+  with_library(() => {
+    for position in 1..=2 { Hardware.break_job("read d1 AL8 {position}", 1) }
+    ask_for(["AL8.1", "AL8.2"])
+    limit = each(0..=3)
+    worker = start_command("{work} --space 1000 --down-after {limit}")
+    expect becomes_true(40s, () => has_landed("AL8.2"))
+    wait(100ms)
+    goes_down = limit is 1 | 2
+    expect worker.stderr().lines().filter(line => line.contains(" is down"))
+      == if goes_down { ["d1 is down: {limit} strikes"] } else { [] }
+    scenarios.power_loss()
+    expect listed().contains("d1 down") == goes_down
+  })
+}
+
+test "a drive that's put up starts afresh, and can go down again" with scenarios {
+  set_time_limit(120s)
+  with_library(() => {
+    worker = start_command("{work} --space 1000 --down-after 2")
+    wait(10s)
+    for round, tape in ["AL8", "BL8", "CL8", "DL8"] {
+      Hardware.break_job("load d1 {tape}", 1)
+      ask_for(["{tape}.1"])
+      expect becomes_true(30s, () => has_landed("{tape}.1"))
+      expect listed().contains("d1 down") == (round % 2 == 1)
+      if round == 1 { operator("up", "d1") }
+      wait(5s)
+    }
+
+    expect worker.stderr().count("d1 is down: 2 strikes") == 2
   })
 }

@@ -293,7 +293,7 @@ pub fn Spool.note_start(self, names: [Text]) -> Roster {
   @change_roster((edit changed) => { changed.started = names })
 }
 
-pub fn Spool.note_down(self, drive: Text) {
+pub fn Spool.note_down(self, drive: Text) -> ignorable Roster {
   @change_roster((edit changed) => { changed.down.add(drive) })
 }
 

@@ -11,6 +11,7 @@ import ./requests { Label, Request }
 import ./roster { Roster }
 import ./scheduler { Action, Hold, Job, Outcome, Scheduler, Verdict }
 import ./spool { Spool }
+import ./strikes { Strikes }
 
 const roster_interval = 1s
 
@@ -26,6 +27,7 @@ type Worker {
   records: Spool,
   plan: Scheduler,
   roster: Roster,  // As it was at the last look.
+  strikes: Strikes,
   stops_when_done: Bool,
   next_scan: MonotonicTime,
   admitted: Set<Text> = Set(),         // The names of the requests that the scheduler has.
@@ -44,6 +46,7 @@ pub fn run(
   robot: Library,
   take plan: Scheduler,
   at_start: Roster,
+  take tallies: Strikes,
   stops_when_done: Bool,
   signals: sockets.SignalQueue,
 ) -> Bool {
@@ -55,6 +58,7 @@ pub fn run(
     records,
     plan,
     roster: at_start,
+    strikes: tallies,
     stops_when_done,
     next_scan: Clock.monotonic(),
   }
@@ -154,7 +158,7 @@ fn Worker.coordinate(edit self, signals: sockets.SignalQueue) {
     }
 
     // This comes before every job, and goes on in a drain.
-    @follow(@records.roster()) catch e {
+    @review_drives() catch e {
       if not @has_spool_failed { @stop_for("{e}") }
     }
 
@@ -190,12 +194,25 @@ fn Worker.stop_for(edit self, failure: LogLine) {
   @drain()
 }
 
+fn Worker.review_drives(edit self) {
+  @follow(@records.roster())
+  for index in 0..@plan.drives.size {
+    if @plan.drives[index].duty is :down or not @strikes.is_out(index) { continue }
+    name = @plan.drives[index].setup.name
+    latest = @records.note_down(name)
+    @plan.take_down(index)
+    log("{name} is down: {@strikes.count(index)} strikes")
+    @follow(latest)
+  }
+}
+
 // Acts on what has changed in the roster since the last look.
 fn Worker.follow(edit self, latest: Roster) {
   for index, name in @plan.drives.map(drive => drive.setup.name) {
     for _ in @roster.times_up(name)..latest.times_up(name) {
       @take_down(index)
       @plan.put_up(index)
+      @strikes.wipe(index)
       log("{name} is up")
     }
 
@@ -375,6 +392,7 @@ fn Worker.finish(edit self, ended: Ended) {
   claim if old @plan.is_draining { Spool.report never called }
 
   verdicts = @plan.finish(ended.job.drive, ended.outcome, Clock.now())
+  @strikes.record(ended.job, ended.outcome)
   match ended.outcome {
     :done => {}
     :failed(reason) => log("{@describe(ended.job)} failed: {reason}")
