@@ -96,7 +96,10 @@ pub fn Backlog.first_where(self, cartridge: Label, test: pure fn(Request) -> Boo
 
 // Sums up the cartridge's requests that pass the test. Returns none if there aren't any.
 pub fn Backlog.demand(self, cartridge: Label, test: pure fn(Request) -> Bool) -> Demand? {
-  claim if result is some(found) { @holds(found.oldest) and found.oldest.cartridge == cartridge }
+  claim if result is some(found) {
+    @holds(found.oldest) and found.oldest.cartridge == cartridge and test(found.oldest)
+  }
+
   claim every request: Request {
     if @holds(request) and request.cartridge == cartridge and test(request) {
       result is some(found) and found.oldest.asked_at <= request.asked_at
@@ -107,7 +110,7 @@ pub fn Backlog.demand(self, cartridge: Label, test: pure fn(Request) -> Bool) ->
   var oldest: read Request? = none, count = 0
   for _, request in on_cartridge {
     invariant if oldest is some(found) {
-      on_cartridge.get(found.position) == found and found.cartridge == cartridge
+      on_cartridge.get(found.position) == found and found.cartridge == cartridge and test(found)
     }
 
     invariant every position, seen in on_cartridge {

@@ -7,7 +7,7 @@ import ./drives { AbsentDrive, Setup }
 import ./library { Library }
 import ./policy { Policy }
 import ./requests { FileSize }
-import ./roster { Refusal }
+import ./roster { Refusal, Roster }
 import ./scheduler { Scheduler }
 import ./spool { Spool }
 import ./strikes { Strikes }
@@ -36,6 +36,10 @@ claim never uses io.rename
 
 // Only a count of the files can free space.
 claim never uses Scheduler.set_landed except [worker.Worker.scan]
+
+// Only the operator's command puts a drive up, and the worker just follows it.
+claim never uses Roster.put_up except [put_up]
+claim never uses Scheduler.put_up except [worker.Worker.follow_switches]
 
 // Recalls files from a library of tapes.
 type Command =
@@ -126,6 +130,8 @@ fn list_drives(records: Spool) -> u8 {
 }
 
 fn take_down(records: Spool, drive: Text) -> u8 {
+  claim before io.write_stdout(_) { Spool.note_down(drive: drive) returned _ }
+
   if not records.roster().started.has(drive) { fail Refusal.not_started }
   records.note_down(drive)
   io.write_stdout("{drive} is down\n")
@@ -133,6 +139,8 @@ fn take_down(records: Spool, drive: Text) -> u8 {
 }
 
 fn put_up(records: Spool, drive: Text) -> u8 {
+  claim before io.write_stdout(_) { Spool.note_up(drive: drive) returned _ }
+
   if not records.roster().started.has(drive) { fail Refusal.not_started }
   records.note_up(drive)
   io.write_stdout("{drive} is up\n")
@@ -140,6 +148,8 @@ fn put_up(records: Spool, drive: Text) -> u8 {
 }
 
 fn note_emptied(records: Spool, drive: Text) -> u8 {
+  claim before io.write_stdout(_) { Spool.note_emptied(drive: drive) returned _ }
+
   records.note_emptied(drive)
   io.write_stdout("{drive} is empty\n")
   0

@@ -3,7 +3,7 @@
 part terms
 
 import ./backlog { Backlog, Demand, is_same_file }
-import ./drives { AbsentDrive, Drive, Mount, Setup, State }
+import ./drives { AbsentDrive, Drive, Duty, Mount, Setup, State }
 import ./policy { Approach, Offer, Policy }
 import ./requests { Failure, FileSize, Label, Request, Step }
 
@@ -44,6 +44,12 @@ pub type Scheduler {
     }
   }
 
+  // Only a drive that's up is in a pass, and one that's back up isn't taken to be empty.
+  claim every drive in @drives {
+    (drive.duty is :up or drive.state is not :in_pass(_) | :idle(_))
+      and not (drive.duty is :back_up and drive.state is :empty)
+  }
+
 // The disk space is taken to be full until `set_landed` says otherwise.
 pub fn Scheduler.new(setups: [Setup], rules: Policy, space: FileSize) -> Scheduler {
   // An earlier run may have left a cartridge in any drive.
@@ -61,8 +67,13 @@ pub fn Scheduler.remember_tape(edit self, index: Size, cartridge: Label) {
   claim any drive in @drives { tape_in(drive) == cartridge }
   claim identical(self, Scheduler { ..old self, drives: @drives }) and @is_set_up_as(old self)
   claim every i in 0..@drives.size {
-    @drives[i] == (old @drives)[i] or (i == index and @drives[i].state == :to_unload(cartridge))
+    @drives[i] == (old @drives)[i]
+      or (i == index and @drives[i].state == :to_unload(cartridge))
+      or (i == index and @drives[i] == Drive { ..(old @drives)[i], has_disputed_tape: true })
   }
+
+  // Even if it's down, it will be unloaded.
+  claim tape_in(@drives[index]) == cartridge or @drives[index].has_disputed_tape
 
   if @drives.any(drive => drive.state.cartridge() == cartridge) {
     @drives[index].has_disputed_tape = true
@@ -72,13 +83,28 @@ pub fn Scheduler.remember_tape(edit self, index: Size, cartridge: Label) {
 }
 
 // Keeps the drive's cartridge from all the others, until `forget_absent`.
-pub fn Scheduler.remember_absent(edit self, take drive: AbsentDrive) { @absent.push(drive) }
+pub fn Scheduler.remember_absent(edit self, take drive: AbsentDrive) {
+  claim identical(self, Scheduler { ..old self, absent: old @absent + [drive] })
 
-pub fn Scheduler.forget_absent(edit self, name: Str) { @absent.retain(drive => drive.name != name) }
+  @absent.push(drive)
+}
+
+pub fn Scheduler.forget_absent(edit self, name: Str) {
+  claim identical(self, Scheduler { ..old self, absent: @absent })
+  claim every drive: AbsentDrive {
+    @absent.has(drive) == ((old @absent).has(drive) and drive.name != name)
+  }
+
+  @absent.retain(drive => drive.name != name)
+}
 
 // Lets the drive's job finish, and then has it unloaded.
 pub fn Scheduler.take_down(edit self, index: Size) {
   require index < @drives.size
+  claim @drives[index].duty is :down and tape_in(@drives[index]) == tape_in((old @drives)[index])
+
+  // No request is ended or charged, and each has the same drives to try it.
+  claim @differs_only_in(old self, index)
 
   @drives[index].duty = :down
   @drives[index].follow_duty()
@@ -86,6 +112,9 @@ pub fn Scheduler.take_down(edit self, index: Size) {
 
 pub fn Scheduler.put_up(edit self, index: Size) {
   require index < @drives.size and @drives[index].duty is :down
+  claim @drives[index].duty is :back_up and tape_in(@drives[index]) == tape_in((old @drives)[index])
+  claim @drives[index].rests_until is none and @drives[index].state is not :stuck(_)
+  claim @differs_only_in(old self, index)
 
   edit drive = @drives[index]
   drive.duty = :back_up
@@ -96,6 +125,11 @@ pub fn Scheduler.put_up(edit self, index: Size) {
 // Someone has taken the drive's cartridge out by hand. It's still unloaded before it's used again.
 pub fn Scheduler.mark_emptied(edit self, index: Size) {
   require index < @drives.size
+  claim @differs_only_in(old self, index) and @drives[index].duty == (old @drives)[index].duty
+  claim (@drives[index].state is :empty) == ((old @drives)[index].state is :empty)
+  claim if @drives[index].duty is :down and job_of(@drives[index]) is none {
+    is_left_alone(@drives[index])
+  }
 
   edit drive = @drives[index]
   drive.has_disputed_tape = false
@@ -132,6 +166,16 @@ pub Hold is Shown {
 }
 
 pub fn Scheduler.hold_on(self, request: Request) -> Hold? {
+  claim match result {
+    some(:in_absent_drive(name)) => @absent.has(AbsentDrive { name, cartridge: request.cartridge })
+    some(:drives_down) => not @is_in_absent_drive(request.cartridge) and @needs_down_drive(request)
+    none => not @is_in_absent_drive(request.cartridge)
+      and (not @needs_down_drive(request) or any drive in @drives {
+        job_of(drive) == :load(request.cartridge)
+          or (job_of(drive) is some(:read(read)) and is_same_file(read, request))
+      })
+  }
+
   if @absent.first_where(drive => drive.cartridge == request.cartridge) is some(drive) {
     return :in_absent_drive(drive.name)
   }
@@ -181,6 +225,18 @@ pub fn Scheduler.next_job(edit self, now: Moment) -> Job? {
   // The drives' states show this job and no other, so the type's claims are about real jobs.
   claim @has_only_begun(old self, result)
   claim @landed == old @landed and @is_draining == old @is_draining
+
+  // A down drive gets no load or read, and no job at all if it has no cartridge on record.
+  claim if result is some(job) {
+    job.drive < (old @drives).size
+      and ((old @drives)[job.drive].duty is :up or job.action is :unload)
+      and not is_left_alone((old @drives)[job.drive])
+  }
+
+  // No drive is sent for a cartridge that's in an absent one.
+  claim if result is some(Job { action: :load(cartridge), .. }) {
+    not @is_in_absent_drive(cartridge)
+  }
 
   // A read is of a waiting request, and is never given to a drive that has failed at it.
   claim if result is some(Job { drive, action: :read(request) }) {
@@ -248,20 +304,23 @@ pub fn Scheduler.finish(edit self, index: Size, outcome: Outcome, now: Moment) -
   spec job = job_of(before.drives[index])
   spec name = before.drives[index].setup.name
   spec is_blamed = outcome is :failed(_) and not before.is_draining
+  spec is_unloaded = job == :unload and outcome is :done
+  spec duty = before.drives[index].duty
 
   // Only this drive changes, and it's empty only after an unload that succeeded.
   claim @is_set_up_as(before) and @is_draining == before.is_draining
   claim every i in 0..@drives.size { i == index or @drives[i] == before.drives[i] }
-  claim job_of(@drives[index]) is none
-  claim (@drives[index].state is :empty) == (job == :unload and outcome is :done)
+  claim job_of(@drives[index]) is none and @drives[index].duty == duty
+  claim (@drives[index].state is :empty) == (is_unloaded and duty is not :back_up)
 
-  // Otherwise its cartridge is still its own, unless a load was put off or no other can follow.
+  // Otherwise its cartridge is still its own, unless a load was put off.
   claim tape_in(@drives[index]) == tape_in(before.drives[index])
-    or @drives[index].state is :empty
-    or (job is some(:load(_)) and outcome is not :done and not is_blamed)
+    or is_unloaded
+    or (job is some(:load(_)) and outcome is :unavailable(_))
 
-  // A pass begins at the start of the tape, and goes on from the file that it has just tried.
-  claim match job {
+  // If the drive is up, a pass begins at the start of the tape, and goes on from the file that it
+  // has just tried.
+  claim duty is not :up or match job {
     some(:load(cartridge)) if outcome is :done =>
       @drives[index].state == :in_pass(Mount { cartridge, last_read: none })
     some(:read(Request { cartridge, position, .. })) if outcome is :done or is_blamed =>

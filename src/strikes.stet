@@ -40,6 +40,22 @@ pub fn Strikes.is_out(self, drive: Size) -> Bool { 0 < @limit <= @count(drive) }
 pub fn Strikes.wipe(edit self, drive: Size) { @tallies[drive] = Tally {} }
 
 pub fn Strikes.record(edit self, job: Job, outcome: Outcome) {
+  require job.drive < @tallies.size
+  claim @tallies.size == old @tallies.size
+
+  // A drive's strikes rise only by one, when another does a job that it has failed at.
+  claim every drive in 0..@tallies.size {
+    was = (old @tallies)[drive]
+    @tallies[drive].strikes
+      == if outcome is not :done {
+        was.strikes
+      } else if drive == job.drive {
+        if job.action is :read(_) { 0 } else { was.strikes }
+      } else {
+        was.strikes + Int(attempt_of(job.action) is some(done) and was.failures.has(done))
+      }
+  }
+
   attempt = attempt_of(job.action) else return
   match outcome {
     :done => {

@@ -39,11 +39,21 @@ spec fn job_of(drive: Drive) -> Action? {
   }
 }
 
+// It's down, with no job and no cartridge on record.
+spec fn is_left_alone(drive: Drive) -> Bool {
+  drive.duty is :down
+    and job_of(drive) is none
+    and tape_in(drive) is none
+    and not drive.has_disputed_tape
+}
+
 // How many jobs have yet to end before a drain is done with the drive.
 spec fn jobs_to_drain(drive: Drive) -> Int {
   match drive.state {
     :loading(_) | :reading(_) => 2
-    :in_pass(_) | :idle(_) | :to_unload(_) | :unloading(_) => 1
+    :unloading(_) => if drive.duty is :back_up { 2 } else { 1 }
+    :to_unload(_) => if is_left_alone(drive) { 0 } else { 1 }
+    :in_pass(_) | :idle(_) => 1
     :empty | :stuck(_) => 0
   }
 }
@@ -55,27 +65,34 @@ spec fn Scheduler.is_arm_idle(self) -> Bool {
 }
 
 spec fn Scheduler.has_put_unloads_first(self) -> Bool {
-  not @is_arm_idle() or every drive in @drives { drive.state is not :to_unload(_) }
+  not @is_arm_idle()
+    or every drive in @drives { drive.state is not :to_unload(_) or is_left_alone(drive) }
 }
 
 spec fn Scheduler.is_set_up_as(self, before: Scheduler) -> Bool {
   @policy == before.policy
     and @space == before.space
+    and @absent == before.absent
     and @drives.size == before.drives.size
     and every i in 0..@drives.size { @drives[i].setup == before.drives[i].setup }
 }
 
-// The drive has the same job and the same cartridge, and is empty only if it was.
+// The drive has the same job, cartridge and duty, and is empty only if it was.
 spec fn is_as_it_was(drive: Drive, before: Drive) -> Bool {
   job_of(drive) == job_of(before)
     and tape_in(drive) == tape_in(before)
     and (drive.state is :empty) == (before.state is :empty)
+    and drive.duty == before.duty
+    and drive.has_disputed_tape == before.has_disputed_tape
 }
 
-// The drive had no other job, and only a load changes its cartridge.
+// The drive had no other job, and only a load changes its cartridge. Unless it's up, the job is an
+// unload, and only that makes a drive that's back up fit for use.
 spec fn has_begun(drive: Drive, before: Drive, action: Action) -> Bool {
   job_of(before) is none
     and job_of(drive) == action
+    and (before.duty is :up or (action is :unload and not is_left_alone(before)))
+    and drive.duty == (if before.duty is :down { Duty.down } else { Duty.up })
     and if action is :load(_) { before.state is :empty } else { tape_in(drive) == tape_in(before) }
 }
 
@@ -88,6 +105,16 @@ spec fn Scheduler.has_only_begun(self, before: Scheduler, started: Job?) -> Bool
       } else {
         is_as_it_was(@drives[i], before.drives[i])
       }
+    }
+}
+
+// Nothing has changed but this drive, which has the same job.
+spec fn Scheduler.differs_only_in(self, before: Scheduler, index: Int) -> Bool {
+  identical(self, Scheduler { ..before, drives: @drives })
+    and @is_set_up_as(before)
+    and every i in 0..@drives.size {
+      job_of(@drives[i]) == job_of(before.drives[i])
+        and (i == index or @drives[i] == before.drives[i])
     }
 }
 
@@ -147,7 +174,7 @@ spec fn Scheduler.has_kept_passes(self, before: Scheduler) -> Bool {
 }
 
 spec fn is_available(drive: Drive) -> Bool {
-  drive.rests_until is none and drive.state is :empty | :idle(_)
+  drive.duty is :up and drive.rests_until is none and drive.state is :empty | :idle(_)
 }
 
 spec fn Scheduler.has_ended_rests(self, now: Moment) -> Bool {
@@ -170,16 +197,26 @@ spec fn keeps_tape(drive: Drive, cartridge: Label) -> Bool {
   tape_in(drive) == cartridge and drive.state is not :to_unload(_) | :unloading(_)
 }
 
+spec fn Scheduler.is_in_absent_drive(self, cartridge: Label) -> Bool {
+  any drive in @absent { drive.cartridge == cartridge }
+}
+
+spec fn Scheduler.needs_down_drive(self, request: Request) -> Bool {
+  every drive in @drives { drive.duty is :down or not may_try(drive.setup, request) }
+}
+
 // No other drive is keeping the request's cartridge, and this one could read the request, and all
-// the older ones there.
+// the older ones there that aren't held.
 spec fn Scheduler.suits(self, index: Int, request: Request) -> Bool {
   0 <= index < @drives.size
     and @waiting.holds(request)
+    and may_try(@drives[index].setup, request)
+    and not @is_in_absent_drive(request.cartridge)
     and every other: Request {
       if @waiting.holds(other)
           and other.cartridge == request.cartridge
           and other.asked_at <= request.asked_at {
-        may_try(@drives[index].setup, other)
+        may_try(@drives[index].setup, other) or @needs_down_drive(other)
       }
     }
     and every i in 0..@drives.size { i == index or not keeps_tape(@drives[i], request.cartridge) }
@@ -220,6 +257,7 @@ spec fn Scheduler.is_possible(self, offer: Offer) -> Bool {
     and is_available(@drives[offer.drive])
     and @waiting.holds(offer.demand.oldest)
     and may_try(@drives[offer.drive].setup, offer.demand.oldest)
+    and not @is_in_absent_drive(cartridge)
     and every i in 0..@drives.size { i == offer.drive or not keeps_tape(@drives[i], cartridge) }
     and match offer.approach {
       :carry_on | :rewind =>

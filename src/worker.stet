@@ -5,7 +5,7 @@ import queue
 import sockets
 import system
 import tasks
-import ./drives { Setup }
+import ./drives { Drive, Setup }
 import ./library { Library }
 import ./requests { Label, Request }
 import ./roster { Roster }
@@ -208,15 +208,23 @@ fn Worker.review_drives(edit self) {
 
 // Acts on what has changed in the roster since the last look.
 fn Worker.follow(edit self, latest: Roster) {
-  for index, name in @plan.drives.map(drive => drive.setup.name) {
-    for _ in @roster.times_up(name)..latest.times_up(name) {
-      @take_down(index)
-      @plan.put_up(index)
-      @strikes.wipe(index)
-      log("{name} is up")
+  claim identical(@plan.waiting, old @plan.waiting) and @plan.drives.size == old @plan.drives.size
+
+  // A drive is down if the roster says so, and comes up only if someone has put it up since.
+  claim every i in 0..@plan.drives.size {
+    if stays_down((old @plan.drives)[i], old @roster, latest) { @plan.drives[i].duty is :down }
+  }
+
+  for index in 0..@plan.drives.size {
+    invariant every i in 0..@plan.drives.size {
+      if i >= index {
+        @plan.drives[i] == (old @plan.drives)[i]
+      } else if stays_down((old @plan.drives)[i], old @roster, latest) {
+        @plan.drives[i].duty is :down
+      }
     }
 
-    if latest.down.has(name) { @take_down(index) }
+    @follow_switches(index, latest)
   }
 
   earlier = replace(edit @roster, latest)
@@ -224,7 +232,34 @@ fn Worker.follow(edit self, latest: Roster) {
   if latest != earlier { @review_holds() }
 }
 
+spec fn stays_down(drive: Drive, earlier: Roster, latest: Roster) -> Bool {
+  name = drive.setup.name
+  latest.down.has(name) or (drive.duty is :down and latest.times_up(name) <= earlier.times_up(name))
+}
+
+fn Worker.follow_switches(edit self, index: Size, latest: Roster) {
+  require index < @plan.drives.size
+  claim identical(@plan.waiting, old @plan.waiting) and @plan.drives.size == old @plan.drives.size
+  claim every i in 0..@plan.drives.size { i == index or @plan.drives[i] == (old @plan.drives)[i] }
+  claim if stays_down((old @plan.drives)[index], @roster, latest) {
+    @plan.drives[index].duty is :down
+  }
+
+  name = @plan.drives[index].setup.name
+  for _ in @roster.times_up(name)..latest.times_up(name) {
+    @take_down(index)
+    @plan.put_up(index)
+    @strikes.wipe(index)
+    log("{name} is up")
+  }
+
+  if latest.down.has(name) { @take_down(index) }
+}
+
 fn Worker.forget_emptied(edit self, name: Text) {
+  claim identical(@plan.waiting, old @plan.waiting) and @plan.drives.size == old @plan.drives.size
+  claim every i in 0..@plan.drives.size { @plan.drives[i].duty == (old @plan.drives)[i].duty }
+
   if @plan.drives.find_where(drive => drive.setup.name == name) is some(index) {
     if @plan.drives[index].state.has_job() { return }
     @plan.mark_emptied(index)
@@ -438,7 +473,12 @@ fn Worker.report(self, request: Request, conclusion: Str) {
 
 fn Worker.conclude(self) -> Bool {
   claim result
-    == ((every drive in @plan.drives { drive.state is :empty })
+    == ((every drive in @plan.drives {
+      drive.state is :empty
+        or (drive.duty is :down
+          and not drive.has_disputed_tape
+          and drive.state is :to_unload(none) | :stuck(none))
+    })
       and not @has_spool_failed
       and (not @stops_when_done
         or (@unreadable.is_empty() and @held.is_empty() and @on_hold.is_empty())))
