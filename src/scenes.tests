@@ -1132,3 +1132,25 @@ test "a drive that's put up starts afresh, and can go down again" with scenarios
     expect worker.stderr().count("d1 is down: 2 strikes") == 2
   })
 }
+
+test "whatever fails, a drive that's down gets no job, and what needs it stays on record"
+    with scenarios {
+  set_time_limit(120s)
+  with_library(() => {
+    expect finish_work() == 0
+    operator("down", "d2")
+    ask_for(["AL8.1", "BL7.1"])
+    record = read_file("spool/waiting/BL7.1")
+    simulate(() => {
+      worker = start_command("{work} --space 1000 --until-done")
+      if worker.wait_for_exit(1m) is none { worker.signal(:term) }
+      expect (worker.wait_for_exit(24h) else panic("a drain ends")) != 0
+        or not worker.stderr().contains("is held")
+    })
+
+    scenarios.power_loss()
+    expect finish_work() == 1 and jobs_of("d2") == ["unload d2"]
+    expect read_file("spool/waiting/BL7.1") == record
+    expect has_landed("AL8.1") or is_waiting("AL8.1")
+  })
+}

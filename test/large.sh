@@ -26,3 +26,12 @@ work spool --space 1G --change-time 1s
 [ "$(ls spool/files | wc -l)" = 1000 ]
 [ "$(grep -c ': load ' log)" = 20 ]
 for tape in $(seq 20); do sed -n "s/.*: read T${tape}L8\.//p" log | sort -nc; done
+
+echo "A drive that fails every read goes down by itself, and the others read all of its files."
+for file in tapes/T*/*; do touch $file.bad-on-d1; done
+rm spool/files/*
+for tape in $(seq 8); do seq 50 | sed "s/.*/T${tape}L8 & 1/"; done | "$PROGRAM" ask spool > /dev/null
+work spool --space 1G --change-time 1s --drive d3=L8 --drive d4=L8
+[ "$(ls spool/files | wc -l)" = 400 ]
+[ "$(grep -c 'd1 is down: 3 strikes' log)" = 1 ]
+[ "$(sed -n '/d1 is down/,$p' log | grep -cE '^d1: (load|read) [A-Z0-9.]+$')" = 0 ]

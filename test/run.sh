@@ -72,3 +72,33 @@ wait_for_exit
 cmp tapes/CL8/2 spool/files/CL8.2
 cmp tapes/CL8/3 spool/files/CL8.3
 expect_empty_drives
+
+echo "A drive is taken out of a running worker for a repair, and put back."
+rm log spool/files/CL8.*
+start_worker --space 1G
+wait_for_log 'd2: unload'
+[ "$("$PROGRAM" down spool d2)" = 'd2 is down' ]
+wait_for_log 'd2 is down'
+echo 'BL7 1 300000' | "$PROGRAM" ask spool > /dev/null
+wait_for_log 'BL7.1 is held: its drives are down'
+echo TESTL8 > tapes/in-d2
+[ "$("$PROGRAM" up spool d2)" = 'd2 is up' ]
+wait_for_log 'BL7.1 has landed'
+
+echo "A tape that's left in a dead drive is held until it has been taken out by hand."
+kill -KILL $worker
+wait_for_exit 2> /dev/null || true
+rm log spool/files/BL7.1
+"$PROGRAM" work spool --library "$library" --drive d1=L7,L8 --space 1G 2> log &
+worker=$!
+wait_for_log 'd1: unload'
+echo 'BL7 1 300000' | "$PROGRAM" ask spool > /dev/null
+wait_for_log 'BL7.1 is held: its cartridge is in d2'
+[ "$("$PROGRAM" drives spool | tr '\n' ,)" = 'd1 up -,d2 absent BL7,' ]
+rm tapes/in-d2
+[ "$("$PROGRAM" emptied spool d2)" = 'd2 is empty' ]
+wait_for_log 'BL7.1 has landed'
+kill -TERM $worker
+wait_for_exit
+cmp tapes/BL7/1 spool/files/BL7.1
+expect_empty_drives
