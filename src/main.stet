@@ -40,6 +40,7 @@ claim never uses Scheduler.set_landed except [worker.Worker.scan]
 // Only the operator's command puts a drive up, and the worker just follows it.
 claim never uses Roster.put_up except [put_up]
 claim never uses Scheduler.put_up except [worker.Worker.follow_switches]
+claim never uses worker.Worker.follow_switches except [worker.Worker.follow]
 
 // Recalls files from a library of tapes.
 type Command =

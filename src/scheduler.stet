@@ -102,6 +102,7 @@ pub fn Scheduler.forget_absent(edit self, name: Str) {
 pub fn Scheduler.take_down(edit self, index: Size) {
   require index < @drives.size
   claim @drives[index].duty is :down and tape_in(@drives[index]) == tape_in((old @drives)[index])
+  claim (@drives[index].state is :empty) == ((old @drives)[index].state is :empty)
 
   // No request is ended or charged, and each has the same drives to try it.
   claim @differs_only_in(old self, index)
