@@ -86,8 +86,8 @@
   starts any job. A scan of huge folders, or saving a failed load in many records, can delay that.
 - Until a worker of this version has started in a folder, no drive is known there. `down` and `up`
   refuse them all, and `drives` lists only those with a cartridge on record, as absent.
-- If the record of which drives are down can't be read, the worker doesn't start, or drains and
-  exits with 1.
+- If the record of which drives are down can't be read or saved, the worker doesn't start, or drains
+  and exits with 1.
 - A drive earns a strike when another reads a file that it failed to read in this run, or loads a
   cartridge that it failed to load. Exit code 75 is no failure. A good read, or coming back up,
   wipes out its strikes and failures. At `--down-after` strikes it goes down.
