@@ -1,16 +1,14 @@
 # Notes
 
 ## Open questions about the spec
-- **Should a file that two drives failed to read count against them?** It's reported, so no third
-  drive reads it, and neither earns a strike unless someone asks for it again. Two bad drives can
-  therefore still get files reported before they go down. Strikes follow the ticket's words.
+None.
 
 ## Rules that must always hold
 1. A read starts only when disk space for the whole file is reserved.
 2. An overdue cartridge gets the next compatible free drive, oldest first.
 3. A clean drain leaves every drive empty and every unread request on record.
-4. My request is never lost, even in a crash: it's waiting, my whole file has landed, or there's a
-   report of why it hasn't.
+4. My request is never lost, even in a crash: it's waiting, my whole file has landed, there's a
+   report of why it hasn't, or someone has cancelled it.
 5. A failed read is tried on another drive before it's reported.
 6. The arm makes one move at a time, and a cartridge is never sent to two drives.
 7. A drive reads in position order, and picks up new requests that lie ahead of it.
@@ -19,6 +17,8 @@
 10. A held request never delays another.
 11. A drive that's down gets no load or read until someone puts it up, even after a crash.
 12. Taking a drive down never ends a request, or uses up its retry.
+13. A cancelled request never comes back unless someone asks again, even after a crash.
+14. Cancelling leaves the requests for other files as they were.
 
 ## Other rules that a user would notice
 - The hardware is reached through a program that the operator names, run once for each load, read
@@ -35,7 +35,8 @@
 - Asking for a file that has landed needs no read, unless it has been moved. A different size is
   reported, and so is a folder or a link that has the file's name. The same goes for what's put
   there while the request waits, which is never replaced.
-- A reported file can be asked for again. The old report stays until the new request ends.
+- A reported file can be asked for again. The old report stays until the new request lands or is
+  reported.
 - A request that no drive can read, or that's larger than `--space`, is held if it was on record at
   the start, even in a record that couldn't be read until later. Otherwise it's reported at once.
   What already has its name in files/ is judged first.
@@ -43,9 +44,9 @@
   else while only down drives could take it. It's served in the same run once that's over, at its
   old place in line. It's logged each time that it's held, or that the reason changes.
 - A request isn't held while a down drive is still reading it or loading its cartridge, since that
-  job counts as usual. What's held when a drain begins stays held for the rest of that run.
-- A held request counts as waiting when it's asked for again or withdrawn. A failed load of its
-  cartridge isn't held against it. One that no run can serve stays held until it's withdrawn.
+  job counts as usual. What's held when a drain begins stays held in that run, or until cancelled.
+- A held request counts as waiting when it's asked for again or cancelled. A failed load of its
+  cartridge isn't held against it. One that no run can serve stays held until it's cancelled.
 - A read fails if it gives too many or too few bytes, runs past `--read-timeout`, or is of a file
   that's over the file system's limit for one file.
 - A request is reported after two failed reads, or once every compatible drive has failed at it. If
@@ -91,12 +92,19 @@
 - A drive earns a strike when another reads a file that it failed to read in this run, or loads a
   cartridge that it failed to load. Exit code 75 is no failure. A good read, or coming back up,
   wipes out its strikes and failures. At `--down-after` strikes it goes down.
+- A file that two drives failed to read counts against neither.
 - One good job earns a drive one strike at most, however often it failed at that job, and so does
   one failed job. A file that's asked for again with another size counts as another file.
 - New requests and freed space are noticed within about a second, or later if the folders are huge.
 - A record that can't be read is logged and left in waiting/, and `--until-done` then exits with 1.
-  Asking for its file is refused until it's removed.
-- To withdraw a request, stop the worker and remove its record.
+  Asking for its file is refused until it's cancelled or removed.
+- `cancel` takes a name only as `ask` prints it, so AL8.012 isn't one. It makes no report, and
+  leaves an earlier report, or a file that has landed, where it is.
+- The worker looks for cancellations every second, even in a drain, and before it starts any job.
+- A read whose request is cancelled runs to its end, and its file is thrown away. It counts for or
+  against its drive as usual, but not for or against a new request for that file.
+- A file that's asked for again after a cancellation is like any other new request. It's reported at
+  once if this run can't serve it, and a load that's under way and then fails counts against it.
 - A folder below files/ that the worker isn't allowed to look into counts as empty until it's
   allowed in again, and doesn't change the exit code. It's logged once, and again only if it was
   open or gone in between.
