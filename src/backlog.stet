@@ -32,6 +32,15 @@ pub fn Backlog.cartridges(self) -> List<Label> {
   @by_cartridge.keys()
 }
 
+pub fn Backlog.get(self, cartridge: Label, position: Position) -> Request? {
+  claim every request: Request {
+    (result == request)
+      == (@holds(request) and request.cartridge == cartridge and request.position == position)
+  }
+
+  (try @by_cartridge.get(cartridge)).get(position)
+}
+
 // Replaces any request for the same file.
 pub fn Backlog.put(edit self, take request: Request) {
   claim every other: Request {

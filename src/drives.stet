@@ -85,7 +85,7 @@ pub fn State.has_job(self) -> Bool { @uses_arm() or self is :reading(_) }
 pub fn State.has_job_for(self, request: Request) -> Bool {
   match self {
     :loading(cartridge) => cartridge == request.cartridge
-    :reading(read) => read.cartridge == request.cartridge and read.position == request.position
+    :reading(read) => read == request
     else => false
   }
 }

@@ -19,6 +19,7 @@ type Bay {
   cartridge: Label? = none,
   head: Int = -1,
   job: Action? = none,
+  is_read_cancelled: Bool = false,
   pass: Pass = :over,
   may_rest_until: Moment = Moment.epoch(),
   is_surely_empty: Bool = false,
@@ -135,6 +136,7 @@ fn Referee.start(edit self, job: Job) {
     :read(request) => {
       @check_read(job.drive, request)
       @bays[job.drive].head = request.position
+      @bays[job.drive].is_read_cancelled = false
     }
     :unload => @bays[job.drive].owes_unload = false
   }
@@ -217,6 +219,9 @@ fn Referee.end_job(edit self, drive: Size, outcome: Outcome) {
         if is_blamed and each.request.cartridge == cartridge { each.failed_on.push(drive) }
       }
     }
+    :read(request) if @bays[drive].is_read_cancelled => {
+      if outcome is :done { @on_disk += request.size }  // Only the next count frees it.
+    }
     :read(request) => {
       index = @wanted.find_where(each => each.request.name() == request.name()) else panic("asked")
       if is_blamed {
@@ -259,6 +264,24 @@ fn Referee.ask(edit self) {
   @wanted.push(Wanted { request })
 }
 
+// Half of the time, the file is asked for again at once.
+fn Referee.cancel(edit self) {
+  if @wanted.is_empty() { return }
+  request = @wanted.remove(Sim.below(@wanted.size)).request
+  @plan.cancel(request.cartridge, request.position)
+  for edit bay in @bays {
+    if bay.job is some(:read(read)) and read.name() == request.name() {
+      bay.is_read_cancelled = true
+    }
+  }
+
+  if Sim.below(2) == 0 { return }
+  @now += 1ms
+  again = Request { ..request, size: Sim.below(space + 1), asked_at: @now, failures: [] }
+  @plan.add(again)
+  @wanted.push(Wanted { request: again })
+}
+
 fn Referee.clear_disk(edit self) {
   @on_disk = 0
   @plan.set_landed(0)
@@ -285,7 +308,9 @@ fn Referee.empty_by_hand(edit self, drive: Size) {
 
 fn Referee.play(edit self, steps: u8) {
   has_repairs = Sim.below(2) == 1
+  has_cancellations = Sim.below(2) == 1
   for _ in 0..steps {
+    if has_cancellations and Sim.below(10) == 0 { @cancel() }
     if has_repairs and Sim.below(10) == 0 { @switch(Sim.below(3)) }
     if has_repairs and Sim.below(10) == 0 { @empty_by_hand(Sim.below(3)) }
     match Sim.below(20) {

@@ -5,7 +5,7 @@ part terms
 import ./backlog { Backlog, Demand, is_same_file }
 import ./drives { AbsentDrive, Drive, Duty, Mount, Setup, State }
 import ./policy { Approach, Offer, Policy }
-import ./requests { Failure, FileSize, Label, Request, Step }
+import ./requests { Failure, FileSize, Label, Position, Request, Step }
 
 // A file that two drives couldn't read is probably damaged, and more tries would only wear the
 // tape.
@@ -152,6 +152,19 @@ pub fn Scheduler.add(edit self, take request: Request) {
   if not @has_drive_for(request) { fail Refusal.no_drive }
   if request.size > @space { fail Refusal.too_large }
   @waiting.put(request)
+}
+
+// Drops the file's request, if it has one. A read of it that has begun goes on, and gets no
+// verdict.
+pub fn Scheduler.cancel(edit self, cartridge: Label, position: Position) {
+  claim identical(self, Scheduler { ..old self, waiting: @waiting })
+  claim every request: Request {
+    @waiting.holds(request)
+      == ((old @waiting).holds(request)
+        and not (request.cartridge == cartridge and request.position == position))
+  }
+
+  if @waiting.get(cartridge, position) is some(request) { @waiting.remove(request) }
 }
 
 // Why a waiting request can't be read until the operator acts.
@@ -307,6 +320,7 @@ pub fn Scheduler.finish(edit self, index: Size, outcome: Outcome, now: Moment) -
   spec is_blamed = outcome is :failed(_) and not before.is_draining
   spec is_unloaded = job == :unload and outcome is :done
   spec duty = before.drives[index].duty
+  spec is_cancelled = job is some(:read(request)) and not before.waiting.holds(request)
 
   // Only this drive changes, and it's empty only after an unload that succeeded.
   claim @is_set_up_as(before) and @is_draining == before.is_draining
@@ -348,8 +362,11 @@ pub fn Scheduler.finish(edit self, index: Size, outcome: Outcome, now: Moment) -
     }
   }
 
+  // A cancelled read neither brings its request back nor touches a new one for that file.
+  claim if is_cancelled { result.is_empty() and identical(@waiting, before.waiting) }
+
   // No request goes without a verdict, and each verdict is earned.
-  claim if job is some(:read(request)) and outcome is :done {
+  claim if job is some(:read(request)) and outcome is :done and not is_cancelled {
     result == [:landed(request)] and not @waiting.holds(request)
   }
 
@@ -363,7 +380,7 @@ pub fn Scheduler.finish(edit self, index: Size, outcome: Outcome, now: Moment) -
   }
 
   // A first failed read is always tried again, if another drive reads that kind of cartridge.
-  claim if job is some(:read(request)) and is_blamed {
+  claim if job is some(:read(request)) and is_blamed and not is_cancelled {
     result is [verdict]
       and is_charged_once(subject_of(verdict), request, name, :read)
       and if @is_owed_retry(request, name) { verdict is :try_again(_) }
@@ -396,13 +413,19 @@ pub fn Scheduler.finish(edit self, index: Size, outcome: Outcome, now: Moment) -
     }
     (:reading(request), :done) => {
       @drives[index].next_rest = drives.shortest_rest
-      @waiting.remove(request)
       @landed += request.size
-      verdicts.push(:landed(copy request))
+      if @is_waiting(request) {
+        @waiting.remove(request)
+        verdicts.push(:landed(copy request))
+      }
+
       :in_pass(Mount.after(request))
     }
     (:reading(request), :failed(reason)) => {
-      verdicts.push(@charge(request, Failure { drive: setup.name, step: :read, reason }))
+      if @is_waiting(request) {
+        verdicts.push(@charge(request, Failure { drive: setup.name, step: :read, reason }))
+      }
+
       :in_pass(Mount.after(request))
     }
     (:reading(request), :unavailable(_)) => {
@@ -422,6 +445,11 @@ pub fn Scheduler.finish(edit self, index: Size, outcome: Outcome, now: Moment) -
 
   @drives[index].follow_duty()
   verdicts
+}
+
+// A new request for the same file doesn't count, since it was asked for at another time.
+fn Scheduler.is_waiting(self, request: Request) -> Bool {
+  @waiting.get(request.cartridge, request.position) == request
 }
 
 fn Scheduler.has_drive_for(self, request: Request) -> Bool {

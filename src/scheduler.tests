@@ -40,6 +40,11 @@ fn Story.ask(edit self, lines: [Str]) -> Text {
   @jobs()
 }
 
+fn Story.cancel(edit self, cartridge: Label, position: Position) -> Text {
+  @plan.cancel(cartridge, position)
+  @jobs()
+}
+
 fn Story.end_job(edit self, drive: Str, outcome: Outcome) -> Text {
   for verdict in @plan.finish(@index_of(drive), outcome, @now) {
     if verdict is :given_up(request) { @reported.push(request.name()) }
@@ -385,4 +390,34 @@ test "a down drive whose load fails in a drain is unloaded" {
   expect story.ask(["AL8 1 1"]) == "d1 load AL8"
   expect story.down("d1") == "" and story.drain() == ""
   expect story.fault("d1") == "d1 unload"
+}
+
+test "a pass skips a cancelled request, and stops waiting for its disk space" {
+  var story = Story(["d1=L8"])
+  _ = story.ask(["AL8 1 1", "AL8 2 1", "AL8 3 100", "AL8 4 1"])
+  expect story.done("d1") == "d1 read AL8.1"
+  expect story.cancel("AL8", 2) == "" and story.cancel("AL8", 2) == ""
+  expect story.done("d1") == "" and story.cancel("AL8", 3) == "d1 read AL8.4"
+}
+
+test "a cancelled request doesn't make its cartridge overdue, or its batch larger" {
+  var story = Story(["d1=L8"])
+  expect story.ask(["AL8 1 1"]) == "d1 load AL8" and story.done("d1") == "d1 read AL8.1"
+  _ = story.ask(["BL8 1 1"])
+  _ = story.wait(2h)
+  _ = story.ask(["BL8 2 1", "BL8 3 1", "BL8 4 1", "CL8 1 1", "CL8 2 1"])
+  for position in 1..=3 { _ = story.cancel("BL8", position) }
+  expect story.wait(10m) == ""
+  expect story.done("d1") == "d1 unload" and story.done("d1") == "d1 load CL8"
+}
+
+test "however a cancelled read ends, that's nothing to a new request for its file" {
+  var story = Story(["d1=L8"])
+  expect story.ask(["AL8 1 5"]) == "d1 load AL8" and story.done("d1") == "d1 read AL8.1"
+  expect story.cancel("AL8", 1) == "" and story.wait(1s) == ""
+  _ = story.ask(each(List<Str>(), ["AL8 1 5"], ["AL8 1 6"]))
+  waiting = story.plan.waiting.all_on("AL8")
+  outcome = each(Outcome.done, :failed("no good"), offline)
+  expect story.plan.finish(0, outcome, story.now).is_empty()
+  expect story.plan.waiting.all_on("AL8") == waiting
 }
