@@ -23,7 +23,7 @@ claim never uses io.remove except [
 ]
 
 claim never uses io.rename_new except [Spool.land]
-claim never uses io.remove_tree except [Spool.take_over]
+claim never uses io.remove_tree except [Spool.take_over, Spool.cancel]
 claim never uses Spool.land except [worker.Worker.finish]
 claim never uses Spool.confirm_landed except [worker.Worker.admit]
 claim never uses Spool.report except [worker.Worker.finish, worker.Worker.admit]
@@ -31,8 +31,11 @@ claim never uses Spool.report except [worker.Worker.finish, worker.Worker.admit]
 // Only the end of a job changes a record, so a held request's stays as it is.
 claim never uses Spool.update_record except [worker.Worker.finish]
 
-// This would replace whatever someone has put in files/.
-claim never uses io.rename
+// Anywhere else, this could replace whatever someone has put in files/.
+claim never uses io.rename except [Spool.cancel]
+
+// Only the command cancels a request.
+claim never uses Spool.cancel except [cancel_line]
 
 // Only a count of the files can free space.
 claim never uses Scheduler.set_landed except [worker.Worker.scan]
@@ -45,10 +48,11 @@ claim never uses worker.Worker.follow_switches except [worker.Worker.follow]
 // Recalls files from a library of tapes.
 type Command =
   | ask(folder: cli.File, file: cli.File?)  // request files, by lines of CARTRIDGE POSITION SIZE
-  | work(folder: cli.File, Work)            // serve the requests, until a signal asks for a drain
-  | drives(folder: cli.File)                // list the drives, as NAME STATE CARTRIDGE
-  | down(folder: cli.File, drive: Text)     // take a drive out of service
-  | up(folder: cli.File, drive: Text)       // put it back
+  | cancel(folder: cli.File, file: cli.File?)  // take requests back, by their names
+  | work(folder: cli.File, Work)  // serve the requests, until a signal asks for a drain
+  | drives(folder: cli.File)  // list the drives, as NAME STATE CARTRIDGE
+  | down(folder: cli.File, drive: Text)  // take a drive out of service
+  | up(folder: cli.File, drive: Text)  // put it back
   | emptied(folder: cli.File, drive: Text)  // say that its cartridge was taken out by hand
 
 Command is cli.Cli
@@ -92,19 +96,24 @@ Space is FromText {
   }
 }
 
-// Prints each request's name once it's on record. A line that's refused doesn't stop the others.
-fn ask(folder: Path, file: Path?) -> u8 {
-  input = io.reader_or_stdin(file)
-  records = Spool.open(folder)
+// `handle` returns the reason if it refuses a line, which doesn't stop the others.
+fn handle_lines(take input: io.Reader, handle: fn([u8]) -> LogLine? fails io.Error) -> u8 {
   var line_number = 0, exit_code: u8 = 0
   input.each_line(line => {
     line_number += 1
-    if not line.trim().is_empty() and submit_line(records, line) is some(refusal) {
+    if not line.trim().is_empty() and handle(line) is some(refusal) {
       exit_code = io.report(1, "recall: line {line_number}: {refusal}")
     }
   })
 
   exit_code
+}
+
+// Prints each request's name once it's on record.
+fn ask(folder: Path, file: Path?) -> u8 {
+  input = io.reader_or_stdin(file)
+  records = Spool.open(folder)
+  handle_lines(input, line => submit_line(records, line))
 }
 
 // Returns the reason if the line is refused.
@@ -119,6 +128,19 @@ fn submit_line(records: Spool, line: [u8]) -> LogLine? {
   }
 
   io.write_stdout("{request.name()}\n")
+  none
+}
+
+fn cancel(records: Spool, file: Path?) -> u8 {
+  handle_lines(io.reader_or_stdin(file), line => cancel_line(records, line))
+}
+
+// Returns the reason if the line is refused.
+fn cancel_line(records: Spool, line: [u8]) -> LogLine? {
+  name = line.trim().utf8_lossy()
+  if requests.parse_name(name) is none { return "expected a name, such as PH0001L8.12" }
+  if not records.cancel(name) { return "that file is not waiting" }
+  io.write_stdout("{name}\n")
   none
 }
 
@@ -204,6 +226,7 @@ fn main() -> u8 {
   command = cli.read<Command>("recall") catch e { return cli.report(e) }
   match command {
     :ask(folder, file) => ask(folder.path(), file?.path())
+    :cancel(folder, file) => cancel(Spool.at(folder.path()), file?.path())
     :work(folder, options) => work(folder.path(), options)
     :drives(folder) => list_drives(Spool.at(folder.path()))
     :down(folder, drive) => take_down(Spool.at(folder.path()), drive)

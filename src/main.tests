@@ -59,25 +59,41 @@ test "a record of another file isn't taken for the request's" with scenarios {
   })
 }
 
-type BadRecord = folder | pipe | private | junk | of_another_file | link_to_nothing | link_to_itself
+type BadRecord =
+  | folder
+  | pipe
+  | private
+  | junk
+  | of_another_file
+  | link_to_nothing
+  | link_to_itself
+  | full_folder
+  | link_to_another
+  | link_out
+
+fn leave_bad_record(kind: BadRecord) {
+  at: Path = "spool/waiting/AL8.7"
+  _ = ask_for("AL8 8 100")
+  match kind {
+    :folder => io.make_folders(at)
+    :full_folder => write_file("spool/waiting/AL8.7/notes", "mine")
+    :pipe => file_details.make_pipe(at, 0o644)
+    :private => {
+      _ = ask_for("AL8 7 100")
+      file_details.chmod(at, 0)
+    }
+    :junk => io.save(at, "junk")
+    :of_another_file => io.copy_file("spool/waiting/AL8.8", at)
+    :link_to_nothing => file_details.make_symlink("nothing", at)
+    :link_to_itself => file_details.make_symlink("AL8.7", at)
+    :link_to_another => file_details.make_symlink("AL8.8", at)
+    :link_out => file_details.make_symlink("../..", at)
+  }
+}
 
 test "any record that the worker would skip is refused, and the next line is taken" with scenarios {
   with_tool(() => {
-    at: Path = "spool/waiting/AL8.7"
-    _ = ask_for("AL8 8 100")
-    match each(BadRecord.all) {
-      :folder => io.make_folders(at)
-      :pipe => file_details.make_pipe(at, 0o644)
-      :private => {
-        _ = ask_for("AL8 7 100")
-        file_details.chmod(at, 0)
-      }
-      :junk => io.save(at, "junk")
-      :of_another_file => io.copy_file("spool/waiting/AL8.8", at)
-      :link_to_nothing => file_details.make_symlink("nothing", at)
-      :link_to_itself => file_details.make_symlink("AL8.7", at)
-    }
-
+    leave_bad_record(each(BadRecord.all))
     result = ask_for("AL8 7 100\nAL8 9 1")
     expect result.exit_code == 1 and result.stdout == "AL8.9\n"
   })
@@ -296,5 +312,90 @@ test "a drive with a dirty head goes down by itself, and stays down until it's p
 
     expect says("down spool d2", "d2 is down\n") and says("up spool d1", "d1 is up\n")
     expect is_refused("down spool d9") and says("drives spool", "d1 up -\nd2 down -\n")
+  })
+}
+
+fn cancel_names(lines: Str) -> CommandResult { run_command("cancel spool", input: lines) }
+
+test "a mistyped size is cancelled and corrected, and what has landed isn't waiting"
+    with scenarios {
+  with_echo(() => {
+    _ = ask_for("AL8 1 14\nAL8 2 41\nBL7 1 14\n")
+    expect cancel_names("BL7.1\n\n  AL8.2 \n") == CommandResult { stdout: "BL7.1\nAL8.2\n" }
+    expect ask_for("AL8 2 14\n") == CommandResult { stdout: "AL8.2\n" }
+    expect_run("--space 1G --drive d1=L8", 0, "AL8.2 has landed")
+    expect cancel_names("AL8.1\n")
+      == CommandResult { exit_code: 1, stderr: "recall: line 1: that file is not waiting\n" }
+    expect io.list_names("spool/files") == ["AL8.1", "AL8.2"]
+  })
+}
+
+test "a line that cancel refuses stops no other, and changes no request" with scenarios {
+  with_tool(() => {
+    _ = ask_for("AL8 1 14\nCL8 5 14")
+    write_file("spool/waiting/DL8.2", "junk")
+    write_file("names.txt", "../waiting/AL8.1\nCL8.5\nCL8.5\nDL8.2\n")
+    expect run_command("cancel spool names.txt") == CommandResult {
+      exit_code: 1,
+      stdout: "CL8.5\nDL8.2\n",
+      stderr: "recall: line 1: expected a name, such as PH0001L8.12\n"
+        + "recall: line 3: that file is not waiting\n",
+    }
+
+    expect ask_for("AL8 1 99\nCL8 5 99\nDL8 2 99\n") == CommandResult {
+      exit_code: 1,
+      stdout: "CL8.5\nDL8.2\n",
+      stderr: "recall: line 1: that file is already waiting, with a size of 14\n",
+    }
+  })
+}
+
+test "cancel doesn't create a folder that's mistyped" with scenarios {
+  with_tool(() => {
+    expect cancel_names("AL8.1").stderr.contains("not waiting") and not io.exists("spool")
+  })
+}
+
+test "any record can be cancelled, even if its file's was before" with scenarios {
+  with_tool(() => {
+    kind = each(BadRecord.all)
+    for _ in 0..2 {
+      leave_bad_record(kind)
+      other = read_file("spool/waiting/AL8.8")
+      expect cancel_names("AL8.7") == CommandResult { stdout: "AL8.7\n" }
+      expect ask_for("AL8 7 5").exit_code == 0 and cancel_names("AL8.7").exit_code == 0
+      expect io.list_names("spool/waiting") == ["AL8.8"]
+      expect read_file("spool/waiting/AL8.8") == other
+    }
+  })
+}
+
+test "cancel takes turns with another cancel, or with a new size" with scenarios {
+  with_tool(() => {
+    _ = ask_for("AL8 7 100")
+    (cancels, asked) = simulate(
+      only: [],
+      () => tasks.all(
+        () => tasks.map_index(2, _ => cancel_names("AL8.7")),
+        () => ask_for("AL8 7 5"),
+      ),
+    )
+
+    cancelled = cancels.count(result => result.exit_code == 0)
+    expect cancelled >= 1 and Int(is_waiting("AL8.7")) == 1 + Int(asked.exit_code == 0) - cancelled
+    expect cancels.all(result => result.exit_code == 0 or result.stderr.contains("not waiting"))
+  })
+}
+
+test "whatever fails, what cancel has named stays gone, and the rest stays as it was"
+    with scenarios {
+  with_tool(() => {
+    _ = ask_for("AL8 1 10\nAL8 2 10\nAL8 3 10")
+    other = read_file("spool/waiting/AL8.3")
+    results = simulate(() => [cancel_names("AL8.1\nAL8.2"), cancel_names("AL8.1")])
+    power_loss()
+    expect not results.any(result => result.stdout.lines().any(is_waiting))
+    if results[1].stderr.contains("not waiting") { expect not is_waiting("AL8.1") }
+    expect read_file("spool/waiting/AL8.3") == other
   })
 }

@@ -33,6 +33,14 @@ pub Request is Json { is_saved = true }
 // The name of the request's record, and of the file once it has landed.
 pub fn Request.name(self) -> Text { "{@cartridge}.{@position}" }
 
+// Reads a name such as "PH0001L8.12", but only as `Request.name` writes it.
+pub fn parse_name(name: Str) -> (Label, Position)? {
+  (label, some(digits)) = name.cut('.') else return none
+  position = try Position.of(try digits.to_int())
+  if digits != "{position}" { return none }
+  (try Label.of(label), position)
+}
+
 pub table BadLine | message: LogLine {
   wrong_shape     | "expected CARTRIDGE POSITION SIZE"
   bad_cartridge   | "a cartridge's label is 1 to 32 capitals and digits"

@@ -16,3 +16,12 @@ test "a line that's wrong is refused, with the reason" {
 test "different files have different names" (a: Request, b: Request) {
   expect (a.name() == b.name()) == (a.cartridge == b.cartridge and a.position == b.position)
 }
+
+test "a request's name is read back" (request: Request) {
+  expect parse_name(request.name()) == (request.cartridge, request.position)
+}
+
+test "nothing else is a name" {
+  expect parse_name(each("", ".", "A", "A.", ".1", "a.1", "A 1", "A.1.2", "../A.1", "A.1/")) is none
+  expect parse_name(each("A.01", "A.+1", "A.-0", "A.-1", "A.9223372036854775808")) is none
+}

@@ -1,10 +1,11 @@
 // The folder that physicists and the worker share. A request's files all have its name.
 //
-//   waiting/  a record of each unread request
-//   partial/  the files that are being read
-//   files/    the files that have landed
-//   failed/   a report on each request that was given up
-//   drives/   for each drive that may hold a cartridge, a note of its label
+//   waiting/    a record of each unread request
+//   partial/    the files that are being read
+//   files/      the files that have landed
+//   failed/     a report on each request that was given up
+//   cancelled/  a notice of each cancellation, until a worker has acted on it
+//   drives/     for each drive that may hold a cartridge, a note of its label
 //
 // Beside them, drives.json is the roster of the drives. A running worker holds drives.lock, and
 // nobody else changes a note in drives/ meanwhile.
@@ -36,10 +37,12 @@ pub fn Spool.open(top: Path) -> Spool {
 }
 
 fn Spool.partial_folder(self) -> Path { "{@top}/partial" }
+fn Spool.notice_folder(self) -> Path { "{@top}/cancelled" }
 fn Spool.record_path(self, name: Str) -> Path { "{@top}/waiting/{name}" }
 fn Spool.partial_path(self, name: Str) -> Path { "{@top}/partial/{name}" }
 fn Spool.file_path(self, name: Str) -> Path { "{@top}/files/{name}" }
 fn Spool.report_path(self, name: Str) -> Path { "{@top}/failed/{name}" }
+fn Spool.notice_path(self, name: Str) -> Path { "{@top}/cancelled/{name}" }
 fn Spool.note_path(self, drive: Str) -> Path { "{@top}/drives/{drive}" }
 fn Spool.roster_path(self) -> Path { "{@top}/drives.json" }
 fn Spool.drives_lock_path(self) -> Path { "{@top}/drives.lock" }
@@ -71,6 +74,34 @@ pub fn Spool.submit(self, request: Request) {
 
     return
   }
+}
+
+// Takes the request off the record, whatever state that's in. Returns false if there's none.
+pub fn Spool.cancel(self, name: Str) -> Bool {
+  was_waiting = @replace_with_notice(name)
+
+  // Even if it was gone, whoever cancelled it may have been killed before that was durable.
+  io.sync(@notice_folder())
+  io.sync("{@top}/waiting")
+  was_waiting
+}
+
+// The record itself becomes the notice, so that a kill can't leave one change without the other.
+fn Spool.replace_with_notice(self, name: Str) -> Bool {
+  record = @record_path(name)
+  stat = io.stat_no_follow(record) else return false
+  io.make_folders(@notice_folder())
+  if stat.kind is :folder {
+    // The worker might not be able to remove what's in it.
+    io.remove_tree(record, durable: false)
+    io.save_new(@notice_path(name), "") catch io.Error { reason: :exists, .. } {}
+  } else {
+    io.rename(record, @notice_path(name), durable: false) catch io.Error { reason: :missing, .. } {
+      return false
+    }
+  }
+
+  true
 }
 
 // Makes this process the spool's only worker until the lock is dropped, and clears away the reads
