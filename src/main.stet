@@ -20,6 +20,7 @@ claim never uses io.remove except [
   Spool.report,
   Spool.discard_partial,
   Spool.forget_tape,
+  Spool.clear_notice,
 ]
 
 claim never uses io.rename_new except [Spool.land]
@@ -34,8 +35,9 @@ claim never uses Spool.update_record except [worker.Worker.finish]
 // Anywhere else, this could replace whatever someone has put in files/.
 claim never uses io.rename except [Spool.cancel]
 
-// Only the command cancels a request.
+// Only the command cancels a request, and the worker just follows it.
 claim never uses Spool.cancel except [cancel_line]
+claim never uses Scheduler.cancel except [worker.Worker.follow_cancellations]
 
 // Only a count of the files can free space.
 claim never uses Scheduler.set_landed except [worker.Worker.scan]

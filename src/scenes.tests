@@ -1154,3 +1154,96 @@ test "whatever fails, a drive that's down gets no job, and what needs it stays o
     expect has_landed("AL8.1") or is_waiting("AL8.1")
   })
 }
+
+fn cancel(names: [Str]) {
+  expect run_command("cancel spool", input: names.join("\n")).exit_code == 0
+}
+
+test "a running worker starts no job for a cancelled request, and doesn't wait for it"
+    with scenarios {
+  with_library(() => {
+    ask_for(["AL8.1", "AL8.2", "AL8.3", "AL8.4", "BL7.1"])
+    worker = start_command("{work} --space 20 --until-done")
+    expect becomes_true(20s, () => has_begun("load d1 AL8"))
+    cancel(["AL8.2", "BL7.1"])
+    expect becomes_true(1100ms, () => worker.stderr().contains("BL7.1 is cancelled"))
+    expect becomes_true(20s, () => worker.stderr().contains("AL8.4 is waiting for disk space"))
+    cancel(["AL8.4"])
+    expect worker.wait_for_exit(10s) == 0 and jobs_of("d2") == ["unload d2"]
+    expect reads() == ["read d1 AL8 1", "read d1 AL8 3"]
+    for folder in ["waiting", "failed", "cancelled"] {
+      expect io.list_names("spool/{folder}").is_empty()
+    }
+  })
+}
+
+test "what's held or damaged doesn't fail --until-done once it's cancelled, even in the drain"
+    with scenarios {
+  with_library(() => {
+    expect finish_work() == 0
+    operator("down", "d2")
+    write_file("spool/drives/d3", "CL8")
+    write_file("spool/waiting/DL8.1", "junk")
+    ask_for(["AL8.1", "AL9.1", "BL7.1", "CL8.1"])
+    worker = start_command("{work} --space 1000 --until-done")
+    moment = each("d1: load", "draining")
+    expect becomes_true(20s, () => worker.stderr().contains(moment))
+    cancel(["AL9.1", "BL7.1", "CL8.1", "DL8.1"])
+    expect worker.wait_for_exit(20s) == 0 and has_landed("AL8.1")
+    expect worker.stderr().count("is cancelled") == 4
+  })
+}
+
+test "a file that's cancelled and asked for again goes to the back of the line" with scenarios {
+  with_library(() => {
+    for name in ["AL7.1", "BL7.1", "CL7.1"] {
+      ask_for([name])
+      wait(1s)
+    }
+
+    worker = start_command("{work} --space 1000 --overdue 1s --until-done")
+    expect becomes_true(20s, () => has_begun("load d2 AL7"))
+    cancel(["BL7.1"])
+    ask_for(["BL7.1"])
+    expect worker.wait_for_exit(1m) == 0
+    expect reads() == ["read d2 AL7 1", "read d2 CL7 1", "read d2 BL7 1"]
+  })
+}
+
+test "a file that's asked for again is as old as the start only if it was asked for before it"
+    with scenarios {
+  with_library(() => {
+    is_before_start = each(true, false)
+    ask_for(["AL9.1"])
+    if is_before_start {
+      cancel(["AL9.1"])
+      ask_for(["AL9.1"])
+    }
+
+    _worker = start_worker()
+    wait(500ms)
+    if not is_before_start {
+      cancel(["AL9.1"])
+      ask_for(["AL9.1"])
+    }
+
+    wait(3s)
+    expect is_waiting("AL9.1") == is_before_start
+    expect (report_on("AL9.1") is none) == is_before_start
+  })
+}
+
+test "a cancelled read runs to its end, and leaves nothing behind" with scenarios {
+  with_library(() => {
+    Hardware.break_job("read d1 AL8 1", u8(each(0, 1, 75)))
+    ask_for(["AL8.1"])
+    worker = start_command("{work} --space 1000 --until-done")
+    expect becomes_true(20s, () => has_begun("read d1 AL8 1"))
+    cancel(["AL8.1"])
+    expect worker.wait_for_exit(3s) is none and Hardware.jobs().last() == "read d1 AL8 1"
+    expect worker.wait_for_exit(10s) == 0 and reads().size == 1
+    for folder in ["waiting", "partial", "files", "failed"] {
+      expect io.list_names("spool/{folder}").is_empty()
+    }
+  })
+}

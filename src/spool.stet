@@ -113,6 +113,7 @@ pub fn Spool.take_over(self) -> io.Lock {
   io.remove_tree(@partial_folder())
   io.make_folders(@partial_folder())
   io.make_folders("{@top}/drives")
+  io.make_folders(@notice_folder())
   lock
 }
 
@@ -124,6 +125,21 @@ fn names_in(folder: Path) -> List<Text> {
 }
 
 pub fn Spool.waiting_names(self) -> List<Text> { names_in("{@top}/waiting") }
+
+pub fn Spool.has_record(self, name: Str) -> Bool {
+  io.stat_no_follow(@record_path(name)) is not none
+}
+
+pub fn Spool.cancelled_names(self) -> List<Text> {
+  names_in(@notice_folder()) catch io.Error { reason: :missing, .. } { [] }
+}
+
+// Call it only once the request has been forgotten.
+pub fn Spool.clear_notice(self, name: Str) {
+  claim before io.remove(path, _) { path == @notice_path(name) }
+
+  io.remove(@notice_path(name), durable: false)
+}
 
 pub data WrongName {}
 

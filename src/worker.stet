@@ -164,6 +164,11 @@ fn Worker.coordinate(edit self, signals: sockets.SignalQueue) {
 
     if is_scan_due and @stops_when_done and @admitted.size == @on_hold.size { @drain() }
 
+    // So does this. It follows that test, since only a scan finds what has been asked for again.
+    @follow_cancellations() catch e {
+      if not @has_spool_failed { @stop_for("{e}") }
+    }
+
     // A scan or a save can be slow, and a read that began now would prolong the drain.
     if signals.next(wait: 0s) is not none { @drain() }
     @start_jobs()
@@ -180,7 +185,30 @@ fn Worker.coordinate(edit self, signals: sockets.SignalQueue) {
   }
 }
 
-fn Worker.inherit(edit self) { @inherited = Set.of(@records.waiting_names()) }
+fn Worker.inherit(edit self) {
+  // A notice from before the start would make its file's next request look newer than the start.
+  @follow_cancellations()
+  @inherited = Set.of(@records.waiting_names())
+}
+
+// Forgets each cancelled request, so that a scan takes any record of that name for a new one.
+fn Worker.follow_cancellations(edit self) {
+  for name in @records.cancelled_names() {
+    (cartridge, position) = requests.parse_name(name) else continue
+    if @admitted.has(name) or @held.has(name) or @unreadable.has(name) {
+      log("{name} is cancelled")
+    }
+
+    @plan.cancel(cartridge, position)
+    @admitted.swap_remove(name)
+    @inherited.swap_remove(name)
+    @held.swap_remove(name)
+    @on_hold.swap_remove(name)
+    @unreadable.swap_remove(name)
+    @short_of_space.swap_remove(name)
+    @records.clear_notice(name)
+  }
+}
 
 fn Worker.drain(edit self) {
   if not @plan.is_draining { Log.line("draining") }
@@ -310,6 +338,7 @@ fn Worker.scan(edit self) {
   listing_time = Clock.monotonic() - began
 
   @note_private(usage.private_folders)
+  @follow_cancellations()
   @forget_withdrawn(names)
   for name in names {
     if @admitted.has(name) or @held.has(name) { continue }
@@ -358,6 +387,8 @@ fn Worker.admit(edit self, name: Str) {
   }
 
   var request = @records.read_record(name) catch e {
+    // It may have been cancelled since the listing.
+    if e is io.Error { reason: :missing, .. } and not @records.has_record(name) { return }
     if @unreadable.add(name) { Log.line("skipping the record {name}: {e}") }
     return
   }
@@ -434,7 +465,7 @@ fn Worker.finish(edit self, ended: Ended) {
     :unavailable(reason) => log("{@describe(ended.job)} is put off: {reason}")
   }
 
-  if ended.job.action is :read(request) and ended.outcome is not :done {
+  if ended.job.action is :read(request) and not verdicts.has(:landed(request)) {
     @records.discard_partial(request)
   }
 
