@@ -1247,3 +1247,104 @@ test "a cancelled read runs to its end, and leaves nothing behind" with scenario
     }
   })
 }
+
+fn record_of(name: Str) -> Request? {
+  json.decode_saved<Request>(try read_file("spool/waiting/{name}")) catch _ { panic("it's whole") }
+}
+
+// Returns just as the job begins, which `becomes_true` is too coarse for.
+fn wait_for(job: Str) {
+  for _ in 0..2000 {
+    if has_begun(job) { return }
+    wait(10ms)
+  }
+
+  panic("the job begins")
+}
+
+test "whenever and however the old read ends, the new request is read afresh" with scenarios {
+  set_time_limit(120s)
+  with_library(() => {
+    (name, job) = each(("AL8.1", "read d1 AL8 1"), ("BL7.1", "read d2 BL7 1"))
+    Hardware.break_job(job, u8(each(0, 1)))
+    size = each(10, 41)
+    _ = run_command("ask spool", input: "{name.replace(".", " ")} {size}")
+    worker = start_worker()
+    wait_for(job)
+
+    // A late scan puts the worker's next looks at 2.5 s and 3.5 s into the read, which takes 4 s.
+    // So it ends after the worker has seen the cancellation, or before.
+    scenarios.set_disk_fault(:stalled("spool/files"))
+    wait(1500ms)
+    scenarios.set_disk_fault(:ok)
+    wait(each(0s, 2250ms))
+    cancel([name])
+    ask_for([name])
+    record = record_of(name)
+    expect becomes_true(20s, () => reads().size == 2)
+    expect record_of(name) == record and report_on(name) is none and reads() == [job, job]
+
+    Hardware.break_job(job, 0)
+    expect becomes_true(5s, () => has_landed(name) and not is_waiting(name))
+    expect not worker.stderr().contains("the spool failed")
+  })
+}
+
+// How the read that's being cancelled ends.
+table Ending  | file: Str | job: Str        | exit_code: u8 {
+  lands       | "AL8.1"   | "read d1 AL8 1" | 0
+  is_retried  | "AL8.1"   | "read d1 AL8 1" | 1
+  is_reported | "BL7.1"   | "read d2 BL7 1" | 1
+}
+
+test "a cancellation at any point in the saving of a result is never undone" with scenarios {
+  set_time_limit(120s)
+  with_library(() => {
+    ending = each(Ending.all)
+    Hardware.break_job(ending.job, ending.exit_code)
+    ask_for([ending.file])
+    _worker = start_worker()
+    wait_for(ending.job)
+    wait(3900ms)
+    scenarios.set_disk_fault(:slow(100ms))
+    wait(50ms * each(0..12))
+    result = run_command("cancel spool", input: ending.file)
+    wait(3s)
+    scenarios.set_disk_fault(:ok)
+    expect not is_waiting(ending.file)
+
+    // The request ends in one way only.
+    has_ended = has_landed(ending.file) or report_on(ending.file) is not none
+    expect has_ended == (result.exit_code == 1)
+  })
+}
+
+test "whatever fails as a read ends, a cancelled request stays gone, and a new one stays"
+    with scenarios {
+  set_time_limit(240s)
+  with_library(() => {
+    ending = each(Ending.all)
+    Hardware.break_job(ending.job, ending.exit_code)
+    ask_for([ending.file])
+    _worker = start_worker()
+    wait_for(ending.job)
+    wait(3980ms)
+    line = each("", "{ending.file.replace(".", " ")} 7")
+    (cancelled, asked) = simulate(() => {
+      results =
+        (run_command("cancel spool", input: ending.file), run_command("ask spool", input: line))
+      wait(200ms)
+      results
+    })
+
+    scenarios.power_loss()
+    if cancelled.stdout.is_empty() { return }
+    record = record_of(ending.file)
+    if record is some(request) { expect request.size == 7 }
+    if not asked.stdout.is_empty() {
+      expect record is not none or report_on(ending.file) is not none
+    }
+
+    expect not has_landed(ending.file) and not (report_on(ending.file) else "").contains("clunk")
+  })
+}

@@ -10,11 +10,16 @@
 // Beside them, drives.json is the roster of the drives. A running worker holds drives.lock, and
 // nobody else changes a note in drives/ meanwhile.
 //
+// The worker and `cancel` take turns with a record, by locking one byte of waiting.lock. While a
+// notice has a record's name, that record is a newer request's, and the worker leaves it alone.
+//
 // A record is removed last, so a crash at any point leaves the request on record or finished. Only
 // the worker touches a report, so one that has a record beside it is about an earlier request.
+import fnv
 import io
 import json
 import system
+import tasks
 import ./drives
 import ./requests { FileSize, Label, Request }
 import ./roster { Listing, Refusal, Roster }
@@ -26,6 +31,9 @@ pub data OtherSize { size: FileSize }
 
 // The file already has a record, which the worker would skip.
 pub data UnreadableRecord {}
+
+// The request has been cancelled, so nothing was done.
+pub data Cancelled {}
 
 // Creates nothing, so that a command that's refused leaves no trace.
 pub fn Spool.at(top: Path) -> Spool { Spool { top } }
@@ -45,6 +53,7 @@ fn Spool.report_path(self, name: Str) -> Path { "{@top}/failed/{name}" }
 fn Spool.notice_path(self, name: Str) -> Path { "{@top}/cancelled/{name}" }
 fn Spool.note_path(self, drive: Str) -> Path { "{@top}/drives/{drive}" }
 fn Spool.roster_path(self) -> Path { "{@top}/drives.json" }
+fn Spool.records_lock_path(self) -> Path { "{@top}/waiting.lock" }
 fn Spool.drives_lock_path(self) -> Path { "{@top}/drives.lock" }
 
 spec fn Spool.belongs_to(self, path: Path, request: Request) -> Bool {
@@ -91,6 +100,13 @@ fn Spool.replace_with_notice(self, name: Str) -> Bool {
   record = @record_path(name)
   stat = io.stat_no_follow(record) else return false
   io.make_folders(@notice_folder())
+
+  // Cancellations needn't keep each other out, and a shared lock only takes the right to read.
+  lock = io.open(@records_lock_path()) catch io.Error { reason: :missing, .. } {
+    io.open_to_write(@records_lock_path(), durable: false)
+  }
+
+  lock_name(lock, name, :shared)
   if stat.kind is :folder {
     // The worker might not be able to remove what's in it.
     io.remove_tree(record, durable: false)
@@ -104,6 +120,25 @@ fn Spool.replace_with_notice(self, name: Str) -> Bool {
   true
 }
 
+// Each name has its own byte, so that a `cancel` that's suspended holds up no other request.
+fn lock_name(file: io.File, name: Str, mode: system.Lock) {
+  loop {
+    match Disk.lock(file.handle, fnv.hash_32(name), 1, mode) {
+      :done => return
+      :failed(:busy) => if tasks.sleep(1ms) is not :woke { fail file.error(:canceled) }
+      :failed(reason) => fail file.error(reason)
+    }
+  }
+}
+
+// Fails if the request has been cancelled. Otherwise it can't be, until the file is dropped.
+fn Spool.lock_record(self, request: Request) -> io.File {
+  lock = io.open_to_write(@records_lock_path(), durable: false)
+  lock_name(lock, request.name(), :exclusive)
+  if io.stat_no_follow(@notice_path(request.name())) is not none { fail Cancelled {} }
+  lock
+}
+
 // Makes this process the spool's only worker until the lock is dropped, and clears away the reads
 // that an earlier worker didn't finish.
 pub fn Spool.take_over(self) -> io.Lock {
@@ -114,6 +149,7 @@ pub fn Spool.take_over(self) -> io.Lock {
   io.make_folders(@partial_folder())
   io.make_folders("{@top}/drives")
   io.make_folders(@notice_folder())
+  _ = io.open_to_write(@records_lock_path(), durable: false)  // So that it's the worker's own.
   lock
 }
 
@@ -154,6 +190,7 @@ pub fn Spool.read_record(self, name: Str) -> Request {
 }
 
 pub fn Spool.update_record(self, request: Request) {
+  _lock = @lock_record(request)
   io.save(@record_path(request.name()), json.encode(request))
 }
 
@@ -237,6 +274,7 @@ pub fn Spool.land(self, request: Request) -> Bool {
     io.rename_new(from: @partial_path(request.name()), to: @file_path(request.name())) returned _
   }
 
+  _lock = @lock_record(request)
   io.rename_new(
     @partial_path(request.name()),
     @file_path(request.name()),
@@ -252,6 +290,7 @@ pub fn Spool.land(self, request: Request) -> Bool {
 pub fn Spool.confirm_landed(self, request: Request) {
   claim before io.remove(path, _) { @belongs_to(path, request) and io.sync returned _ }
 
+  _lock = @lock_record(request)
   io.sync("{@top}/files")  // The worker that put it there may have been killed before it synced.
   @close_record(request)
 }
@@ -272,6 +311,7 @@ pub fn Spool.report(self, request: Request, conclusion: Str) {
     text.add("{failure.step.name} on {failure.drive}: {failure.reason}\n")
   }
 
+  _lock = @lock_record(request)
   io.save(@report_path(request.name()), "{text}{conclusion}\n")
   io.remove(@record_path(request.name()))
 }

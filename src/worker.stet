@@ -342,7 +342,7 @@ fn Worker.scan(edit self) {
   @forget_withdrawn(names)
   for name in names {
     if @admitted.has(name) or @held.has(name) { continue }
-    @admit(name)
+    @admit(name) catch spool.Cancelled(_) {}  // Its notice is followed before the next job.
     _ = tasks.yield_now()  // Keeps the drives streaming during a flood of requests.
   }
 
@@ -469,7 +469,13 @@ fn Worker.finish(edit self, ended: Ended) {
     @records.discard_partial(request)
   }
 
-  for verdict in verdicts { @record(verdict) }
+  for verdict in verdicts {
+    @record(verdict) catch spool.Cancelled(_) {
+      // Its notice is followed before the next job.
+      if verdict is :landed(request) { @records.discard_partial(request) }
+    }
+  }
+
   if @plan.drives[ended.job.drive].duty is :down { @review_holds() }
 }
 
