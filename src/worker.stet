@@ -186,9 +186,11 @@ fn Worker.coordinate(edit self, signals: sockets.SignalQueue) {
 }
 
 fn Worker.inherit(edit self) {
-  // A notice from before the start would make its file's next request look newer than the start.
+  names = @records.waiting_names()
+
+  // If it were left for later, an old notice would make its file's next request look new.
   @follow_cancellations()
-  @inherited = Set.of(@records.waiting_names())
+  @inherited = Set.of(names)
 }
 
 // Forgets each cancelled request, so that a scan takes any record of that name for a new one.
@@ -207,6 +209,7 @@ fn Worker.follow_cancellations(edit self) {
     @unreadable.swap_remove(name)
     @short_of_space.swap_remove(name)
     @records.clear_notice(name)
+    _ = tasks.yield_now()  // Keeps the drives streaming while a long list is cancelled.
   }
 }
 

@@ -35,3 +35,23 @@ work spool --space 1G --change-time 1s --drive d3=L8 --drive d4=L8
 [ "$(ls spool/files | wc -l)" = 400 ]
 [ "$(grep -c 'd1 is down: 3 strikes' log)" = 1 ]
 [ "$(sed -n '/d1 is down/,$p' log | grep -cE '^d1: (load|read) [A-Z0-9.]+$')" = 0 ]
+
+echo "Wrong sizes are corrected while their reads fail. Each file is reported or cancelled, not both."
+rm -r spool
+for tape in $(seq 10); do seq 50 | sed "s/.*/T${tape}L8 & 2/"; done | "$PROGRAM" ask spool > names
+"$PROGRAM" work spool --library "$library" --drive d2=L8 --drive d3=L8 --space 1G \
+  --change-time 10ms --rewind-time 10ms 2> log &
+worker=$!
+trap 'kill -KILL $worker' EXIT
+shuf names | while read -r name; do
+  echo "$name" | "$PROGRAM" cancel spool >> cancelled 2>> refused || continue
+  echo "${name%.*} ${name#*.} 1" | "$PROGRAM" ask spool > /dev/null
+done
+kill -TERM $worker
+wait $worker
+trap - EXIT
+for name in $(cat cancelled); do [ ! -e spool/failed/$name ]; done
+work spool --space 1G --change-time 10ms --rewind-time 10ms --drive d3=L8
+[ "$(ls spool/files)" = "$(sort cancelled)" ]
+[ "$( (ls spool/failed; cat cancelled) | sort)" = "$(sort names)" ]
+[ "$(grep -vc 'not waiting' refused)" = 0 ]

@@ -102,3 +102,21 @@ kill -TERM $worker
 wait_for_exit
 cmp tapes/BL7/1 spool/files/BL7.1
 expect_empty_drives
+
+echo "A mistyped size is corrected while it's being read, and damaged records are cancelled."
+rm log
+echo 'CL8 1 30000' | "$PROGRAM" ask spool > /dev/null
+mkdir -p spool/waiting/DL8.1/inside
+mkfifo spool/waiting/DL8.2
+ln -s / spool/waiting/DL8.3
+READ_SECONDS=3
+start_worker --space 1G --until-done
+wait_for_log 'read CL8.1'
+kill -STOP $worker  # Otherwise it could find nothing waiting between the two commands.
+[ "$(ls spool/waiting | "$PROGRAM" cancel spool | tr '\n' ' ')" = 'CL8.1 DL8.1 DL8.2 DL8.3 ' ]
+echo 'CL8 1 300000' | "$PROGRAM" ask spool > /dev/null
+kill -CONT $worker
+wait_for_exit
+cmp tapes/CL8/1 spool/files/CL8.1
+[ -z "$(ls spool/waiting)$(ls spool/partial)$(ls spool/cancelled)" ]
+expect_empty_drives
