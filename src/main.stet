@@ -38,6 +38,10 @@ claim never uses io.rename except [Spool.cancel]
 // Only the command cancels a request, and the worker just follows it.
 claim never uses Spool.cancel except [cancel_line]
 claim never uses Scheduler.cancel except [worker.Worker.follow_cancellations]
+claim never uses Spool.clear_notice except [worker.Worker.follow_cancellations]
+
+// Only ask makes a request.
+claim never uses Spool.submit except [submit_line]
 
 // Only a count of the files can free space.
 claim never uses Scheduler.set_landed except [worker.Worker.scan]
@@ -139,6 +143,8 @@ fn cancel(records: Spool, file: Path?) -> u8 {
 
 // Returns the reason if the line is refused.
 fn cancel_line(records: Spool, line: [u8]) -> LogLine? {
+  claim before io.write_stdout(_) { Spool.cancel returned true }
+
   name = line.trim().utf8_lossy()
   if requests.parse_name(name) is none { return "expected a name, such as PH0001L8.12" }
   if not records.cancel(name) { return "that file is not waiting" }

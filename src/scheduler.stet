@@ -362,6 +362,9 @@ pub fn Scheduler.finish(edit self, index: Size, outcome: Outcome, now: Moment) -
     }
   }
 
+  // No job, however it ends, brings back a file's request.
+  claim @has_no_new_files(before)
+
   // A cancelled read neither brings its request back nor touches a new one for that file.
   claim if is_cancelled { result.is_empty() and identical(@waiting, before.waiting) }
 
@@ -487,6 +490,7 @@ fn Scheduler.charge(edit self, request: Request, failure: Failure) -> Verdict {
 
 fn Scheduler.charge_load(edit self, setup: Setup, cartridge: Label, reason: Str) -> List<Verdict> {
   claim identical(self, Scheduler { ..old self, waiting: @waiting })
+  claim @has_no_new_files(old self)
   claim @accounts_for(old self, result) and (old self).are_charged_for_load(result, setup.name)
   claim every verdict in result {
     subject_of(verdict).cartridge == cartridge and @is_fair(verdict)

@@ -44,6 +44,7 @@ pub fn Spool.open(top: Path) -> Spool {
   Spool { top }
 }
 
+fn Spool.waiting_folder(self) -> Path { "{@top}/waiting" }
 fn Spool.partial_folder(self) -> Path { "{@top}/partial" }
 fn Spool.notice_folder(self) -> Path { "{@top}/cancelled" }
 fn Spool.record_path(self, name: Str) -> Path { "{@top}/waiting/{name}" }
@@ -87,16 +88,26 @@ pub fn Spool.submit(self, request: Request) {
 
 // Takes the request off the record, whatever state that's in. Returns false if there's none.
 pub fn Spool.cancel(self, name: Str) -> Bool {
+  // It touches no other request, and no file that has landed.
+  claim before io.rename(from, to, _) { from == @record_path(name) and to == @notice_path(name) }
+  claim before io.remove_tree(path, _) { path == @record_path(name) }
+  claim before io.save_new(path, _, _) { path == @notice_path(name) }
+
+  claim if succeeds and result { io.rename returned _ or io.remove_tree returned _ }
+  claim if succeeds { last io.sync(path) returned _ and path == @waiting_folder() }
+
   was_waiting = @replace_with_notice(name)
 
   // Even if it was gone, whoever cancelled it may have been killed before that was durable.
   io.sync(@notice_folder())
-  io.sync("{@top}/waiting")
+  io.sync(@waiting_folder())
   was_waiting
 }
 
 // The record itself becomes the notice, so that a kill can't leave one change without the other.
 fn Spool.replace_with_notice(self, name: Str) -> Bool {
+  claim before io.rename(_, _, _) { lock_name(name: name) returned _ }
+
   record = @record_path(name)
   stat = io.stat_no_follow(record) else return false
   io.make_folders(@notice_folder())
@@ -133,6 +144,11 @@ fn lock_name(file: io.File, name: Str, mode: system.Lock) {
 
 // Fails if the request has been cancelled. Otherwise it can't be, until the file is dropped.
 fn Spool.lock_record(self, request: Request) -> io.File {
+  claim before io.stat_no_follow(_) { lock_name(name: request.name(), mode: :exclusive) returned _ }
+  claim if succeeds {
+    io.stat_no_follow(path: @notice_path(request.name())) returned none
+  }
+
   lock = io.open_to_write(@records_lock_path(), durable: false)
   lock_name(lock, request.name(), :exclusive)
   if io.stat_no_follow(@notice_path(request.name())) is not none { fail Cancelled {} }
@@ -160,7 +176,7 @@ fn names_in(folder: Path) -> List<Text> {
   names
 }
 
-pub fn Spool.waiting_names(self) -> List<Text> { names_in("{@top}/waiting") }
+pub fn Spool.waiting_names(self) -> List<Text> { names_in(@waiting_folder()) }
 
 pub fn Spool.has_record(self, name: Str) -> Bool {
   io.stat_no_follow(@record_path(name)) is not none
@@ -190,6 +206,8 @@ pub fn Spool.read_record(self, name: Str) -> Request {
 }
 
 pub fn Spool.update_record(self, request: Request) {
+  claim before io.save(_, _, _) { Spool.lock_record(request: request) returned _ }
+
   _lock = @lock_record(request)
   io.save(@record_path(request.name()), json.encode(request))
 }
@@ -269,6 +287,7 @@ pub fn Spool.discard_partial(self, request: Request) {
 // Moves a file that has been read in full to where its owner will find it. If something else has
 // taken that name, it returns false, and the request stays on record.
 pub fn Spool.land(self, request: Request) -> Bool {
+  claim before io.rename_new(_, _, _) { Spool.lock_record(request: request) returned _ }
   claim before io.remove(path, _) { @belongs_to(path, request) }
   claim before io.remove(_, _) {
     io.rename_new(from: @partial_path(request.name()), to: @file_path(request.name())) returned _
@@ -288,6 +307,7 @@ pub fn Spool.land(self, request: Request) -> Bool {
 
 // Finishes a request whose file was there already.
 pub fn Spool.confirm_landed(self, request: Request) {
+  claim before io.remove(_, _) { Spool.lock_record(request: request) returned _ }
   claim before io.remove(path, _) { @belongs_to(path, request) and io.sync returned _ }
 
   _lock = @lock_record(request)
@@ -303,6 +323,7 @@ fn Spool.close_record(self, request: Request) {
 
 // Gives up on the request, with a line for each try and then the conclusion.
 pub fn Spool.report(self, request: Request, conclusion: Str) {
+  claim before io.save(_, _, _) { Spool.lock_record(request: request) returned _ }
   claim before io.remove(_, _) { io.save(path: @report_path(request.name())) returned _ }
   claim before io.remove(path, _) { path == @record_path(request.name()) }
 

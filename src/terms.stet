@@ -294,6 +294,16 @@ spec fn Scheduler.keeps_others(self, before: Scheduler, request: Request) -> Boo
   }
 }
 
+spec fn Scheduler.has_no_new_files(self, before: Scheduler) -> Bool {
+  every request: Request {
+    if @waiting.holds(request) {
+      any earlier: Request {
+        before.waiting.holds(earlier) and is_same_file(earlier, request)
+      }
+    }
+  }
+}
+
 // Each request that was waiting still is, or else has a verdict.
 spec fn Scheduler.accounts_for(self, before: Scheduler, verdicts: [Verdict]) -> Bool {
   every request: Request {

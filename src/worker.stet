@@ -195,6 +195,11 @@ fn Worker.inherit(edit self) {
 
 // Forgets each cancelled request, so that a scan takes any record of that name for a new one.
 fn Worker.follow_cancellations(edit self) {
+  claim before Spool.clear_notice(_, name) {
+    last Scheduler.cancel(_, cartridge, position) returned _
+      and requests.parse_name(name) == (cartridge, position)
+  }
+
   for name in @records.cancelled_names() {
     (cartridge, position) = requests.parse_name(name) else continue
     if @admitted.has(name) or @held.has(name) or @unreadable.has(name) {
