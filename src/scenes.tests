@@ -1133,6 +1133,25 @@ test "a drive that's put up starts afresh, and can go down again" with scenarios
   })
 }
 
+test "two bad drives stay up, until the operator takes them down and the files are asked for again"
+    with scenarios {
+  with_library(() => {
+    names: [Str] = ["AL8.1", "AL8.2", "AL8.3"]
+    for position in 1..=3 {
+      for drive in ["d1", "d2"] { Hardware.break_job("read {drive} AL8 {position}", 1) }
+    }
+
+    ask_for(names)
+    _worker = start_command("{work} --space 1000 --drive d3=L8")
+    expect becomes_true(1m, () => names.all(name => report_on(name) is not none))
+    expect not listed().contains("down")
+
+    for drive in ["d1", "d2"] { operator("down", drive) }
+    ask_for(names)
+    expect becomes_true(1m, () => names.all(name => has_landed(name) and report_on(name) is none))
+  })
+}
+
 test "whatever fails, a drive that's down gets no job, and what needs it stays on record"
     with scenarios {
   set_time_limit(120s)
