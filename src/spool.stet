@@ -133,6 +133,10 @@ fn Spool.replace_with_notice(self, name: Str) -> Bool {
 
 // Each name has its own byte, so that a `cancel` that's suspended holds up no other request.
 fn lock_name(file: io.File, name: Str, mode: system.Lock) {
+  claim if succeeds {
+    Disk.lock(at: fnv.hash_32(name), count: 1, mode: mode) returned :done
+  }
+
   loop {
     match Disk.lock(file.handle, fnv.hash_32(name), 1, mode) {
       :done => return
