@@ -399,3 +399,29 @@ test "whatever fails, what cancel has named stays gone, and the rest stays as it
     expect read_file("spool/waiting/AL8.3") == other
   })
 }
+
+// A library that fails every job with this verb.
+fn with_failing(verb: Str, scene: fn()) {
+  scenarios.run(
+    main,
+    autostart: false,
+    other_programs: _ => if "{Env.args()[0]}" == verb { io.report(1, "no good") } else { echo() },
+    scene,
+  )
+}
+
+const two_drives = "--space 1G --drive d1=L8 --drive d2=L8"
+
+test "what a wrong start has reported can be asked for again from its report" with scenarios {
+  with_failing("load", () => {
+    _ = ask_for("AL8 1 14")
+    expect_run(two_drives, 0, "AL8.1 is reported")
+    again = run_command("ask spool spool/failed/AL8.1")
+    expect again.exit_code == 1 and again.stdout == "AL8.1\n" and again.stderr.contains("line 2")
+    expect ask_for("AL8 1 99\nAL8 1 14\n") == CommandResult {
+      exit_code: 1,
+      stdout: "AL8.1\n",
+      stderr: "recall: line 1: that file is already waiting, with a size of 14\n",
+    }
+  })
+}
