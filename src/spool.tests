@@ -168,6 +168,16 @@ test "a report lists the tries, and lasts until the file lands" {
   expect not io.exists("spool/failed/AL8.7")
 }
 
+test "whatever the request and its tries, its report's first line asks for it again" (
+  request: Request,
+  conclusion: Text,
+) {
+  records = spool_with_request()
+  records.report(request, conclusion)
+  (line, _) = io.read_text("spool/failed/{request.name()}").cut('\n')
+  expect requests.parse(line, request.asked_at) == Request { ..request, failures: [] }
+}
+
 test "a record under another name isn't believed" {
   records = spool_with_request()
   io.copy_file("spool/waiting/AL8.7", "spool/waiting/AL8.8")
