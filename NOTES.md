@@ -92,7 +92,8 @@ None.
 - A drive earns a strike when another reads a file that it failed to read in this run, or loads a
   cartridge that it failed to load. Exit code 75 is no failure. A good read, or coming back up,
   wipes out its strikes and failures. At `--down-after` strikes it goes down.
-- A file that two drives failed to read counts against neither.
+- A file that two drives failed to read counts against neither, unless it's asked for again and
+  then read.
 - One good job earns a drive one strike at most, however often it failed at that job, and so does
   one failed job. A file that's asked for again with another size counts as another file.
 - New requests and freed space are noticed within about a second, or later if the folders are huge.

@@ -48,6 +48,9 @@ pub table BadLine | message: LogLine {
   bad_size        | "the size has to be a number of bytes, from 0 up"
 }
 
+// The line that asks for this file.
+pub fn Request.line(self) -> Text { "{@cartridge} {@position} {@size}" }
+
 // Reads a line such as "PH0001L8 12 5000000".
 pub fn parse(line: [u8], asked_at: Moment) -> Request {
   text = line.utf8() else fail BadLine.wrong_shape

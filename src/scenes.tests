@@ -278,6 +278,7 @@ test "a failed read lands from another drive, or is reported after that one fail
     expect has_landed("AL8.1") and report_on("AL8.1") is none
     expect read_file("spool/files/AL8.2") is none and read_file("spool/partial/AL8.2") is none
     expect report_on("AL8.2") == """
+      AL8 2 10
       read on d1: exit code 1: clunk
       read on d2: exit code 1: clunk
       there are no more tries
@@ -319,7 +320,7 @@ test "a request that needs no read ends at once, even one that would be held" wi
     ask_for(["{tape}.1", "{tape}.2"])
     expect finish_work() == 0 and reads().is_empty() and not is_waiting("{tape}.1")
     expect report_on("{tape}.1") is none
-    expect report_on("{tape}.2") == "the file has landed, with 3 bytes\n"
+    expect report_on("{tape}.2") == "{tape} 2 10\nthe file has landed, with 3 bytes\n"
   })
 }
 
@@ -330,8 +331,8 @@ test "a request that comes in during a run, and can't be served, ends at once" w
     _ = run_command("ask spool", input: "AL8 3 1001\nAL9 1 10")
     wait(2s)
     expect reads().is_empty() and not is_waiting("AL8.3") and not is_waiting("AL9.1")
-    expect report_on("AL8.3") == "the file is larger than all of the disk space\n"
-    expect report_on("AL9.1") == "no drive can read it\n"
+    expect report_on("AL8.3") == "AL8 3 1001\nthe file is larger than all of the disk space\n"
+    expect report_on("AL9.1") == "AL9 1 10\nno drive can read it\n"
   })
 }
 
@@ -343,7 +344,7 @@ test "a request that comes in during the first count of files/ isn't held" with 
     wait(5s)
     ask_for(["AL9.1"])
     scenarios.set_disk_fault(:ok)
-    expect becomes_true(5s, () => report_on("AL9.1") == "no drive can read it\n")
+    expect becomes_true(5s, () => report_on("AL9.1") == "AL9 1 10\nno drive can read it\n")
   })
 }
 
@@ -404,7 +405,7 @@ test "a request is new if the one from before the start has ended or been remove
     wait(2s)
     _ = run_command("ask spool", input: "AL8 1 1001")
     wait(2s)
-    expect report_on("AL8.1") == "the file is larger than all of the disk space\n"
+    expect report_on("AL8.1") == "AL8 1 1001\nthe file is larger than all of the disk space\n"
   })
 }
 
@@ -520,7 +521,8 @@ test "a folder that has a request's name isn't taken for its file" with scenario
     write_file("spool/files/AL8.1/notes", "mine")
     _ = run_command("ask spool", input: "AL8 1 4096")  // That's the size of a folder.
     expect run_command("{work} --space 1G --until-done").exit_code == 0 and reads().is_empty()
-    expect report_on("AL8.1") == "its name in files/ is taken by something that isn't a file\n"
+    expect report_on("AL8.1")
+      == "AL8 1 4096\nits name in files/ is taken by something that isn't a file\n"
   })
 }
 
@@ -530,7 +532,8 @@ test "a link that's left in place of a file doesn't stop the worker" with scenar
     write_file("home/AL8.1", contents_of("AL8.1"))
     file_details.make_symlink("../../home/AL8.1", "spool/files/AL8.1")
     expect finish_work() == 0 and has_landed("BL7.1")
-    expect report_on("AL8.1") == "its name in files/ is taken by something that isn't a file\n"
+    expect report_on("AL8.1")
+      == "AL8 1 10\nits name in files/ is taken by something that isn't a file\n"
   })
 }
 
@@ -542,7 +545,7 @@ test "a file that's put in files/ during the read isn't overwritten" with scenar
     write_file("spool/files/AL8.1", "my notes")
     expect worker.wait_for_exit(20s) == 0
     expect read_file("spool/files/AL8.1") == "my notes"
-    expect report_on("AL8.1") == "the file has landed, with 8 bytes\n"
+    expect report_on("AL8.1") == "AL8 1 10\nthe file has landed, with 8 bytes\n"
   })
 }
 

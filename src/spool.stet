@@ -325,13 +325,13 @@ fn Spool.close_record(self, request: Request) {
   io.remove(@record_path(request.name()))
 }
 
-// Gives up on the request, with a line for each try and then the conclusion.
+// Gives up on the request. The report has its line, a line for each try, and then the conclusion.
 pub fn Spool.report(self, request: Request, conclusion: Str) {
   claim before io.save(_, _, _) { Spool.lock_record(request: request) returned _ }
   claim before io.remove(_, _) { io.save(path: @report_path(request.name())) returned _ }
   claim before io.remove(path, _) { path == @record_path(request.name()) }
 
-  var text = ""
+  var text = "{request.line()}\n"
   for failure in request.failures {
     text.add("{failure.step.name} on {failure.drive}: {failure.reason}\n")
   }

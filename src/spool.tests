@@ -158,7 +158,7 @@ test "a report lists the tries, and lasts until the file lands" {
   expect records.read_record("AL8.7") == tried
 
   records.report(tried, "given up")
-  expect io.read_text("spool/failed/AL8.7") == "read on d1: torn\ngiven up\n"
+  expect io.read_text("spool/failed/AL8.7") == "AL8 7 5\nread on d1: torn\ngiven up\n"
   expect records.waiting_names().is_empty()
 
   records.submit(asked)

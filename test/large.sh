@@ -55,3 +55,14 @@ work spool --space 1G --change-time 10ms --rewind-time 10ms --drive d3=L8
 [ "$(ls spool/files)" = "$(sort cancelled)" ]
 [ "$( (ls spool/failed; cat cancelled) | sort)" = "$(sort names)" ]
 [ "$(grep -vc 'not waiting' refused)" = 0 ]
+
+echo "A start that fails every load reports the backlog, and README.md's command asks for it again."
+rm -r spool
+for tape in $(seq 10); do seq 20 | sed "s/.*/T${tape}L8 & 1/"; done | "$PROGRAM" ask spool > names
+(export TAPES=tapes/BIGL8; work spool --space 1G --change-time 10ms)
+[ "$(ls spool/failed)" = "$(sort names)" ]
+find spool/failed -type f -name '[A-Z0-9]*[0-9]' -exec head -qn 1 {} + |
+  "$PROGRAM" ask spool > /dev/null
+work spool --space 1G --change-time 10ms --rewind-time 10ms
+[ "$(ls spool/files)" = "$(sort names)" ]
+[ -z "$(ls spool/failed)" ]
