@@ -425,3 +425,27 @@ test "what a wrong start has reported can be asked for again from its report" wi
     }
   })
 }
+
+fn report_on(name: Str) -> Text? { read_file("spool/failed/{name}") }
+
+const cancelled_report = "it was cancelled\n"
+
+test "whoever else asked for a cancelled file finds a report that says so" with scenarios {
+  with_failing("load", () => {
+    if each(true, false) {
+      _ = ask_for("AL8 1 14")
+      expect_run(two_drives, 0, "AL8.1 is reported")
+    }
+
+    for _person in 0..2 { expect ask_for("AL8 1 14").exit_code == 0 }
+    expect cancel_names("AL8.1\n") == CommandResult { stdout: "AL8.1\n" }
+    expect report_on("AL8.1") == cancelled_report
+    expect_run(two_drives, 0, "stopped")
+    expect report_on("AL8.1") == cancelled_report
+
+    expect run_command("ask spool spool/failed/AL8.1") == CommandResult {
+      exit_code: 1,
+      stderr: "recall: line 1: a cartridge's label is 1 to 32 capitals and digits\n",
+    }
+  })
+}
