@@ -449,3 +449,26 @@ test "whoever else asked for a cancelled file finds a report that says so" with 
     }
   })
 }
+
+// What's there for the name before it's cancelled.
+type Standing = waiting | reported_and_waiting | damaged
+
+test "whatever fails as people cancel at once, a request is waiting or its report says why not"
+    with scenarios {
+  set_time_limit(120s)
+  with_tool(() => {
+    standing = each(Standing.all)
+    if standing is :damaged { leave_bad_record(:full_folder) } else { _ = ask_for("AL8 7 100") }
+    if standing is :reported_and_waiting { write_file("spool/failed/AL8.7", "an old reason") }
+    results = simulate(() => tasks.map_index(2, _ => cancel_names("AL8.7\nAL8.9")))
+    if each(true, false) { power_loss() }
+
+    if io.exists("spool/waiting/AL8.7") {
+      expect results.all(result => result.stdout == "")
+    } else {
+      expect report_on("AL8.7") == cancelled_report
+    }
+
+    expect report_on("AL8.9") is none
+  })
+}

@@ -108,6 +108,10 @@ pub fn Spool.cancel(self, name: Str) -> Bool {
 fn Spool.replace_with_notice(self, name: Str) -> Bool {
   claim before io.rename(_, _, _) { lock_name(name: name) returned _ }
 
+  // Someone else may have asked for the file too, so the record goes only once a report says why.
+  claim before io.rename(_, _, _) { io.save(path: @report_path(name)) returned _ }
+  claim before io.remove_tree(_, _) { io.save(path: @report_path(name)) returned _ }
+
   record = @record_path(name)
   stat = io.stat_no_follow(record) else return false
   io.make_folders(@notice_folder())
