@@ -7,8 +7,8 @@ None.
 1. A read starts only when disk space for the whole file is reserved.
 2. An overdue cartridge gets the next compatible free drive, oldest first.
 3. A clean drain leaves every drive empty and every unread request on record.
-4. My request is never lost, even in a crash: it's waiting, my whole file has landed, there's a
-   report of why it hasn't, or someone has cancelled it.
+4. My request is never lost, even in a crash: it's waiting, my whole file has landed, or a report
+   says why not.
 5. A failed read is tried on another drive before it's reported.
 6. The arm makes one move at a time, and a cartridge is never sent to two drives.
 7. A drive reads in position order, and picks up new requests that lie ahead of it.
@@ -99,8 +99,11 @@ None.
 - New requests and freed space are noticed within about a second, or later if the folders are huge.
 - A record that can't be read is logged and left in waiting/, and `--until-done` then exits with 1.
   Asking for its file is refused until it's cancelled or removed.
-- `cancel` takes a name only as `ask` prints it, so AL8.012 isn't one. It makes no report, and
-  leaves an earlier report, or a file that has landed, where it is.
+- `cancel` takes a name only as `ask` prints it, so AL8.012 isn't one. It leaves a file that has
+  landed where it is.
+- A `cancel` that's killed or fails can leave `it was cancelled` beside a request that's still
+  waiting, and is served as usual. One that isn't allowed to take the record puts the earlier report
+  back, unless other cancellations are under way.
 - The worker looks for cancellations every second, even in a drain, and before it starts any job.
 - A read whose request is cancelled runs to its end, and its file is thrown away. It counts for or
   against its drive as usual, but not for or against a new request for that file.

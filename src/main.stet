@@ -21,6 +21,7 @@ claim never uses io.remove except [
   Spool.discard_partial,
   Spool.forget_tape,
   Spool.clear_notice,
+  Spool.put_back_report,
 ]
 
 claim never uses io.rename_new except [Spool.land]
@@ -33,9 +34,10 @@ claim never uses Spool.report except [worker.Worker.finish, worker.Worker.admit]
 claim never uses Spool.update_record except [worker.Worker.finish]
 
 // Anywhere else, this could replace whatever someone has put in files/.
-claim never uses io.rename except [Spool.cancel]
+claim never uses io.rename except [Spool.cancel, Spool.save_report]
 
 // Only the command cancels a request, and the worker just follows it.
+claim never uses Spool.put_back_report except [Spool.cancel]
 claim never uses Spool.cancel except [cancel_line]
 claim never uses Scheduler.cancel except [worker.Worker.follow_cancellations]
 claim never uses Spool.clear_notice except [worker.Worker.follow_cancellations]

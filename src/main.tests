@@ -323,10 +323,12 @@ test "a mistyped size is cancelled and corrected, and what has landed isn't wait
     _ = ask_for("AL8 1 14\nAL8 2 41\nBL7 1 14\n")
     expect cancel_names("BL7.1\n\n  AL8.2 \n") == CommandResult { stdout: "BL7.1\nAL8.2\n" }
     expect ask_for("AL8 2 14\n") == CommandResult { stdout: "AL8.2\n" }
+    expect io.list_names("spool/failed") == ["AL8.2", "BL7.1"]
     expect_run("--space 1G --drive d1=L8", 0, "AL8.2 has landed")
     expect cancel_names("AL8.1\n")
       == CommandResult { exit_code: 1, stderr: "recall: line 1: that file is not waiting\n" }
     expect io.list_names("spool/files") == ["AL8.1", "AL8.2"]
+    expect io.list_names("spool/failed") == ["BL7.1"]
   })
 }
 
@@ -470,5 +472,32 @@ test "whatever fails as people cancel at once, a request is waiting or its repor
     }
 
     expect report_on("AL8.9") is none
+  })
+}
+
+test "a cancellation that isn't allowed leaves the request and its earlier report as they were"
+    with scenarios {
+  with_tool(() => {
+    _ = ask_for("AL8 1 14\nAL8 2 14")
+    _ = cancel_names("AL8.2")
+    if each(true, false) { write_file("spool/failed/AL8.1", "an old reason") }
+    file_details.chmod("spool/{each("waiting", "cancelled", "failed")}", 0o555)
+    write_file("names", "AL8.1")
+    expect is_refused("cancel spool names")
+  })
+}
+
+test "a report is replaced even if it can't be written to, as another user's can't" with scenarios {
+  with_failing("load", () => {
+    _ = ask_for("AL8 1 14")
+    write_file("spool/failed/AL8.1", "an old reason")
+    file_details.chmod("spool/failed/AL8.1", each(0o444, 0))
+    expect cancel_names("AL8.1").exit_code == 0 and report_on("AL8.1") == cancelled_report
+
+    file_details.chmod("spool/failed/AL8.1", 0o444)
+    _ = ask_for("AL8 1 15")
+    expect_run(two_drives, 0, "AL8.1 is reported")
+    expect (report_on("AL8.1") else "").starts_with("AL8 1 15\n")
+    expect io.list_names("spool/failed") == ["AL8.1"]
   })
 }

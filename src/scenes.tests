@@ -1177,6 +1177,8 @@ test "whatever fails, a drive that's down gets no job, and what needs it stays o
   })
 }
 
+const cancelled_report = "it was cancelled\n"
+
 fn cancel(names: [Str]) {
   expect run_command("cancel spool", input: names.join("\n")).exit_code == 0
 }
@@ -1193,9 +1195,8 @@ test "a running worker starts no job for a cancelled request, and doesn't wait f
     cancel(["AL8.4"])
     expect worker.wait_for_exit(10s) == 0 and jobs_of("d2") == ["unload d2"]
     expect reads() == ["read d1 AL8 1", "read d1 AL8 3"]
-    for folder in ["waiting", "failed", "cancelled"] {
-      expect io.list_names("spool/{folder}").is_empty()
-    }
+    expect io.list_names("spool/failed") == ["AL8.2", "AL8.4", "BL7.1"]
+    for folder in ["waiting", "cancelled"] { expect io.list_names("spool/{folder}").is_empty() }
   })
 }
 
@@ -1251,11 +1252,12 @@ test "a file that's asked for again is as old as the start only if it was asked 
 
     wait(3s)
     expect is_waiting("AL9.1") == is_before_start
-    expect (report_on("AL9.1") is none) == is_before_start
+    expect report_on("AL9.1")
+      == if is_before_start { cancelled_report } else { "AL9 1 10\nno drive can read it\n" }
   })
 }
 
-test "a cancelled read runs to its end, and leaves nothing behind" with scenarios {
+test "a cancelled read runs to its end, and leaves only the cancellation's report" with scenarios {
   with_library(() => {
     Hardware.break_job("read d1 AL8 1", u8(each(0, 1, 75)))
     ask_for(["AL8.1"])
@@ -1264,7 +1266,8 @@ test "a cancelled read runs to its end, and leaves nothing behind" with scenario
     cancel(["AL8.1"])
     expect worker.wait_for_exit(3s) is none and Hardware.jobs().last() == "read d1 AL8 1"
     expect worker.wait_for_exit(10s) == 0 and reads().size == 1
-    for folder in ["waiting", "partial", "files", "failed"] {
+    expect report_on("AL8.1") == cancelled_report
+    for folder in ["waiting", "partial", "files"] {
       expect io.list_names("spool/{folder}").is_empty()
     }
   })
@@ -1304,10 +1307,12 @@ test "whenever and however the old read ends, the new request is read afresh" wi
     ask_for([name])
     record = record_of(name)
     expect becomes_true(20s, () => reads().size == 2)
-    expect record_of(name) == record and report_on(name) is none and reads() == [job, job]
+    expect record_of(name) == record and report_on(name) == cancelled_report
+    expect reads() == [job, job]
 
     Hardware.break_job(job, 0)
     expect becomes_true(5s, () => has_landed(name) and not is_waiting(name))
+    expect report_on(name) is none
     expect not worker.stderr().contains("the spool failed")
   })
 }
@@ -1336,8 +1341,9 @@ test "a cancellation at any point in the saving of a result is never undone" wit
     expect not is_waiting(ending.file)
 
     // The request ends in one way only.
-    has_ended = has_landed(ending.file) or report_on(ending.file) is not none
-    expect has_ended == (result.exit_code == 1)
+    report = report_on(ending.file) else ""
+    expect (has_landed(ending.file) or report.contains("clunk")) == (result.exit_code == 1)
+    expect (report == cancelled_report) == (result.exit_code == 0)
   })
 }
 
@@ -1360,11 +1366,13 @@ test "whatever fails as a read ends, a cancelled request stays gone, and a new o
     })
 
     scenarios.power_loss()
+    expect is_waiting(ending.file) or has_landed(ending.file) or report_on(ending.file) is not none
     if cancelled.stdout.is_empty() { return }
     record = record_of(ending.file)
     if record is some(request) { expect request.size == 7 }
+    if line.is_empty() { expect report_on(ending.file) == cancelled_report }
     if not asked.stdout.is_empty() {
-      expect record is not none or report_on(ending.file) is not none
+      expect record is not none or (report_on(ending.file) else "").starts_with(line)
     }
 
     expect not has_landed(ending.file) and not (report_on(ending.file) else "").contains("clunk")

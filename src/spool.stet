@@ -3,7 +3,7 @@
 //   waiting/    a record of each unread request
 //   partial/    the files that are being read
 //   files/      the files that have landed
-//   failed/     a report on each request that was given up
+//   failed/     a report on each request that was given up or cancelled
 //   cancelled/  a notice of each cancellation, until a worker has acted on it
 //   drives/     for each drive that may hold a cartridge, a note of its label
 //
@@ -13,8 +13,8 @@
 // The worker and `cancel` take turns with a record, by locking one byte of waiting.lock. While a
 // notice has a record's name, that record is a newer request's, and the worker leaves it alone.
 //
-// A record is removed last, so a crash at any point leaves the request on record or finished. Only
-// the worker touches a report, so one that has a record beside it is about an earlier request.
+// A record is removed last, so a crash at any point leaves the request on record or finished. A
+// report that has a record beside it is about an earlier request, or an end that was cut short.
 import fnv
 import io
 import json
@@ -46,6 +46,7 @@ pub fn Spool.open(top: Path) -> Spool {
 
 fn Spool.waiting_folder(self) -> Path { "{@top}/waiting" }
 fn Spool.partial_folder(self) -> Path { "{@top}/partial" }
+fn Spool.report_folder(self) -> Path { "{@top}/failed" }
 fn Spool.notice_folder(self) -> Path { "{@top}/cancelled" }
 fn Spool.record_path(self, name: Str) -> Path { "{@top}/waiting/{name}" }
 fn Spool.partial_path(self, name: Str) -> Path { "{@top}/partial/{name}" }
@@ -86,17 +87,24 @@ pub fn Spool.submit(self, request: Request) {
   }
 }
 
+const cancelled_report = "it was cancelled\n"
+
 // Takes the request off the record, whatever state that's in. Returns false if there's none.
 pub fn Spool.cancel(self, name: Str) -> Bool {
   // It touches no other request, and no file that has landed.
-  claim before io.rename(from, to, _) { from == @record_path(name) and to == @notice_path(name) }
+  claim before io.rename(from, to, _) {
+    (from == @record_path(name) and to == @notice_path(name))
+      or (io.save(path: from) returned _ and to == @report_path(name))
+  }
+
   claim before io.remove_tree(path, _) { path == @record_path(name) }
+  claim before io.remove(path, _) { path == @report_path(name) }
   claim before io.save_new(path, _, _) { path == @notice_path(name) }
 
-  claim if succeeds and result { io.rename returned _ or io.remove_tree returned _ }
+  claim if succeeds and result { Spool.replace_with_notice(name: name) returned true }
   claim if succeeds { last io.sync(path) returned _ and path == @waiting_folder() }
 
-  was_waiting = @replace_with_notice(name)
+  was_waiting = @has_record(name) and @report_and_withdraw(name)
 
   // Even if it was gone, whoever cancelled it may have been killed before that was durable.
   io.sync(@notice_folder())
@@ -104,17 +112,18 @@ pub fn Spool.cancel(self, name: Str) -> Bool {
   was_waiting
 }
 
-// The record itself becomes the notice, so that a kill can't leave one change without the other.
-fn Spool.replace_with_notice(self, name: Str) -> Bool {
-  claim before io.rename(_, _, _) { lock_name(name: name) returned _ }
+fn Spool.report_and_withdraw(self, name: Str) -> Bool {
+  claim before Spool.save_report(_, reported, _) {
+    reported == name and lock_name(name: name) returned _
+  }
 
   // Someone else may have asked for the file too, so the record goes only once a report says why.
-  claim before io.rename(_, _, _) { io.save(path: @report_path(name)) returned _ }
-  claim before io.remove_tree(_, _) { io.save(path: @report_path(name)) returned _ }
+  claim before Spool.replace_with_notice(_, _, _) {
+    last Spool.save_report(_, _, text) returned _ and text == cancelled_report.bytes
+  }
 
-  record = @record_path(name)
-  stat = io.stat_no_follow(record) else return false
   io.make_folders(@notice_folder())
+  io.make_folders(@report_folder())
 
   // Cancellations needn't keep each other out, and a shared lock only takes the right to read.
   lock = io.open(@records_lock_path()) catch io.Error { reason: :missing, .. } {
@@ -122,6 +131,27 @@ fn Spool.replace_with_notice(self, name: Str) -> Bool {
   }
 
   lock_name(lock, name, :shared)
+  under_way = io.lock("{@report_folder()}/", shared: true)
+
+  // The worker may have ended the request while it had the lock.
+  record = io.stat_no_follow(@record_path(name)) else return false
+  earlier: List<u8>? = io.read(@report_path(name)) catch _ { none }
+  @save_report(name, cancelled_report)
+  @replace_with_notice(name, record) catch e {
+    _ = take under_way
+    if e.reason is :denied {
+      @put_back_report(name, earlier) catch _ {}  // The denial is what the user needs to hear.
+    }
+
+    fail e
+  }
+}
+
+// The record itself becomes the notice, so that a kill can't leave one change without the other.
+fn Spool.replace_with_notice(self, name: Str, stat: io.Stat) -> Bool {
+  claim if succeeds and result { io.rename returned _ or io.remove_tree returned _ }
+
+  record = @record_path(name)
   if stat.kind is :folder {
     // The worker might not be able to remove what's in it.
     io.remove_tree(record, durable: false)
@@ -133,6 +163,35 @@ fn Spool.replace_with_notice(self, name: Str) -> Bool {
   }
 
   true
+}
+
+// Undoes the report of a cancellation that wasn't allowed, unless someone else's may rely on it.
+fn Spool.put_back_report(self, name: Str, earlier: [u8]?) {
+  claim before io.remove(_, _) {
+    io.lock returned _ and Spool.has_record(name: name) returned true
+  }
+
+  _alone = io.lock("{@report_folder()}/", 1s)
+  if not @has_record(name) { return }
+  io.sync(@waiting_folder())  // The record may be a new one.
+  if earlier is some(text) { @save_report(name, text) } else { io.remove(@report_path(name)) }
+}
+
+fn Spool.save_report(self, name: Str, text: [u8]) {
+  claim before io.rename(_, to, _) { to == @report_path(name) }
+  claim if succeeds {
+    io.save(path: @report_path(name), data: text, durable: true) returned _
+      or any io.save(draft, data, _) returned _ {
+        data == text and io.rename(from: draft, durable: true) returned _
+      }
+  }
+
+  io.save(@report_path(name), text) catch io.Error { reason: :denied, .. } {
+    // The earlier report may be another user's, and a rename takes no right to that.
+    draft: Path = "{@top}/failed/.{name}.{Random.below(1 << 62)}"
+    io.save(draft, text, durable: false)
+    io.rename(draft, @report_path(name))
+  }
 }
 
 // Each name has its own byte, so that a `cancel` that's suspended holds up no other request.
@@ -331,8 +390,8 @@ fn Spool.close_record(self, request: Request) {
 
 // Gives up on the request. The report has its line, a line for each try, and then the conclusion.
 pub fn Spool.report(self, request: Request, conclusion: Str) {
-  claim before io.save(_, _, _) { Spool.lock_record(request: request) returned _ }
-  claim before io.remove(_, _) { io.save(path: @report_path(request.name())) returned _ }
+  claim before Spool.save_report(_, _, _) { Spool.lock_record(request: request) returned _ }
+  claim before io.remove(_, _) { Spool.save_report(name: request.name()) returned _ }
   claim before io.remove(path, _) { path == @record_path(request.name()) }
 
   var text = "{request.line()}\n"
@@ -341,7 +400,7 @@ pub fn Spool.report(self, request: Request, conclusion: Str) {
   }
 
   _lock = @lock_record(request)
-  io.save(@report_path(request.name()), "{text}{conclusion}\n")
+  @save_report(request.name(), "{text}{conclusion}\n")
   io.remove(@record_path(request.name()))
 }
 

@@ -50,7 +50,13 @@ done
 kill -TERM $worker
 wait $worker
 trap - EXIT
-for name in $(cat cancelled); do [ ! -e spool/failed/$name ]; done
+for name in $(cat cancelled); do
+  if [ -e spool/files/$name ]; then
+    [ ! -e spool/failed/$name ]
+  else
+    [ "$(cat spool/failed/$name)" = 'it was cancelled' ]
+  fi
+done
 work spool --space 1G --change-time 10ms --rewind-time 10ms --drive d3=L8
 [ "$(ls spool/files)" = "$(sort cancelled)" ]
 [ "$( (ls spool/failed; cat cancelled) | sort)" = "$(sort names)" ]
@@ -61,8 +67,9 @@ rm -r spool
 for tape in $(seq 10); do seq 20 | sed "s/.*/T${tape}L8 & 1/"; done | "$PROGRAM" ask spool > names
 (export TAPES=tapes/BIGL8; work spool --space 1G --change-time 10ms)
 [ "$(ls spool/failed)" = "$(sort names)" ]
+echo 'T1L8 21 1' | "$PROGRAM" ask spool | "$PROGRAM" cancel spool > /dev/null
 find spool/failed -type f -name '[A-Z0-9]*[0-9]' -exec head -qn 1 {} + |
-  "$PROGRAM" ask spool > /dev/null
+  grep -vx 'it was cancelled' | "$PROGRAM" ask spool > /dev/null
 work spool --space 1G --change-time 10ms --rewind-time 10ms
 [ "$(ls spool/files)" = "$(sort names)" ]
-[ -z "$(ls spool/failed)" ]
+[ "$(ls spool/failed)" = T1L8.21 ]
