@@ -1378,3 +1378,27 @@ test "whatever fails as a read ends, a cancelled request stays gone, and a new o
     expect not has_landed(ending.file) and not (report_on(ending.file) else "").contains("clunk")
   })
 }
+
+fn repair(drive: Str) {
+  for verb in ["down", "up"] { operator(verb, drive) }
+}
+
+test "a repaired drive gets the request that it failed at, at its old place in line"
+    with scenarios {
+  with_library(() => {
+    expect finish_work() == 0
+    operator("down", "d2")
+    job = each("load d1 AL8", "read d1 AL8 1")
+    Hardware.break_job(job, 1)
+    ask_for(["AL8.1"])
+    worker = start_command("{work} --space 1000 --overdue 1s")
+    expect becomes_true(20s, () => holds_logged(worker) == ["AL8.1 is held: its drives are down"])
+
+    operator("down", "d1")
+    ask_for(["BL8.1"])
+    wait(10s)
+    Hardware.break_job(job, 0)
+    operator("up", "d1")
+    expect becomes_true(40s, () => has_landed("BL8.1")) and has_landed("AL8.1")
+  })
+}
