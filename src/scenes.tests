@@ -1402,3 +1402,95 @@ test "a repaired drive gets the request that it failed at, at its old place in l
     expect becomes_true(40s, () => has_landed("BL8.1")) and has_landed("AL8.1")
   })
 }
+
+test "whatever a drive had failed at, its repair is as if it never had" (
+  leftovers: Leftovers,
+  start: Start,
+  repaired: DriveName,
+  is_during_run: Bool,
+) with scenarios {
+  set_time_limit(120s)
+  with_library(() => {
+    expect finish_work() == 0
+    all = leftovers.map(leftover => leftover.request())
+    backlog = Map.of(all, request => (request.name(), request)).values()
+    for request in backlog {
+      write_file("spool/waiting/{request.name()}", json.encode(request))
+    }
+
+    // A running worker's start has to have the drive.
+    is_later = is_during_run and start.drives.contains(repaired.name)
+    if not is_later { repair(repaired.name) }
+    worker = start_command(
+      "work spool --library robot {start.drives} --space 1000 --change-time 4s --rewind-time 2s"
+    )
+
+    if is_later {
+      wait(8s)
+      repair(repaired.name)
+    }
+
+    wait(80s)
+    for request in backlog {
+      name = request.name()
+      others = request.failures.filter(failure => failure.drive != repaired.name)
+      if reason_to_hold(start, Request { ..request, failures: others }) is some(reason) {
+        expect read_file("spool/waiting/{name}") == json.encode(request)
+        logged = holds_logged(worker).filter(line => line.starts_with(name))
+        expect logged.last() == "{name} is held: {reason}" and Set.of(logged).size == logged.size
+      } else {
+        expect has_landed(name) and Hardware.jobs().count(job => is_read_of(job, request)) == 1
+      }
+    }
+  })
+}
+
+fn is_read_of(job: Str, request: Request) -> Bool {
+  job.starts_with("read") and job.ends_with("{request.cartridge} {request.position}")
+}
+
+type Chore = down | up | start_or_stop | power_cut
+type Chores = List<Chore> where it.size <= 8
+
+// The request is never out of tries, since d2 is down.
+test "a drive that always fails gets one more try after each repair, and no others" (
+  chores: Chores,
+  step: Step,
+) with scenarios {
+  set_time_limit(120s)
+  with_library(() => {
+    expect finish_work() == 0
+    operator("down", "d2")
+    job = if step is :load { "load d1 AL8" } else { "read d1 AL8 1" }
+    Hardware.break_job(job, 1)
+    ask_for(["AL8.1"])
+
+    var worker: HostProcess? = none, is_down = false, is_owed = true, tries = 0
+    for chore in [Chore.start_or_stop] + chores {
+      match chore {
+        :down | :up => {
+          operator(chore.name, "d1")
+          if is_down and chore is :up { is_owed = true }
+          is_down = chore is :down
+        }
+        :start_or_stop => if worker.take() is some(running) {
+          running.signal(:term)
+        } else {
+          worker = start_worker()
+        }
+        :power_cut => {
+          scenarios.power_loss()
+          worker = none
+        }
+      }
+
+      wait(15s)
+      if is_owed and not is_down and worker is not none {
+        is_owed = false
+        tries += 1
+      }
+
+      expect Hardware.jobs().count(begun => begun == job) == tries and is_waiting("AL8.1")
+    }
+  })
+}
