@@ -19,6 +19,7 @@ None.
 12. Taking a drive down never ends a request, or uses up its retry.
 13. A cancelled request never comes back unless someone asks again, even after a crash.
 14. Cancelling leaves the requests for other files as they were.
+15. A drive's failures from before its repair never hold or end a request.
 
 ## Other rules that a user would notice
 - The hardware is reached through a program that the operator names, run once for each load, read
@@ -39,7 +40,8 @@ None.
   reported.
 - A request that no drive can read, or that's larger than `--space`, is held if it was on record at
   the start, even in a record that couldn't be read until later. Otherwise it's reported at once.
-  What already has its name in files/ is judged first.
+  What already has its name in files/ is judged first. One that's held only for a drive's failures
+  is served in the same run once that drive is repaired.
 - Any other request, old or new, is held while its cartridge is on record in an absent drive, or
   else while only down drives could take it. It's served in the same run once that's over, at its
   old place in line. It's logged each time that it's held, or that the reason changes.
@@ -81,6 +83,11 @@ None.
   counts as empty.
 - A drive that's put up again is unloaded before it's used, even if it was down for only a moment.
   `up` on a drive that's up changes nothing.
+- Once a down drive is put up, the loads and reads that it failed before then count against no
+  waiting request, and later reports leave them out. A job that's running then, and fails afterward,
+  counts as usual. So does one that fails while the worker is suspended.
+- A record from an older version doesn't say when a failure came, so that failure counts only if its
+  drive has never been put up. Removing drives.json wipes out all the other failures.
 - `emptied` takes effect once the drive has no job running, even if it has been put up by then.
   Until then `drives` still shows the cartridge.
 - The worker looks for `down`, `up` and `emptied` every second, even in a drain, and before it

@@ -1,5 +1,6 @@
 // The unread requests, grouped by cartridge.
 import ./requests { Label, Position, Request }
+import ./roster { Roster }
 
 pub type Backlog { by_cartridge: Map<Label, Map<Position, Request>> = Map() }
   claim every cartridge, on_cartridge in @by_cartridge {
@@ -60,6 +61,31 @@ pub fn Backlog.remove(edit self, request: Request) {
   edit on_cartridge = @by_cartridge.get(request.cartridge) else panic("the request is waiting")
   on_cartridge.swap_remove(request.position)
   if on_cartridge.is_empty() { @by_cartridge.swap_remove(request.cartridge) }
+}
+
+pub fn Backlog.forgive(edit self, latest: Roster) {
+  claim every request: Request {
+    if (old self).holds(request) { @holds(latest.forgive(request)) }
+  }
+
+  claim every request: Request {
+    if @holds(request) {
+      any earlier: Request { (old self).holds(earlier) and is_same_file(earlier, request) }
+    }
+  }
+
+  for _, edit on_cartridge in @by_cartridge { forgive_each(edit on_cartridge, latest) }
+}
+
+fn forgive_each(edit on_cartridge: Map<Position, Request>, latest: Roster) {
+  claim every position: Position {
+    match (old on_cartridge).get(position) {
+      some(request) => on_cartridge.get(position) == latest.forgive(request)
+      none => not on_cartridge.has(position)
+    }
+  }
+
+  for _, edit request in on_cartridge { request = latest.forgive(request) }
 }
 
 pub fn Backlog.all_on(self, cartridge: Label) -> List<Request> {

@@ -17,8 +17,16 @@ pub type FileSize = Int where 0 <= it <= 1 << 61
 
 pub type Step = load | read
 
-// A drive's attempt at a request. It isn't given another while this is on the request's record.
-pub data Failure { drive: Text, step: Step, reason: Text }
+// A drive's time in service, which lasts until it's next put up.
+pub data Stint { roster_id: Int, times_up: Int }
+
+// A drive's attempt at a request. It isn't given another until it has been repaired.
+pub data Failure {
+  drive: Text,
+  step: Step,
+  reason: Text,
+  stint: Stint? = none,  // An older version's record doesn't say.
+}
 
 pub data Request {
   cartridge: Label,

@@ -1,10 +1,11 @@
 // What's on record about the drives themselves. The operator's commands and the worker share it.
 import json { Json }
-import ./requests { Label }
+import ./requests { Failure, Label, Request, Stint }
 
 pub data Roster {
+  id: Int = 0,  // Tells it from one that was removed, whose counts of `up` began at 0 too.
   started: List<Text> = [],  // The latest start's drives.
-  down: Set<Text> = Set(),   // A drive stays here through starts that leave it out.
+  down: Set<Text> = Set(),  // A drive stays here through starts that leave it out.
 
   // This lets the worker see that a drive has been down, even if that was between two looks.
   times_put_up: Map<Text, Int> = Map(),
@@ -43,6 +44,34 @@ pub fn Roster.note_emptied(edit self, drive: Text) {
 }
 
 pub fn Roster.times_up(self, drive: Text) -> Int { @times_put_up.get(drive) else 0 }
+
+pub fn Roster.stint_of(self, drive: Text) -> Stint {
+  Stint { roster_id: @id, times_up: @times_up(drive) }
+}
+
+// A failure that has no stint may be from before any repair.
+fn Roster.still_counts(self, failure: Failure) -> Bool {
+  stint = failure.stint else return @times_up(failure.drive) == 0
+  stint.roster_id == @id and stint.times_up >= @times_up(failure.drive)
+}
+
+// The request without the failures from before their drives' repairs.
+pub fn Roster.forgive(self, request: Request) -> Request {
+  claim result == Request { ..request, failures: result.failures }
+  claim every failure in result.failures { request.failures.has(failure) }
+
+  // A failure goes if its drive has been put up since, and stays if that drive's stint goes on.
+  claim every failure in request.failures {
+    times_up_then = failure.stint?.times_up else 0
+    if times_up_then < @times_up(failure.drive) {
+      not result.failures.has(failure)
+    } else if failure.stint == @stint_of(failure.drive) {
+      result.failures.has(failure)
+    }
+  }
+
+  Request { ..request, failures: request.failures.filter(failure => @still_counts(failure)) }
+}
 
 // `tapes` has the cartridge of each drive that has one on record.
 pub fn Roster.listings(self, tapes: Map<Text, Label>) -> List<Listing> {

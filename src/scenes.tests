@@ -7,7 +7,7 @@ import server/scenarios {
   HostProcess, becomes_true, read_file, remove_file, run_command, start_command, wait, write_file,
 }
 import ./main
-import ./requests { Failure, Label, Request, Step }
+import ./requests { Failure, Label, Position, Request, Step }
 
 shared port Hardware = Tapes { begin, end, break_job, take_out, jobs, loaded, most_at_once }
 
@@ -1492,5 +1492,101 @@ test "a drive that always fails gets one more try after each repair, and no othe
 
       expect Hardware.jobs().count(begun => begun == job) == tries and is_waiting("AL8.1")
     }
+  })
+}
+
+// Leaves a request that an earlier run failed to load on d1.
+fn leave_failed_on_d1(position: Int) {
+  request = Request {
+    cartridge: "AL8",
+    position: Position.of(position) else panic("it's a position"),
+    size: 10,
+    asked_at: Clock.now(),
+    failures: [Failure { drive: "d1", step: :load, reason: "clunk" }],
+  }
+
+  write_file("spool/waiting/{request.name()}", json.encode(request))
+}
+
+test "a repair while another drive is retrying wastes no read, and ends no request" with scenarios {
+  with_library(() => {
+    leave_failed_on_d1(1)
+    job = each("load d2 AL8", "read d2 AL8 1")
+    exit_code = each(0, 1)
+    Hardware.break_job(job, u8(exit_code))
+    worker = start_command("{work} --space 1000 --until-done")
+    wait_for(job)
+    wait(each(0s, if job.starts_with("load") { 1900ms } else { 3900ms }))
+    repair("d1")
+    expect worker.wait_for_exit(40s) == 0 and has_landed("AL8.1")
+    expect reads().filter(read => read != job or exit_code == 0)
+      == [if exit_code == 0 { "read d2 AL8 1" } else { "read d1 AL8 1" }]
+  })
+}
+
+test "a repair while a failed load is being reported saves the requests that are left"
+    with scenarios {
+  with_library(() => {
+    for position in 1..=5 { leave_failed_on_d1(position) }
+    Hardware.break_job("load d2 AL8", 1)
+    worker = start_command("{work} --space 1000 --until-done")
+    wait_for("load d2 AL8")
+    scenarios.set_disk_fault(:slow(1s))
+    expect becomes_true(10s, () => report_on("AL8.1") is not none)
+    worker.signal(:stop)
+    scenarios.set_disk_fault(:ok)
+    repair("d1")
+    worker.signal(:cont)
+    expect worker.wait_for_exit(1m) == 0
+    expect io.list_names("spool/failed") == ["AL8.1"] and io.list_names("spool/files").size == 4
+  })
+}
+
+test "a failure counts by when it came, and not by when a busy worker got to it" with scenarios {
+  set_time_limit(120s)
+  with_library(() => {
+    Hardware.break_job("load d2 BL7", 1)
+    Hardware.break_job("read d1 AL8 1", 1)
+    ask_for(["AL8.1"])
+    has_other_drive = each(true, false)
+    worker = start_command(
+      "work spool --library robot --space 1000 --drive d1=L8 --drive d2=L7"
+        + if has_other_drive { " --drive d3=L8" } else { "" }
+    )
+
+    wait_for("load d1 AL8")
+    if has_other_drive { operator("down", "d3") }
+    for position in 1..=30 { ask_for(["BL7.{position}"]) }
+    wait_for("load d2 BL7")
+    is_before_failure = each(true, false)
+    if is_before_failure { repair("d1") }
+    scenarios.set_disk_fault(:slow(200ms))
+    wait(6s)
+    if not is_before_failure { repair("d1") }
+    expect not worker.stderr().contains("AL8.1 failed")
+
+    Hardware.break_job("read d1 AL8 1", 0)
+    scenarios.set_disk_fault(:ok)
+    wait(20s)
+    expect has_landed("AL8.1") != is_before_failure
+    expect (report_on("AL8.1") is not none) == (is_before_failure and not has_other_drive)
+  })
+}
+
+test "removing drives.json brings back no failure, and no later repair is missed" with scenarios {
+  with_library(() => {
+    expect finish_work() == 0
+    operator("down", "d2")
+    for _ in 0..each(0..3) { repair("d1") }
+    Hardware.break_job("load d1 AL8", 1)
+    ask_for(["AL8.1"])
+    expect finish_work() == 1
+
+    Hardware.break_job("load d1 AL8", 0)
+    remove_file("spool/drives.json")
+    only_d1 = "work spool --library robot --drive d1=L8 --until-done --space"
+    expect run_command("{only_d1} 1").exit_code == 1
+    for _ in 0..each(0..3) { repair("d1") }
+    expect run_command("{only_d1} 10").exit_code == 0 and has_landed("AL8.1")
   })
 }

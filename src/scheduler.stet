@@ -5,7 +5,8 @@ part terms
 import ./backlog { Backlog, Demand, is_same_file }
 import ./drives { AbsentDrive, Drive, Duty, Mount, Setup, State }
 import ./policy { Approach, Offer, Policy }
-import ./requests { Failure, FileSize, Label, Position, Request, Step }
+import ./requests { Failure, FileSize, Label, Position, Request, Step, Stint }
+import ./roster { Roster }
 
 // A file that two drives couldn't read is probably damaged, and more tries would only wear the
 // tape.
@@ -121,6 +122,31 @@ pub fn Scheduler.put_up(edit self, index: Size) {
   drive.duty = :back_up
   drive.end_rest()
   drive.follow_duty()
+}
+
+// Drops the failures from before their drives' repairs.
+pub fn Scheduler.forgive(edit self, latest: Roster) {
+  claim every request: Request {
+    if (old @waiting).holds(request) { @waiting.holds(latest.forgive(request)) }
+  }
+
+  claim @has_no_new_files(old self)
+  claim identical(self, Scheduler { ..old self, waiting: @waiting, drives: @drives })
+  claim @drives.size == old @drives.size and every i in 0..@drives.size {
+    was = (old @drives)[i]
+    if was.state is :reading(request) {
+      @drives[i] == Drive { ..was, state: :reading(latest.forgive(request)) }
+    } else {
+      @drives[i] == was
+    }
+  }
+
+  @waiting.forgive(latest)
+
+  // A read whose request no longer matched would be taken for a cancelled one.
+  for edit drive in @drives {
+    if drive.state is :reading(request) { drive.state = :reading(latest.forgive(request)) }
+  }
 }
 
 // Someone has taken the drive's cartridge out by hand. It's still unloaded before it's used again.
@@ -310,8 +336,15 @@ fn Scheduler.next_in_drain(edit self) -> Job? {
   @start_unload()
 }
 
-// Records how the drive's job ended, and returns what that means for the requests.
-pub fn Scheduler.finish(edit self, index: Size, outcome: Outcome, now: Moment) -> List<Verdict> {
+// Records how the drive's job ended, and returns what that means for the requests. A failure is
+// noted as being from that stint.
+pub fn Scheduler.finish(
+  edit self,
+  index: Size,
+  outcome: Outcome,
+  now: Moment,
+  stint: Stint? = none,
+) -> List<Verdict> {
   require index < @drives.size and @drives[index].state.has_job()
 
   spec before = old self
@@ -385,12 +418,12 @@ pub fn Scheduler.finish(edit self, index: Size, outcome: Outcome, now: Moment) -
   // A first failed read is always tried again, if another drive reads that kind of cartridge.
   claim if job is some(:read(request)) and is_blamed and not is_cancelled {
     result is [verdict]
-      and is_charged_once(subject_of(verdict), request, name, :read)
+      and is_charged_once(subject_of(verdict), request, name, :read, stint)
       and if @is_owed_retry(request, name) { verdict is :try_again(_) }
   }
 
   // A failed load never counts as a read.
-  claim if job is some(:load(_)) { before.are_charged_for_load(result, name) }
+  claim if job is some(:load(_)) { before.are_charged_for_load(result, name, stint) }
 
   setup = @drives[index].setup
   var verdicts = List<Verdict>()
@@ -405,7 +438,7 @@ pub fn Scheduler.finish(edit self, index: Size, outcome: Outcome, now: Moment) -
   @drives[index].state = match (@drives[index].state, ending) {
     (:loading(cartridge), :done) => :in_pass(Mount { cartridge })
     (:loading(cartridge), :failed(reason)) => {
-      verdicts = @charge_load(setup, cartridge, reason)
+      verdicts = @charge_load(setup, cartridge, reason, stint)
       :to_unload(cartridge)  // It may be partly in.
     }
     (:loading(cartridge), :unavailable(_)) => {
@@ -426,7 +459,7 @@ pub fn Scheduler.finish(edit self, index: Size, outcome: Outcome, now: Moment) -
     }
     (:reading(request), :failed(reason)) => {
       if @is_waiting(request) {
-        verdicts.push(@charge(request, Failure { drive: setup.name, step: :read, reason }))
+        verdicts.push(@charge(request, Failure { drive: setup.name, step: :read, reason, stint }))
       }
 
       :in_pass(Mount.after(request))
@@ -459,12 +492,19 @@ fn Scheduler.has_drive_for(self, request: Request) -> Bool {
   @drives.any(drive => drive.setup.may_read(request))
 }
 
+pub fn Scheduler.has_tries_left(self, request: Request) -> Bool {
+  claim result == (failed_reads_of(request) < 2 and @can_be_tried(request))
+
+  request.failures.count(each => each.step is :read) < reads_before_report
+    and @has_drive_for(request)
+}
+
 // Counts a failure against the request. A failed load only rules out that drive, since nobody has
 // tried the file yet.
 fn Scheduler.charge(edit self, request: Request, failure: Failure) -> Verdict {
   claim identical(self, Scheduler { ..old self, waiting: @waiting })
   claim @keeps_others(old self, request)
-  claim is_charged_once(subject_of(result), request, failure.drive, failure.step)
+  claim is_charged_once(subject_of(result), request, failure.drive, failure.step, failure.stint)
   claim @is_fair(result)
   claim if @is_owed_retry(request, failure.drive)
       and (failure.step is :read or request.failures.is_empty()) {
@@ -479,7 +519,7 @@ fn Scheduler.charge(edit self, request: Request, failure: Failure) -> Verdict {
     charged.failures = [failure]
   }
 
-  if failed_reads < reads_before_report and @has_drive_for(charged) {
+  if @has_tries_left(charged) {
     @waiting.put(charged)
     :try_again(charged)
   } else {
@@ -488,10 +528,17 @@ fn Scheduler.charge(edit self, request: Request, failure: Failure) -> Verdict {
   }
 }
 
-fn Scheduler.charge_load(edit self, setup: Setup, cartridge: Label, reason: Str) -> List<Verdict> {
+fn Scheduler.charge_load(
+  edit self,
+  setup: Setup,
+  cartridge: Label,
+  reason: Str,
+  stint: Stint?,
+) -> List<Verdict> {
   claim identical(self, Scheduler { ..old self, waiting: @waiting })
   claim @has_no_new_files(old self)
-  claim @accounts_for(old self, result) and (old self).are_charged_for_load(result, setup.name)
+  claim @accounts_for(old self, result)
+    and (old self).are_charged_for_load(result, setup.name, stint)
   claim every verdict in result {
     subject_of(verdict).cartridge == cartridge and @is_fair(verdict)
   }
@@ -505,7 +552,7 @@ fn Scheduler.charge_load(edit self, setup: Setup, cartridge: Label, reason: Str)
     }
 
     if not setup.may_read(request) { continue }
-    verdicts.push(@charge(request, Failure { drive: setup.name, step: :load, reason }))
+    verdicts.push(@charge(request, Failure { drive: setup.name, step: :load, reason, stint }))
   }
 
   verdicts

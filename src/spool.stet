@@ -452,9 +452,10 @@ pub fn Spool.roster(self) -> Roster {
 
 // The worker and the commands take turns, so that nobody's change is lost.
 fn Spool.change_roster<E>(self, change: pure fn(edit Roster) fails E) -> ignorable Roster {
+  id = Random.below(1 << 53)
   var changed = Roster {}
   io.update(@roster_path(), contents => {
-    changed = if contents is some(saved) { decode_roster(saved) } else { Roster {} }
+    changed = if contents is some(saved) { decode_roster(saved) } else { Roster { id } }
     change(edit changed)
     json.encode(changed).into_bytes()
   })

@@ -340,19 +340,31 @@ spec fn Scheduler.is_owed_retry(self, request: Request, failed_on: Text) -> Bool
 
 // It's the same request, with its place in line, and one more failure. Only a first failed read may
 // wipe out the earlier ones.
-spec fn is_charged_once(charged: Request, request: Request, drive: Text, step: Step) -> Bool {
+spec fn is_charged_once(
+  charged: Request,
+  request: Request,
+  drive: Text,
+  step: Step,
+  stint: Stint?,
+) -> Bool {
   charged == Request { ..request, failures: charged.failures }
     and charged.failures.last() is some(failure)
     and failure.drive == drive
     and failure.step == step
+    and failure.stint == stint
     and (charged.failures == request.failures + [failure]
       or (charged.failures == [failure] and step is :read and failed_reads_of(request) == 0))
 }
 
-spec fn Scheduler.are_charged_for_load(self, verdicts: [Verdict], drive: Text) -> Bool {
+spec fn Scheduler.are_charged_for_load(
+  self,
+  verdicts: [Verdict],
+  drive: Text,
+  stint: Stint?,
+) -> Bool {
   every verdict in verdicts {
     any request: Request {
-      @waiting.holds(request) and is_charged_once(subject_of(verdict), request, drive, :load)
+      @waiting.holds(request) and is_charged_once(subject_of(verdict), request, drive, :load, stint)
     }
   }
 }

@@ -7,15 +7,17 @@ import system
 import tasks
 import ./drives { Drive, Setup }
 import ./library { Library }
-import ./requests { Label, Request }
+import ./requests { Label, Request, Stint }
 import ./roster { Roster }
-import ./scheduler { Action, Hold, Job, Outcome, Scheduler, Verdict }
+import ./scheduler { Action, Hold, Job, Outcome, Refusal, Scheduler, Verdict }
 import ./spool { Spool }
 import ./strikes { Strikes }
 
 const roster_interval = 1s
 
-data Ended { job: Job, outcome: Outcome }
+data Ended { job: Job, outcome: Outcome, stint: Stint? }
+
+data Held { request: Request, refusal: Refusal }
 
 shared port Jobs = queue.Queue<Job> { handle }
 shared port Endings = queue.Queue<Ended> { handle }
@@ -32,7 +34,7 @@ type Worker {
   next_scan: MonotonicTime,
   admitted: Set<Text> = Set(),         // The names of the requests that the scheduler has.
   inherited: Set<Text> = Set(),        // The records from before the start, until they're judged.
-  held: Set<Text> = Set(),             // The inherited requests that this run can't serve.
+  held: Map<Text, Held> = Map(),       // The inherited requests that this run can't serve.
   on_hold: Map<Text, Hold> = Map(),    // The admitted requests that wait for the operator.
   unreadable: Set<Text> = Set(),       // The records that have been logged as unreadable.
   short_of_space: Set<Text> = Set(),   // The reads that have been logged as waiting for space.
@@ -73,13 +75,22 @@ pub fn run(
       () => tasks.each_index(setups.size, _ => {
         while queue.pop(jobs) is :ok(job) {
           outcome = perform(records, robot, setups[job.drive], job.action)
-          if not queue.try_put(endings, Ended { job, outcome }) { panic("the queue has room") }
+          stint = if outcome is :failed(_) { stint_now(records, setups[job.drive]) } else { none }
+          if not queue.try_put(endings, Ended { job, outcome, stint }) {
+            panic("the queue has room")
+          }
         }
       }),
     )
   }
 
   worker.conclude()
+}
+
+// The coordinator may be busy until after a repair, so it can't tell when a job failed. If the
+// roster can't be read, it stops the worker at its next look.
+fn stint_now(records: Spool, drive: Setup) -> Stint? {
+  records.roster().stint_of(drive.name) catch _ { none }
 }
 
 fn perform(records: Spool, robot: Library, drive: Setup, action: Action) -> Outcome {
@@ -231,6 +242,7 @@ fn Worker.stop_for(edit self, failure: LogLine) {
 }
 
 fn Worker.review_drives(edit self) {
+  earlier = copy @roster
   @follow(@records.roster())
   for index in 0..@plan.drives.size {
     if @plan.drives[index].duty is :down or not @strikes.is_out(index) { continue }
@@ -240,6 +252,8 @@ fn Worker.review_drives(edit self) {
     log("{name} is down: {@strikes.count(index)} strikes")
     @follow(latest)
   }
+
+  if @roster != earlier { @forgive() }
 }
 
 // Acts on what has changed in the roster since the last look.
@@ -263,9 +277,28 @@ fn Worker.follow(edit self, latest: Roster) {
     @follow_switches(index, latest)
   }
 
-  earlier = replace(edit @roster, latest)
+  @roster = latest
   for name in latest.emptied { @forget_emptied(name) }
-  if latest != earlier { @review_holds() }
+}
+
+// Drops the failures from before their drives' repairs, and then looks again at what's held. The
+// records keep them, since each says which stint it's from.
+fn Worker.forgive(edit self) {
+  @plan.forgive(@roster)
+
+  // It's too late to serve what's held, so that still has to count in the exit code.
+  if @plan.is_draining { return }
+
+  forgiven = @held.filter_map((_, held) => {
+    request = @roster.forgive(held.request)
+    if request != held.request { request } else { none }
+  })
+
+  for request in forgiven {
+    @schedule(request) catch refusal { @hold(request, refusal) }
+  }
+
+  @review_holds()
 }
 
 spec fn stays_down(drive: Drive, earlier: Roster, latest: Roster) -> Bool {
@@ -370,7 +403,7 @@ fn Worker.forget_withdrawn(edit self, names: [Text]) {
   on_record = Set.of(names)
   @unreadable = @unreadable.intersection(on_record)
   @inherited = @inherited.intersection(on_record)
-  @held = @held.intersection(on_record)
+  @held.retain((name, _) => on_record.has(name))
 }
 
 fn Worker.admit(edit self, name: Str) {
@@ -418,16 +451,24 @@ fn Worker.admit(edit self, name: Str) {
 
   // A request from a clock that's ahead would otherwise not start to age until this one caught up.
   request.asked_at = min(request.asked_at, Clock.now())
-  @plan.add(request) catch refusal {
-    if not is_inherited { return @report(request, refusal.message) }
-
-    // It may be this run's options that are wrong.
-    @held.add(name)
-    return log("{name} is held: {refusal.message}")
+  forgiven = @roster.forgive(request)
+  @schedule(forgiven) catch refusal {
+    // If it's from before the start, it may be this run's options that are wrong.
+    if is_inherited { @hold(forgiven, refusal) } else { @report(request, refusal.message) }
   }
+}
 
-  @admitted.add(name)
+fn Worker.schedule(edit self, request: Request) {
+  @plan.add(request)
+  @held.swap_remove(request.name())
+  @admitted.add(request.name())
   @review_hold(request)
+}
+
+fn Worker.hold(edit self, request: Request, refusal: Refusal) {
+  name = request.name()
+  if @held.get(name)?.refusal != refusal { log("{name} is held: {refusal.message}") }
+  @held[name] = Held { request, refusal }
 }
 
 fn Worker.start_jobs(edit self) {
@@ -448,8 +489,8 @@ fn Worker.start_jobs(edit self) {
 }
 
 fn Worker.finish(edit self, ended: Ended) {
-  claim before Scheduler.finish(_, drive, outcome, _) {
-    drive == ended.job.drive and outcome == ended.outcome
+  claim before Scheduler.finish(_, drive, outcome, _, stint) {
+    drive == ended.job.drive and outcome == ended.outcome and stint == ended.stint
   }
 
   // A record goes only on the scheduler's verdict, and in a drain only if its file has been read.
@@ -465,15 +506,27 @@ fn Worker.finish(edit self, ended: Ended) {
 
   claim if old @plan.is_draining { Spool.report never called }
 
-  verdicts = @plan.finish(ended.job.drive, ended.outcome, Clock.now())
-  @strikes.record(ended.job, ended.outcome)
+  // A failure from before its drive's repair ends no request.
+  claim before Spool.report(_, request, _) {
+    last Spool.roster returned latest
+      and last Scheduler.has_tries_left(_, judged) returned false
+      and judged == latest.forgive(request)
+  }
+
+  verdicts = @plan.finish(ended.job.drive, ended.outcome, Clock.now(), ended.stint)
+
+  // The worker may hear of a failure only after it has followed the drive's repair.
+  name = @plan.drives[ended.job.drive].setup.name
+  is_of_other_stint = ended.stint is some(stint) and stint != @roster.stint_of(name)
+  if not is_of_other_stint { @strikes.record(ended.job, ended.outcome) }
+
   match ended.outcome {
     :done => {}
     :failed(reason) => log("{@describe(ended.job)} failed: {reason}")
     :unavailable(reason) => log("{@describe(ended.job)} is put off: {reason}")
   }
 
-  if ended.job.action is :read(request) and not verdicts.has(:landed(request)) {
+  if ended.job.action is :read(request) and not verdicts.any(verdict => verdict is :landed(_)) {
     @records.discard_partial(request)
   }
 
@@ -484,7 +537,11 @@ fn Worker.finish(edit self, ended: Ended) {
     }
   }
 
-  if @plan.drives[ended.job.drive].duty is :down { @review_holds() }
+  if is_of_other_stint {
+    @forgive()
+  } else if @plan.drives[ended.job.drive].duty is :down {
+    @review_holds()
+  }
 }
 
 fn Worker.record(edit self, verdict: Verdict) {
@@ -500,15 +557,24 @@ fn Worker.record(edit self, verdict: Verdict) {
 
       @admitted.swap_remove(request.name())
     }
-    :try_again(request) => {
-      @records.update_record(request)
-      @review_hold(request)
-    }
+    :try_again(request) => @keep(request)
     :given_up(request) => {
+      // A drive may have been put up since the last look, since saving many verdicts takes a while.
+      forgiven = @records.roster().forgive(request)
+      if @plan.has_tries_left(forgiven) {
+        @plan.add(forgiven) catch _ { panic("it fitted before, and has a drive") }
+        return @keep(forgiven)
+      }
+
       @report(request, "there are no more tries")
       @admitted.swap_remove(request.name())
     }
   }
+}
+
+fn Worker.keep(edit self, request: Request) {
+  @records.update_record(request)
+  @review_hold(request)
 }
 
 fn Worker.report(self, request: Request, conclusion: Str) {
