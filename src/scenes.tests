@@ -1590,3 +1590,46 @@ test "removing drives.json brings back no failure, and no later repair is missed
     expect run_command("{only_d1} 10").exit_code == 0 and has_landed("AL8.1")
   })
 }
+
+table holdup_at(which: Int) -> scenarios.DiskFault {
+  0    => :slow(8s)
+  1    => :stalled("spool/files")
+  2    => :stalled("spool/drives")
+  else => :stalled("spool/partial")
+}
+
+type Change = cancel | down | repair
+
+test "whatever holds the worker up, and whenever, no job begins late after a cancel or a down"
+    with scenarios {
+  set_time_limit(120s)
+  with_library(() => {
+    ask_for(["AL8.1", "AL8.2", "BL8.1"])
+    _worker = start_command("work spool --library robot --drive d1=L8 --space 1G --change-time 1s")
+    wait(each(1500ms, 3500ms, 7500ms, 11500ms))
+    holdup = holdup_at(each(0..4))
+    scenarios.set_disk_fault(holdup, optional: true)
+    wait(1s)
+
+    // A sync that has begun stays slow, but the command's own are quick.
+    if holdup is :slow(_) { scenarios.set_disk_fault(:ok) }
+    change = each(Change.all)
+    match change {
+      :cancel => _ = run_command("cancel spool", input: "AL8.1\nAL8.2")
+      :down => operator("down", "d1")
+      :repair => repair("d1")
+    }
+
+    wait(1s)
+    in_time = Hardware.jobs().size
+    wait(3s)
+    scenarios.set_disk_fault(:ok)
+    wait(40s)
+    later = copy Hardware.jobs()[in_time..]
+    match change {
+      :cancel => expect not later.any(job => job.contains("AL8")) and has_landed("BL8.1")
+      :down => expect later.all(job => job == "unload d1") and listed() == "d1 down -\n"
+      :repair => expect later.first() == "unload d1" and io.list_names("spool/files").size == 3
+    }
+  })
+}
