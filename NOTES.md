@@ -91,7 +91,8 @@ None.
 - `emptied` takes effect once the drive has no job running, even if it has been put up by then.
   Until then `drives` still shows the cartridge.
 - The worker looks for `down`, `up` and `emptied` every second, even in a drain, and before it
-  starts any job. A scan of huge folders, or saving a failed load in many records, can delay that.
+  starts any job. A scan of huge folders, a long list of cancellations, or saving a failed load in
+  many records can delay that, and delays the next job too.
 - Until a worker of this version has started in a folder, no drive is known there. `down` and `up`
   refuse them all, and `drives` lists only those with a cartridge on record, as absent.
 - If the record of which drives are down can't be read or saved, the worker doesn't start, or drains
@@ -112,6 +113,9 @@ None.
   waiting, and is served as usual. One that isn't allowed to take the record puts the earlier report
   back, unless other cancellations are under way.
 - The worker looks for cancellations every second, even in a drain, and before it starts any job.
+- No load or read begins more than about a second after its request was cancelled or its drive taken
+  down. One that was chosen before, and then held up, is logged as `called off`, and counts against
+  nobody. A load is called off for a cancellation only if its cartridge has no record left.
 - A read whose request is cancelled runs to its end, and its file is thrown away. It counts for or
   against its drive as usual, but not for or against a new request for that file.
 - A file that's asked for again after a cancellation is like any other new request. It's reported at

@@ -214,7 +214,7 @@ fn Referee.end_job(edit self, drive: Size, outcome: Outcome) {
   var landed = List<Text>()
   match action {
     :load(cartridge) => {
-      if outcome is :unavailable(_) { @bays[drive].cartridge = none }
+      if outcome is :unavailable(_) | :called_off { @bays[drive].cartridge = none }
       for edit each in @wanted {
         if is_blamed and each.request.cartridge == cartridge { each.failed_on.push(drive) }
       }
@@ -313,6 +313,7 @@ fn Referee.play(edit self, steps: u8) {
     if has_cancellations and Sim.below(10) == 0 { @cancel() }
     if has_repairs and Sim.below(10) == 0 { @switch(Sim.below(3)) }
     if has_repairs and Sim.below(10) == 0 { @empty_by_hand(Sim.below(3)) }
+    if has_cancellations and Sim.below(20) == 0 { @end_job(Sim.below(3), :called_off) }
     match Sim.below(20) {
       0..=4 => @ask()
       5..=12 => @end_job(Sim.below(3), :done)

@@ -1615,7 +1615,10 @@ test "whatever holds the worker up, and whenever, no job begins late after a can
     if holdup is :slow(_) { scenarios.set_disk_fault(:ok) }
     change = each(Change.all)
     match change {
-      :cancel => _ = run_command("cancel spool", input: "AL8.1\nAL8.2")
+      // Cancelling a file that has been read would wait for its landing, which may be stalled.
+      :cancel => for position in 1..=2 {
+        if not has_begun("read d1 AL8 {position}") { cancel(["AL8.{position}"]) }
+      }
       :down => operator("down", "d1")
       :repair => repair("d1")
     }
@@ -1631,5 +1634,22 @@ test "whatever holds the worker up, and whenever, no job begins late after a can
       :down => expect later.all(job => job == "unload d1") and listed() == "d1 down -\n"
       :repair => expect later.first() == "unload d1" and io.list_names("spool/files").size == 3
     }
+  })
+}
+
+test "a read that's called off isn't saved by a new request for its file, and blames nobody"
+    with scenarios {
+  with_library(() => {
+    _ = run_command("ask spool", input: "AL8 1 41")
+    worker = start_command("{work} --space 1000 --until-done")
+    wait_for("load d1 AL8")
+    scenarios.set_disk_fault(:stalled("spool/partial"))
+    wait(3s)
+    cancel(["AL8.1"])
+    ask_for(["AL8.1"])
+    wait(3s)
+    scenarios.set_disk_fault(:ok)
+    expect worker.wait_for_exit(20s) == 0 and has_landed("AL8.1") and reads() == ["read d1 AL8 1"]
+    expect worker.stderr().contains("d1: read AL8.1 is called off")
   })
 }

@@ -21,6 +21,7 @@ pub type Outcome =
   | done
   | failed(reason: Text)
   | unavailable(reason: Text)  // It couldn't be tried, through no fault of the cartridge.
+  | called_off                 // It was no longer wanted when it was about to begin.
 
 pub type Verdict = landed(Request) | try_again(Request) | given_up(Request)
 
@@ -361,18 +362,19 @@ pub fn Scheduler.finish(
   claim job_of(@drives[index]) is none and @drives[index].duty == duty
   claim (@drives[index].state is :empty) == (is_unloaded and duty is not :back_up)
 
-  // Otherwise its cartridge is still its own, unless a load was put off.
+  // Otherwise its cartridge is still its own, unless a load was put off or called off.
   claim tape_in(@drives[index]) == tape_in(before.drives[index])
     or is_unloaded
-    or (job is some(:load(_)) and outcome is :unavailable(_))
+    or (job is some(:load(_)) and outcome is :unavailable(_) | :called_off)
 
   // If the drive is up, a pass begins at the start of the tape, and goes on from the file that it
   // has just tried.
   claim duty is not :up or match job {
     some(:load(cartridge)) if outcome is :done =>
       @drives[index].state == :in_pass(Mount { cartridge, last_read: none })
-    some(:read(Request { cartridge, position, .. })) if outcome is :done or is_blamed =>
-      @drives[index].state == :in_pass(Mount { cartridge, last_read: position })
+    some(:read(Request { cartridge, position, .. }))
+      if outcome is :done | :called_off or is_blamed =>
+        @drives[index].state == :in_pass(Mount { cartridge, last_read: position })
     else => true
   }
 
@@ -447,6 +449,8 @@ pub fn Scheduler.finish(
       // Unless the load was tried, the cartridge hasn't moved, so another drive can have it.
       if outcome is :failed(_) { :to_unload(cartridge) } else { :to_unload(none) }
     }
+    (:loading(_), :called_off) => :to_unload(none)
+    (:reading(request), :called_off) => :in_pass(Mount.after(request))
     (:reading(request), :done) => {
       @drives[index].next_rest = drives.shortest_rest
       @landed += request.size
@@ -472,7 +476,7 @@ pub fn Scheduler.finish(
       @drives[index].has_disputed_tape = false
       :empty
     }
-    (:unloading(cartridge), :failed(_) | :unavailable(_)) => {
+    (:unloading(cartridge), :failed(_) | :unavailable(_) | :called_off) => {
       @drives[index].rest(now)
       :stuck(cartridge)
     }

@@ -249,6 +249,11 @@ pub fn Spool.has_record(self, name: Str) -> Bool {
   io.stat_no_follow(@record_path(name)) is not none
 }
 
+pub fn Spool.has_record_on(self, cartridge: Label) -> Bool {
+  prefix = "{cartridge}."
+  @waiting_names().any(name => name.starts_with(prefix))
+}
+
 pub fn Spool.cancelled_names(self) -> List<Text> {
   names_in(@notice_folder()) catch io.Error { reason: :missing, .. } { [] }
 }

@@ -66,6 +66,6 @@ pub fn Strikes.record(edit self, job: Job, outcome: Outcome) {
       if job.action is :read(_) { @wipe(job.drive) }
     }
     :failed(_) => @tallies[job.drive].failures.increment(attempt)
-    :unavailable(_) => {}
+    :unavailable(_) | :called_off => {}
   }
 }

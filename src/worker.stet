@@ -9,20 +9,26 @@ import ./drives { Drive, Setup }
 import ./library { Library }
 import ./requests { Label, Request, Stint }
 import ./roster { Roster }
-import ./scheduler { Action, Hold, Job, Outcome, Refusal, Scheduler, Verdict }
+import ./scheduler { Hold, Job, Outcome, Refusal, Scheduler, Verdict }
 import ./spool { Spool }
 import ./strikes { Strikes }
 
 const roster_interval = 1s
 
+// For how long a look for cancellations and down drives is good enough to begin a job.
+const look_lifetime = 500ms
+
+// A job, with the time of the look that it was chosen after, and its drive's stint then.
+data Order { job: Job, looked_at: MonotonicTime, stint: Stint }
+
 data Ended { job: Job, outcome: Outcome, stint: Stint? }
 
 data Held { request: Request, refusal: Refusal }
 
-shared port Jobs = queue.Queue<Job> { handle }
+shared port Jobs = queue.Queue<Order> { handle }
 shared port Endings = queue.Queue<Ended> { handle }
 
-fn jobs(take request: queue.Request<Job>) -> queue.Response<Job> { Jobs.handle(request) }
+fn jobs(take request: queue.Request<Order>) -> queue.Response<Order> { Jobs.handle(request) }
 fn endings(take request: queue.Request<Ended>) -> queue.Response<Ended> { Endings.handle(request) }
 
 type Worker {
@@ -66,15 +72,16 @@ pub fn run(
   }
 
   // A drive has one job at a time, so neither queue is ever full.
-  with Jobs = queue.Queue<Job>.new(setups.size), Endings = queue.Queue<Ended>.new(setups.size) {
+  with Jobs = queue.Queue<Order>.new(setups.size), Endings = queue.Queue<Ended>.new(setups.size) {
     _ = tasks.all(
       () => {
         worker.coordinate(signals)
         queue.close(jobs)
       },
       () => tasks.each_index(setups.size, _ => {
-        while queue.pop(jobs) is :ok(job) {
-          outcome = perform(records, robot, setups[job.drive], job.action)
+        while queue.pop(jobs) is :ok(order) {
+          job = order.job
+          outcome = perform(records, robot, setups[job.drive], order)
           stint = if outcome is :failed(_) { stint_now(records, setups[job.drive]) } else { none }
           if not queue.try_put(endings, Ended { job, outcome, stint }) {
             panic("the queue has room")
@@ -93,28 +100,37 @@ fn stint_now(records: Spool, drive: Setup) -> Stint? {
   records.roster().stint_of(drive.name) catch _ { none }
 }
 
-fn perform(records: Spool, robot: Library, drive: Setup, action: Action) -> Outcome {
+fn perform(records: Spool, robot: Library, drive: Setup, order: Order) -> Outcome {
   claim before Library.read(_, _, wanted, _) { Spool.reserve(request: wanted) returned _ }
   claim before Library.load(_, name, label) {
     Spool.note_tape(drive: name, cartridge: label) returned _
   }
 
+  // The last check comes after the disk has been made ready, which can take any time.
+  claim before Library.load(_, _, _) {
+    after Spool.note_tape(_, _, _) returned _ { is_wanted(order: order) returned true }
+  }
+
+  claim before Library.read(_, _, _, _) {
+    after Spool.reserve(_, _) returned _ { is_wanted(order: order) returned true }
+  }
+
   // A read or an unload is done only if the library said so.
-  claim if action is :read(wanted) and result is :done {
+  claim if order.job.action is :read(wanted) and result is :done {
     read_to_disk(request: wanted) returned :done
   }
 
-  claim if action is :unload and result is :done {
+  claim if order.job.action is :unload and result is :done {
     Library.unload(drive: drive.name) returned :done
   }
 
-  match action {
-    :load(cartridge) => load(records, robot, drive, cartridge)
+  match order.job.action {
+    :load(cartridge) => load(records, robot, drive, order, cartridge)
     :unload => unload(records, robot, drive)
-    :read(request) => read_to_disk(records, robot, drive, request)
+    :read(request) => read_to_disk(records, robot, drive, order, request)
   } catch e {
     // A disk may get more room, but its limit for one file stays.
-    if action is :read(_) and e.reason is :too_large {
+    if order.job.action is :read(_) and e.reason is :too_large {
       :failed("the disk can't hold a file that large")
     } else {
       :unavailable("the disk failed: {e.unquoted()}")
@@ -122,10 +138,38 @@ fn perform(records: Spool, robot: Library, drive: Setup, action: Action) -> Outc
   }
 }
 
-fn load(records: Spool, robot: Library, drive: Setup, cartridge: Label) -> Outcome {
+// Looks again if the job has been slow to get this far. What can't be read counts as gone.
+fn is_wanted(records: Spool, drive: Setup, order: Order) -> Bool {
+  since_look = Clock.monotonic() - order.looked_at
+  if since_look <= look_lifetime { return true }
+
+  {
+    is_on_record = match order.job.action {
+      :load(cartridge) => records.has_record_on(cartridge)
+      :read(request) => {
+        // A record that was made since the look is a new request's.
+        age = Clock.now() - records.read_record(request.name()).asked_at
+        age < 0s or age >= since_look
+      }
+      :unload => true
+    }
+
+    latest = records.roster()
+    is_on_record and not latest.down.has(drive.name) and latest.stint_of(drive.name) == order.stint
+  } catch _ {
+    false
+  }
+}
+
+fn load(records: Spool, robot: Library, drive: Setup, order: Order, cartridge: Label) -> Outcome {
   records.note_tape(drive.name, cartridge)
-  outcome = robot.load(drive.name, cartridge)
-  if outcome is :unavailable(_) { forget_tape(records, drive) }
+  outcome: Outcome = if is_wanted(records, drive, order) {
+    robot.load(drive.name, cartridge)
+  } else {
+    :called_off
+  }
+
+  if outcome is :unavailable(_) | :called_off { forget_tape(records, drive) }
   outcome
 }
 
@@ -141,12 +185,19 @@ fn forget_tape(records: Spool, drive: Setup) {
   records.forget_tape(drive.name) catch e { log("{drive.name}: its note stays: {e.unquoted()}") }
 }
 
-fn read_to_disk(records: Spool, robot: Library, drive: Setup, request: Request) -> Outcome {
+fn read_to_disk(
+  records: Spool,
+  robot: Library,
+  drive: Setup,
+  order: Order,
+  request: Request,
+) -> Outcome {
   claim if succeeds and result is :done {
     Library.read(request: request) returned :done and io.File.sync returned _
   }
 
   file = records.reserve(request)
+  if not is_wanted(records, drive, order) { return :called_off }
   outcome = robot.read(drive.name, request, file)
 
   // Landing would sync it too, but would hold up the other drives' next jobs meanwhile.
@@ -169,6 +220,7 @@ fn Worker.coordinate(edit self, signals: sockets.SignalQueue) {
     }
 
     // This comes before every job, and goes on in a drain.
+    looked_at = Clock.monotonic()
     @review_drives() catch e {
       if not @has_spool_failed { @stop_for("{e}") }
     }
@@ -176,13 +228,19 @@ fn Worker.coordinate(edit self, signals: sockets.SignalQueue) {
     if is_scan_due and @stops_when_done and @admitted.size == @on_hold.size { @drain() }
 
     // So does this. It follows that test, since only a scan finds what has been asked for again.
-    @follow_cancellations() catch e {
+    had_notices = @follow_cancellations() catch e {
       if not @has_spool_failed { @stop_for("{e}") }
+      false
     }
 
     // A scan or a save can be slow, and a read that began now would prolong the drain.
     if signals.next(wait: 0s) is not none { @drain() }
-    @start_jobs()
+
+    // More may have been cancelled, or taken down, during a long list.
+    is_out_of_date = had_notices and Clock.monotonic() - looked_at > look_lifetime
+    if is_out_of_date and not @plan.is_draining { continue }
+
+    @start_jobs(looked_at)
     if @plan.is_drained() { return }
 
     // The next scan is also the next look at who is overdue.
@@ -205,14 +263,17 @@ fn Worker.inherit(edit self) {
 }
 
 // Forgets each cancelled request, so that a scan takes any record of that name for a new one.
-fn Worker.follow_cancellations(edit self) {
+// Returns whether there were any.
+fn Worker.follow_cancellations(edit self) -> ignorable Bool {
   claim before Spool.clear_notice(_, name) {
     last Scheduler.cancel(_, cartridge, position) returned _
       and requests.parse_name(name) == (cartridge, position)
   }
 
+  var had_notices = false
   for name in @records.cancelled_names() {
     (cartridge, position) = requests.parse_name(name) else continue
+    had_notices = true
     if @admitted.has(name) or @held.has(name) or @unreadable.has(name) {
       log("{name} is cancelled")
     }
@@ -227,6 +288,8 @@ fn Worker.follow_cancellations(edit self) {
     @records.clear_notice(name)
     _ = tasks.yield_now()  // Keeps the drives streaming while a long list is cancelled.
   }
+
+  had_notices
 }
 
 fn Worker.drain(edit self) {
@@ -471,10 +534,11 @@ fn Worker.hold(edit self, request: Request, refusal: Refusal) {
   @held[name] = Held { request, refusal }
 }
 
-fn Worker.start_jobs(edit self) {
+fn Worker.start_jobs(edit self, looked_at: MonotonicTime) {
   while @plan.next_job(Clock.now()) is some(job) {
     log(@describe(job))
-    if not queue.try_put(jobs, job) { panic("the queue has room") }
+    stint = @roster.stint_of(@plan.drives[job.drive].setup.name)
+    if not queue.try_put(jobs, Order { job, looked_at, stint }) { panic("the queue has room") }
   }
 
   var short_of_space = Set<Text>()
@@ -524,6 +588,7 @@ fn Worker.finish(edit self, ended: Ended) {
     :done => {}
     :failed(reason) => log("{@describe(ended.job)} failed: {reason}")
     :unavailable(reason) => log("{@describe(ended.job)} is put off: {reason}")
+    :called_off => log("{@describe(ended.job)} is called off")
   }
 
   if ended.job.action is :read(request) and not verdicts.any(verdict => verdict is :landed(_)) {
