@@ -73,3 +73,19 @@ find spool/failed -type f -name '[A-Z0-9]*[0-9]' -exec head -qn 1 {} + |
 work spool --space 1G --change-time 10ms --rewind-time 10ms
 [ "$(ls spool/files)" = "$(sort names)" ]
 [ "$(ls spool/failed)" = T1L8.21 ]
+
+echo "A chain of a thousand folders under files/ holds up no request."
+rm -r spool
+mkdir -p spool/files
+(cd spool/files; mkdir -p "$(seq -f 'run_%06g' 1000 | tr '\n' /)")
+timeout 60 "$PROGRAM" work spool --library "$library" --drive d3=L8 --space 1G 2> log &
+worker=$!
+trap 'kill $worker' EXIT
+for position in 1 2; do
+  echo "T1L8 $position 1" | "$PROGRAM" ask spool > /dev/null
+  timeout 10 sh -c "until [ -e spool/files/T1L8.$position ]; do sleep 0.1; done"
+done
+kill -TERM $worker
+wait $worker
+trap - EXIT
+rm -r spool
