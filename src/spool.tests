@@ -127,6 +127,29 @@ test "whatever the modes below files/, just what can be looked at is counted" {
   expect records.usage(expected: each(0, 99)).bytes == 1 + mine + 8
 }
 
+type Chain { depth: Int where 0 <= it <= 150, name: ChainName }
+type ChainName = d | run_000001
+type Chains = List<Chain> where it.size <= 3
+
+test "however deep the folders go, a count looks into just the first hundred, and names the next" (
+  drawn: Chains,
+) {
+  records = spool_with_request()
+  chains = drawn + [Chain { depth: each(100, 101, 102), name: :d }]
+  var past_limit = Set<Text>()
+  for index, chain in chains {
+    var folder = "spool/files"
+    for depth in 1..=chain.depth {
+      folder += "/{chain.name.name}{index}"
+      Fs.write_file("{folder}/AL8.1", "1")
+      if depth == 101 { past_limit.add(folder) }
+    }
+  }
+
+  within_limit = chains.sum(chain => min(chain.depth, 100))
+  expect records.usage(expected: 0) == Usage { bytes: within_limit, private_folders: past_limit }
+}
+
 test "files/ itself isn't taken to be empty if it can't be looked into" {
   records = spool_with_request()
   io.save("spool/files/AL8.1", "1")
