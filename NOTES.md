@@ -122,7 +122,8 @@ None.
   once if this run can't serve it, and a load that's under way and then fails counts against it.
 - A folder below files/ that the worker isn't allowed to look into counts as empty until it's
   allowed in again, and doesn't change the exit code. It's logged once, and again only if it was
-  open or gone in between.
+  open or gone in between. A folder that's more than 100 deep is treated the same, where files/a is
+  1 deep.
 - If the worker can't list waiting/ or files/ itself, can't count the files for any other reason, or
   can't save a result, it drains and exits with 1.
 - Only one worker can use a folder at a time.

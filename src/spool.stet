@@ -284,7 +284,7 @@ pub fn Spool.update_record(self, request: Request) {
   io.save(@record_path(request.name()), json.encode(request))
 }
 
-// What the landed files take, apart from those in the folders that the worker may not look into.
+// What the landed files take, apart from those in folders that are private or too deep.
 pub data Usage { bytes: i128, private_folders: Set<Text> }
 
 // A count can miss what's being moved from one folder to another, so space is only taken to have
@@ -305,11 +305,16 @@ pub fn Spool.usage(self, expected: i128) -> Usage {
   if second.bytes > first.bytes { second } else { first }
 }
 
+// The deeper a folder is, the more it costs to look into, so a long chain would stall the worker.
+const deepest_counted = 100
+
+fn is_counted(folder: Str) -> Bool { folder.count("/") < deepest_counted }
+
 // Counts all that's under files/, since people may sort their files into folders there.
 fn Spool.count_files(self) -> Usage {
   files = io.Folder.open_to_read("{@top}/files")
   var private_folders = Set<Text>()
-  entries = files.walk(enter: _ => true, on_failure: (folder, failure) => {
+  entries = files.walk(enter: is_counted, on_failure: (folder, failure) => {
     match failure.reason {
       :denied => private_folders.add(files.name_of(folder))
       // A folder that has just been replaced is as gone as one that has been removed.
@@ -317,6 +322,12 @@ fn Spool.count_files(self) -> Usage {
       else => fail failure
     }
   })
+
+  for entry in entries {
+    if entry.stat.kind is :folder and not is_counted(entry.name) {
+      private_folders.add(files.name_of(entry.name))
+    }
+  }
 
   bytes = entries.sum(entry => if entry.stat.kind is :folder { 0 } else { i128(entry.stat.size) })
   Usage { bytes, private_folders }
