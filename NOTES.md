@@ -1,7 +1,9 @@
 # Notes
 
 ## Open questions about the spec
-None.
+- Should a job that began before `down`, and fails after `up`, count? It does, as a later failure.
+  But a worker that's suspended all through the repair hears of an earlier failure only afterward,
+  and counts that too, against rule 15. Waiting for step 2 of README.md's repair rules both out.
 
 ## Rules that must always hold
 1. A read starts only when disk space for the whole file is reserved.
@@ -84,8 +86,7 @@ None.
 - A drive that's put up again is unloaded before it's used, even if it was down for only a moment.
   `up` on a drive that's up changes nothing.
 - Once a down drive is put up, the loads and reads that it failed before then count against no
-  waiting request, and later reports leave them out. A job that's running then, and fails afterward,
-  counts as usual. So does one that fails while the worker is suspended.
+  waiting request, and later reports leave them out.
 - A record from an older version doesn't say when a failure came, so that failure counts only if its
   drive has never been put up. Removing drives.json wipes out all the other failures.
 - `emptied` takes effect once the drive has no job running, even if it has been put up by then.
@@ -99,7 +100,8 @@ None.
   and exits with 1.
 - A drive earns a strike when another reads a file that it failed to read in this run, or loads a
   cartridge that it failed to load. Exit code 75 is no failure. A good read, or coming back up,
-  wipes out its strikes and failures. At `--down-after` strikes it goes down.
+  wipes out its strikes, and its earlier failures then earn no more. At `--down-after` strikes it
+  goes down.
 - A file that two drives failed to read counts against neither, unless it's asked for again and
   then read.
 - One good job earns a drive one strike at most, however often it failed at that job, and so does

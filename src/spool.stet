@@ -101,6 +101,16 @@ pub fn Spool.cancel(self, name: Str) -> Bool {
   claim before io.remove(path, _) { path == @report_path(name) }
   claim before io.save_new(path, _, _) { path == @notice_path(name) }
 
+  // Someone else may have asked for the file too, so the record goes only once a report says why.
+  claim before io.rename(_, to, _) {
+    to == @report_path(name) or Spool.save_report(name: name, text: cancelled_report) returned _
+  }
+
+  claim before io.remove_tree(_, _) {
+    Spool.save_report(name: name, text: cancelled_report) returned _
+  }
+
+  claim if succeeds { Spool.put_back_report never called }
   claim if succeeds and result { Spool.replace_with_notice(name: name) returned true }
   claim if succeeds { last io.sync(path) returned _ and path == @waiting_folder() }
 
@@ -117,7 +127,6 @@ fn Spool.report_and_withdraw(self, name: Str) -> Bool {
     reported == name and lock_name(name: name) returned _
   }
 
-  // Someone else may have asked for the file too, so the record goes only once a report says why.
   claim before Spool.replace_with_notice(_, _, _) {
     last Spool.save_report(_, _, text) returned _ and text == cancelled_report.bytes
   }
