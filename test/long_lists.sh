@@ -55,4 +55,4 @@ wait $worker
 worker=
 wait
 if grep ': read ' rest; then exit 1; fi
-grep -q 'CL7.1 is cancelled' rest
+grep -q 'u is down' rest
