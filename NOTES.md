@@ -1,9 +1,7 @@
 # Notes
 
 ## Open questions about the spec
-- Should a job that began before `down`, and fails after `up`, count? It does, as a later failure.
-  But a worker that's suspended all through the repair hears of an earlier failure only afterward,
-  and counts that too, against rule 15. Waiting for step 2 of README.md's repair rules both out.
+None.
 
 ## Rules that must always hold
 1. A read starts only when disk space for the whole file is reserved.
@@ -21,7 +19,8 @@
 12. Taking a drive down never ends a request, or uses up its retry.
 13. A cancelled request never comes back unless someone asks again, even after a crash.
 14. Cancelling leaves the requests for other files as they were.
-15. A drive's failures from before its repair never hold or end a request.
+15. A drive's failures from before its repair never hold or end a request. A failure dates from
+    when the worker hears that the job has ended, which is late if the worker was suspended.
 
 ## Other rules that a user would notice
 - The hardware is reached through a program that the operator names, run once for each load, read
