@@ -30,6 +30,19 @@ test "a line that's refused doesn't stop the others" with scenarios {
   })
 }
 
+test "spacing and leading zeros don't matter in a line, but capitals, signs and units do"
+    with scenarios {
+  with_tool(() => {
+    expect ask_for("al8 1 5\nAL8 -1 5\nAL8 1 2G\n AL8\t012  5\nAL8 12 5\n") == CommandResult {
+      exit_code: 1,
+      stdout: "AL8.12\nAL8.12\n",
+      stderr: "recall: line 1: a cartridge's label is 1 to 32 capitals and digits\n"
+        + "recall: line 2: the position has to be a whole number, from 0 up\n"
+        + "recall: line 3: the size has to be a number of bytes, from 0 up\n",
+    }
+  })
+}
+
 test "asking again keeps the first request's place in line" with scenarios {
   with_tool(() => {
     _ = ask_for("AL8 7 100")
@@ -533,5 +546,50 @@ test "a failure after a repair counts as usual" with scenarios {
     for _start in 0..2 {
       expect_run(two_drives, 1, "CL8.1 is held: its drives are down")
     }
+  })
+}
+
+test "an older version's failure still counts after an up of a drive that wasn't down"
+    with scenarios {
+  with_echo(() => {
+    write_file(
+      "spool/drives.json",
+      `{"started":["d1","d2"],"down":["d2"],"times_put_up":{},"emptied":[]}`,
+    )
+
+    write_file("spool/waiting/AL8.1", record_with_failure("AL8", "load"))
+    expect says("up spool d1", "d1 is up\n")
+    expect_run(two_drives, 1, "AL8.1 is held: its drives are down")
+  })
+}
+
+test "a worker doesn't start with a damaged roster" with scenarios {
+  with_echo(() => {
+    _ = ask_for("AL8 1 14")
+    write_file("spool/drives.json", "junk")
+    expect_run("--space 1G --drive d1=L8", 1, "drives.json is damaged")
+    expect is_waiting("AL8.1")
+  })
+}
+
+test "a file that's shorter than was asked for is reported" with scenarios {
+  with_echo(() => {
+    _ = ask_for("AL8 1 15")
+    expect_run("--space 1G --drive d1=L8", 0, "the file has 14 bytes, not 15")
+    expect report_on("AL8.1")
+      == "AL8 1 15\nread on d1: the file has 14 bytes, not 15\nthere are no more tries\n"
+  })
+}
+
+test "a file of another size that has the request's name is kept, and reported" with scenarios {
+  with_echo(() => {
+    _ = ask_for("AL8 1 14")
+    write_file("spool/files/AL8.1", "abc")
+    expect_run(
+      "--space 1G --drive d1=L8",
+      0,
+      "AL8.1 is reported: the file has landed, with 3 bytes",
+    )
+    expect read_file("spool/files/AL8.1") == "abc"
   })
 }

@@ -107,6 +107,20 @@ test "two drives read at once, each in position order, and share one arm" with s
   })
 }
 
+test "the oldest overdue cartridge goes first, and a pass goes by position and not by age"
+    with scenarios {
+  with_library(() => {
+    for name in ["BL8.7", "AL8.10", "AL8.9", "AL8.2"] {
+      ask_for([name])
+      wait(24h)
+    }
+
+    result = run_command("work spool --library robot --drive d1=L8 --space 1G --until-done")
+    expect result.exit_code == 0 and result.stderr.contains("AL8.10 has landed")
+    expect reads() == ["read d1 BL8 7", "read d1 AL8 2", "read d1 AL8 9", "read d1 AL8 10"]
+  })
+}
+
 test "requests from several people during a pass are picked up if they lie ahead" with scenarios {
   with_library(() => {
     _worker = start_worker()
