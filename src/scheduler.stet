@@ -164,9 +164,10 @@ pub fn Scheduler.mark_emptied(edit self, index: Size) {
   if drive.state is :to_unload(_) | :stuck(_) { drive.state = :to_unload(none) }
 }
 
-pub table Refusal | message: Str {
-  no_drive        | "no drive can read it"
-  too_large       | "the file is larger than all of the disk space"
+// Why this run's drives and space could never serve a request.
+pub table Misfit | message: Str {
+  no_drive       | "no drive can read it"
+  too_large      | "the file is larger than all of the disk space"
 }
 
 // Refuses a request that could never be read, since it would hold up others forever.
@@ -176,8 +177,8 @@ pub fn Scheduler.add(edit self, take request: Request) {
   claim @keeps_others(old self, request)
   claim identical(self, Scheduler { ..old self, waiting: @waiting })
 
-  if not @has_drive_for(request) { fail Refusal.no_drive }
-  if request.size > @space { fail Refusal.too_large }
+  if not @has_drive_for(request) { fail Misfit.no_drive }
+  if request.size > @space { fail Misfit.too_large }
   @waiting.put(request)
 }
 
@@ -195,9 +196,9 @@ pub fn Scheduler.cancel(edit self, cartridge: Label, position: Position) {
 }
 
 // Why a waiting request can't be read until the operator acts.
-pub type Hold = in_absent_drive(name: Text) | drives_down
+pub type Obstacle = in_absent_drive(name: Text) | drives_down
 
-pub Hold is Shown {
+pub Obstacle is Shown {
   fn text(self) -> Text {
     match self {
       :in_absent_drive(name) => "its cartridge is in {name}"
@@ -206,7 +207,7 @@ pub Hold is Shown {
   }
 }
 
-pub fn Scheduler.hold_on(self, request: Request) -> Hold? {
+pub fn Scheduler.obstacle_to(self, request: Request) -> Obstacle? {
   claim match result {
     some(:in_absent_drive(name)) => @absent.has(AbsentDrive { name, cartridge: request.cartridge })
     some(:drives_down) => not @is_in_absent_drive(request.cartridge) and @needs_down_drive(request)

@@ -172,8 +172,8 @@ test "small files go past a large one that doesn't fit, but only until it's over
 
 test "a request that could never be read is refused" {
   var story = Story(["d1=L8"])
-  expect story.ask(["AL7 1 1"]) fails Refusal.no_drive
-  expect story.ask(["AL8 1 101"]) fails Refusal.too_large
+  expect story.ask(["AL7 1 1"]) fails Misfit.no_drive
+  expect story.ask(["AL8 1 101"]) fails Misfit.too_large
   expect story.plan.waiting.is_empty()
 }
 

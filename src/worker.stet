@@ -9,7 +9,7 @@ import ./drives { Drive, Setup }
 import ./library { Library }
 import ./requests { Label, Request, Stint }
 import ./roster { Roster }
-import ./scheduler { Hold, Job, Outcome, Refusal, Scheduler, Verdict }
+import ./scheduler { Obstacle, Job, Outcome, Misfit, Scheduler, Verdict }
 import ./spool { Spool }
 import ./strikes { Strikes }
 
@@ -23,7 +23,7 @@ data Order { job: Job, looked_at: MonotonicTime, stint: Stint }
 
 data Ended { job: Job, outcome: Outcome, stint: Stint? }
 
-data Held { request: Request, refusal: Refusal }
+data Held { request: Request, misfit: Misfit }
 
 shared port Jobs = queue.Queue<Order> { handle }
 shared port Endings = queue.Queue<Ended> { handle }
@@ -38,13 +38,13 @@ type Worker {
   strikes: Strikes,
   stops_when_done: Bool,
   next_scan: MonotonicTime,
-  admitted: Set<Text> = Set(),         // The names of the requests that the scheduler has.
-  inherited: Set<Text> = Set(),        // The records from before the start, until they're judged.
-  held: Map<Text, Held> = Map(),       // The inherited requests that this run can't serve.
-  on_hold: Map<Text, Hold> = Map(),    // The admitted requests that wait for the operator.
-  unreadable: Set<Text> = Set(),       // The records that have been logged as unreadable.
-  short_of_space: Set<Text> = Set(),   // The reads that have been logged as waiting for space.
-  private_folders: Set<Text> = Set(),  // The folders that have been logged as not counted.
+  admitted: Set<Text> = Set(),           // The names of the requests that the scheduler has.
+  inherited: Set<Text> = Set(),          // The records from before the start, until they're judged.
+  held: Map<Text, Held> = Map(),         // The inherited requests that this run can't serve.
+  on_hold: Map<Text, Obstacle> = Map(),  // The admitted requests that wait for the operator.
+  unreadable: Set<Text> = Set(),         // The records that have been logged as unreadable.
+  short_of_space: Set<Text> = Set(),     // The reads that have been logged as waiting for space.
+  private_folders: Set<Text> = Set(),    // The folders that have been logged as not counted.
   has_spool_failed: Bool = false,
 }
 
@@ -358,7 +358,7 @@ fn Worker.forgive(edit self) {
   })
 
   for request in forgiven {
-    @schedule(request) catch refusal { @hold(request, refusal) }
+    @schedule(request) catch misfit { @hold(request, misfit) }
   }
 
   @review_holds()
@@ -420,7 +420,7 @@ fn Worker.review_hold(edit self, request: Request) {
   if @plan.is_draining { return }
 
   name = request.name()
-  if @plan.hold_on(request) is some(hold) {
+  if @plan.obstacle_to(request) is some(hold) {
     if @on_hold.get(name) != hold { log("{name} is held: {hold}") }
     @on_hold[name] = hold
   } else {
@@ -515,9 +515,9 @@ fn Worker.admit(edit self, name: Str) {
   // A request from a clock that's ahead would otherwise not start to age until this one caught up.
   request.asked_at = min(request.asked_at, Clock.now())
   forgiven = @roster.forgive(request)
-  @schedule(forgiven) catch refusal {
+  @schedule(forgiven) catch misfit {
     // If it's from before the start, it may be this run's options that are wrong.
-    if is_inherited { @hold(forgiven, refusal) } else { @report(request, refusal.message) }
+    if is_inherited { @hold(forgiven, misfit) } else { @report(request, misfit.message) }
   }
 }
 
@@ -528,10 +528,10 @@ fn Worker.schedule(edit self, request: Request) {
   @review_hold(request)
 }
 
-fn Worker.hold(edit self, request: Request, refusal: Refusal) {
+fn Worker.hold(edit self, request: Request, misfit: Misfit) {
   name = request.name()
-  if @held.get(name)?.refusal != refusal { log("{name} is held: {refusal.message}") }
-  @held[name] = Held { request, refusal }
+  if @held.get(name)?.misfit != misfit { log("{name} is held: {misfit.message}") }
+  @held[name] = Held { request, misfit }
 }
 
 fn Worker.start_jobs(edit self, looked_at: MonotonicTime) {
