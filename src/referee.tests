@@ -3,7 +3,7 @@
 import sim
 import ./drives { Setup }
 import ./policy { Policy }
-import ./requests { Label, Request }
+import ./requests { Label, Request, Stint }
 import ./scheduler { Action, Job, Outcome, Scheduler }
 
 const space = 10
@@ -243,7 +243,7 @@ fn Referee.end_job(edit self, drive: Size, outcome: Outcome) {
     }
   }
 
-  verdicts = @plan.finish(drive, outcome, @now)
+  verdicts = @plan.finish(drive, outcome, @now, Stint { roster_id: 1, times_up: 0 })
   expect verdicts.filter_map(each => if each is :landed(r) { r.name() } else { none }) == landed
   expect verdicts.filter_map(each => if each is :given_up(r) { r.name() } else { none }).sorted()
     == @wanted.filter(is_hopeless).map(each => each.request.name()).sorted()

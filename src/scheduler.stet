@@ -339,13 +339,14 @@ fn Scheduler.next_in_drain(edit self) -> Job? {
 }
 
 // Records how the drive's job ended, and returns what that means for the requests. A failure is
-// noted as being from that stint.
+// noted as being from `stint`, which is none only if that couldn't be found out. In a drain no
+// request is blamed for one, since whatever is stopping the worker may have stopped the job too.
 pub fn Scheduler.finish(
   edit self,
   index: Size,
   outcome: Outcome,
   now: Moment,
-  stint: Stint? = none,
+  stint: Stint?,
 ) -> List<Verdict> {
   require index < @drives.size and @drives[index].state.has_job()
 
@@ -428,63 +429,86 @@ pub fn Scheduler.finish(
   // A failed load never counts as a read.
   claim if job is some(:load(_)) { before.are_charged_for_load(result, name, stint) }
 
-  setup = @drives[index].setup
-  var verdicts = List<Verdict>()
-
-  // Whatever is stopping the worker may have stopped the job too.
-  ending: Outcome = if @is_draining and outcome is :failed(why) {
-    :unavailable(why)
-  } else {
-    outcome
+  verdicts: List<Verdict> = match @drives[index].state {
+    :loading(cartridge) => @finish_load(index, cartridge, outcome, now, stint)
+    :reading(request) => @finish_read(index, request, outcome, now, stint)
+    :unloading(cartridge) => {
+      @drives[index].finish_unload(cartridge, outcome is :done, now)
+      []
+    }
+    :empty | :in_pass(_) | :idle(_) | :to_unload(_) | :stuck(_) => panic("the drive has a job")
   }
 
-  @drives[index].state = match (@drives[index].state, ending) {
-    (:loading(cartridge), :done) => :in_pass(Mount { cartridge })
-    (:loading(cartridge), :failed(reason)) => {
-      verdicts = @charge_load(setup, cartridge, reason, stint)
+  @drives[index].follow_duty()
+  verdicts
+}
+
+fn Scheduler.finish_load(
+  edit self,
+  index: Size,
+  cartridge: Label,
+  outcome: Outcome,
+  now: Moment,
+  stint: Stint?,
+) -> List<Verdict> {
+  var verdicts = List<Verdict>()
+  @drives[index].state = match outcome {
+    :done => :in_pass(Mount { cartridge })
+    :failed(reason) => {
+      if @is_draining {
+        @drives[index].rest(now)
+      } else {
+        verdicts = @charge_load(@drives[index].setup, cartridge, reason, stint)
+      }
+
       :to_unload(cartridge)  // It may be partly in.
     }
-    (:loading(cartridge), :unavailable(_)) => {
+    // In these two cases the cartridge hasn't moved, so another drive can have it.
+    :unavailable(_) => {
       @drives[index].rest(now)
-
-      // Unless the load was tried, the cartridge hasn't moved, so another drive can have it.
-      if outcome is :failed(_) { :to_unload(cartridge) } else { :to_unload(none) }
+      :to_unload(none)
     }
-    (:loading(_), :called_off) => :to_unload(none)
-    (:reading(request), :called_off) => :in_pass(Mount.after(request))
-    (:reading(request), :done) => {
+    :called_off => :to_unload(none)
+  }
+
+  verdicts
+}
+
+fn Scheduler.finish_read(
+  edit self,
+  index: Size,
+  request: Request,
+  outcome: Outcome,
+  now: Moment,
+  stint: Stint?,
+) -> List<Verdict> {
+  var verdicts = List<Verdict>()
+  @drives[index].state = match outcome {
+    :done => {
       @drives[index].next_rest = drives.shortest_rest
       @landed += request.size
       if @is_waiting(request) {
         @waiting.remove(request)
-        verdicts.push(:landed(copy request))
+        verdicts.push(:landed(request))
       }
 
       :in_pass(Mount.after(request))
     }
-    (:reading(request), :failed(reason)) => {
+    :failed(reason) if not @is_draining => {
       if @is_waiting(request) {
-        verdicts.push(@charge(request, Failure { drive: setup.name, step: :read, reason, stint }))
+        failure = Failure { drive: @drives[index].setup.name, step: :read, reason, stint }
+        verdicts.push(@charge(request, failure))
       }
 
       :in_pass(Mount.after(request))
     }
-    (:reading(request), :unavailable(_)) => {
+    :failed(_) | :unavailable(_) => {
       @drives[index].rest(now)
       :to_unload(request.cartridge)
     }
-    (:unloading(_), :done) => {
-      @drives[index].has_disputed_tape = false
-      :empty
-    }
-    (:unloading(cartridge), :failed(_) | :unavailable(_) | :called_off) => {
-      @drives[index].rest(now)
-      :stuck(cartridge)
-    }
-    (:empty | :in_pass(_) | :idle(_) | :to_unload(_) | :stuck(_), _) => panic("the drive has a job")
+    :called_off => :in_pass(Mount.after(request))
   }
 
-  @drives[index].follow_duty()
   verdicts
 }
 

@@ -1,5 +1,6 @@
 // Each test tells a story, in which a step's answer is the jobs that start after it.
 const usual = Policy { overdue_after: 1h, change_time: 3m, rewind_time: 1m }
+const first_stint = Stint { roster_id: 1, times_up: 0 }
 
 type Story { plan: Scheduler, now: Moment = Moment.epoch(), reported: List<Text> = [] }
 
@@ -10,7 +11,7 @@ fn Story.new(descriptions: [Str]) -> Story {
   story.plan.set_landed(0)
   for setup in setups {
     expect story.jobs() == "{setup.name} unload"
-    _ = story.plan.finish(story.index_of(setup.name), :done, story.now)
+    _ = story.plan.finish(story.index_of(setup.name), :done, story.now, first_stint)
   }
 
   story
@@ -46,7 +47,7 @@ fn Story.cancel(edit self, cartridge: Label, position: Position) -> Text {
 }
 
 fn Story.end_job(edit self, drive: Str, outcome: Outcome) -> Text {
-  for verdict in @plan.finish(@index_of(drive), outcome, @now) {
+  for verdict in @plan.finish(@index_of(drive), outcome, @now, first_stint) {
     if verdict is :given_up(request) { @reported.push(request.name()) }
   }
 
@@ -418,6 +419,6 @@ test "however a cancelled read ends, that's nothing to a new request for its fil
   _ = story.ask(each(List<Str>(), ["AL8 1 5"], ["AL8 1 6"]))
   waiting = story.plan.waiting.all_on("AL8")
   outcome = each(Outcome.done, :failed("no good"), offline)
-  expect story.plan.finish(0, outcome, story.now).is_empty()
+  expect story.plan.finish(0, outcome, story.now, first_stint).is_empty()
   expect story.plan.waiting.all_on("AL8") == waiting
 }
