@@ -3,25 +3,18 @@
 import io
 import queue
 import sockets
-import system
 import tasks
-import ./drives { Drive, Setup }
+import ./drive_task { Ended, Order, look_lifetime }
+import ./drives { Drive }
 import ./library { Library }
-import ./requests { Label, Request, Stint }
+import ./logging { log }
+import ./requests { Request }
 import ./roster { Roster }
-import ./scheduler { Obstacle, Job, Outcome, Misfit, Scheduler, Verdict }
+import ./scheduler { Obstacle, Job, Misfit, Scheduler, Verdict }
 import ./spool { Spool }
 import ./strikes { Strikes }
 
 const roster_interval = 1s
-
-// For how long a look for cancellations and down drives is good enough to begin a job.
-const look_lifetime = 500ms
-
-// A job, with the time of the look that it was chosen after, and its drive's stint then.
-data Order { job: Job, looked_at: MonotonicTime, stint: Stint }
-
-data Ended { job: Job, outcome: Outcome, stint: Stint? }
 
 data Held { request: Request, misfit: Misfit }
 
@@ -80,130 +73,14 @@ pub fn run(
       },
       () => tasks.each_index(setups.size, _ => {
         while queue.pop(jobs) is :ok(order) {
-          job = order.job
-          outcome = perform(records, robot, setups[job.drive], order)
-          stint = if outcome is :failed(_) { stint_now(records, setups[job.drive]) } else { none }
-          if not queue.try_put(endings, Ended { job, outcome, stint }) {
-            panic("the queue has room")
-          }
+          ended = drive_task.carry_out(records, robot, setups[order.job.drive], order)
+          if not queue.try_put(endings, ended) { panic("the queue has room") }
         }
       }),
     )
   }
 
   worker.conclude()
-}
-
-// The coordinator may be busy until after a repair, so it can't tell when a job failed. If the
-// roster can't be read, it stops the worker at its next look.
-fn stint_now(records: Spool, drive: Setup) -> Stint? {
-  records.roster().stint_of(drive.name) catch _ { none }
-}
-
-fn perform(records: Spool, robot: Library, drive: Setup, order: Order) -> Outcome {
-  claim before Library.read(_, _, wanted, _) { Spool.reserve(request: wanted) returned _ }
-  claim before Library.load(_, name, label) {
-    Spool.note_tape(drive: name, cartridge: label) returned _
-  }
-
-  // The last check comes after the disk has been made ready, which can take any time.
-  claim before Library.load(_, _, _) {
-    after Spool.note_tape(_, _, _) returned _ { is_wanted(order: order) returned true }
-  }
-
-  claim before Library.read(_, _, _, _) {
-    after Spool.reserve(_, _) returned _ { is_wanted(order: order) returned true }
-  }
-
-  // A read or an unload is done only if the library said so.
-  claim if order.job.action is :read(wanted) and result is :done {
-    read_to_disk(request: wanted) returned :done
-  }
-
-  claim if order.job.action is :unload and result is :done {
-    Library.unload(drive: drive.name) returned :done
-  }
-
-  match order.job.action {
-    :load(cartridge) => load(records, robot, drive, order, cartridge)
-    :unload => unload(records, robot, drive)
-    :read(request) => read_to_disk(records, robot, drive, order, request)
-  } catch e {
-    // A disk may get more room, but its limit for one file stays.
-    if order.job.action is :read(_) and e.reason is :too_large {
-      :failed("the disk can't hold a file that large")
-    } else {
-      :unavailable("the disk failed: {e.unquoted()}")
-    }
-  }
-}
-
-// Looks again if the job has been slow to get this far. What can't be read counts as gone.
-fn is_wanted(records: Spool, drive: Setup, order: Order) -> Bool {
-  since_look = Clock.monotonic() - order.looked_at
-  if since_look <= look_lifetime { return true }
-
-  {
-    is_on_record = match order.job.action {
-      :load(cartridge) => records.has_record_on(cartridge)
-      :read(request) => {
-        // A record that was made since the look is a new request's.
-        age = Clock.now() - records.read_record(request.name()).asked_at
-        age < 0s or age >= since_look
-      }
-      :unload => true
-    }
-
-    latest = records.roster()
-    is_on_record and not latest.down.has(drive.name) and latest.stint_of(drive.name) == order.stint
-  } catch _ {
-    false
-  }
-}
-
-fn load(records: Spool, robot: Library, drive: Setup, order: Order, cartridge: Label) -> Outcome {
-  records.note_tape(drive.name, cartridge)
-  outcome: Outcome = if is_wanted(records, drive, order) {
-    robot.load(drive.name, cartridge)
-  } else {
-    :called_off
-  }
-
-  if outcome is :unavailable(_) | :called_off { forget_tape(records, drive) }
-  outcome
-}
-
-fn unload(records: Spool, robot: Library, drive: Setup) -> Outcome {
-  outcome = robot.unload(drive.name)
-  if outcome is :done { forget_tape(records, drive) }
-  outcome
-}
-
-// A failing disk mustn't make an empty drive look stuck. A note that's left behind only makes its
-// cartridge wait for this drive's first unload of the next run.
-fn forget_tape(records: Spool, drive: Setup) {
-  records.forget_tape(drive.name) catch e { log("{drive.name}: its note stays: {e.unquoted()}") }
-}
-
-fn read_to_disk(
-  records: Spool,
-  robot: Library,
-  drive: Setup,
-  order: Order,
-  request: Request,
-) -> Outcome {
-  claim if succeeds and result is :done {
-    Library.read(request: request) returned :done and io.File.sync returned _
-  }
-
-  file = records.reserve(request)
-  if not is_wanted(records, drive, order) { return :called_off }
-  outcome = robot.read(drive.name, request, file)
-
-  // Landing would sync it too, but would hold up the other drives' next jobs meanwhile.
-  if outcome is :done { file.sync() }
-  file.close()
-  outcome
 }
 
 fn Worker.coordinate(edit self, signals: sockets.SignalQueue) {
@@ -537,8 +414,10 @@ fn Worker.hold(edit self, request: Request, misfit: Misfit) {
 fn Worker.start_jobs(edit self, looked_at: MonotonicTime) {
   while @plan.next_job(Clock.now()) is some(job) {
     log(@describe(job))
-    stint = @roster.stint_of(@plan.drives[job.drive].setup.name)
-    if not queue.try_put(jobs, Order { job, looked_at, stint }) { panic("the queue has room") }
+    stint_at_look = @roster.stint_of(@plan.drives[job.drive].setup.name)
+    if not queue.try_put(jobs, Order { job, looked_at, stint_at_look }) {
+      panic("the queue has room")
+    }
   }
 
   var short_of_space = Set<Text>()
@@ -554,7 +433,7 @@ fn Worker.start_jobs(edit self, looked_at: MonotonicTime) {
 
 fn Worker.finish(edit self, ended: Ended) {
   claim before Scheduler.finish(_, drive, outcome, _, stint) {
-    drive == ended.job.drive and outcome == ended.outcome and stint == ended.stint
+    drive == ended.job.drive and outcome == ended.outcome and stint == ended.stint_at_failure
   }
 
   // A record goes only on the scheduler's verdict, and in a drain only if its file has been read.
@@ -577,11 +456,11 @@ fn Worker.finish(edit self, ended: Ended) {
       and judged == latest.forgive(request)
   }
 
-  verdicts = @plan.finish(ended.job.drive, ended.outcome, Clock.now(), ended.stint)
+  verdicts = @plan.finish(ended.job.drive, ended.outcome, Clock.now(), ended.stint_at_failure)
 
   // The worker may hear of a failure only after it has followed the drive's repair.
   name = @plan.drives[ended.job.drive].setup.name
-  is_of_other_stint = ended.stint is some(stint) and stint != @roster.stint_of(name)
+  is_of_other_stint = ended.stint_at_failure is some(stint) and stint != @roster.stint_of(name)
   if not is_of_other_stint { @strikes.record(ended.job, ended.outcome) }
 
   match ended.outcome {
@@ -678,5 +557,3 @@ fn Worker.describe(self, job: Job) -> Text {
     :unload => "{drive}: unload"
   }
 }
-
-fn log(message: Str) { Log.line(system.unquoted_line(message)) }
