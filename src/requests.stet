@@ -41,6 +41,11 @@ pub Request is Json { is_saved = true }
 // The name of the request's record, and of the file once it has landed.
 pub fn Request.name(self) -> Text { "{@cartridge}.{@position}" }
 
+// A request stays the same whatever fails, but one that's made again for its file is another.
+pub fn Request.is_same_asking(self, other: Request) -> Bool {
+  @cartridge == other.cartridge and @position == other.position and @asked_at == other.asked_at
+}
+
 // Reads a name such as "PH0001L8.12", but only as `Request.name` writes it.
 pub fn parse_name(name: Str) -> (Label, Position)? {
   (label, some(digits)) = name.cut('.') else return none

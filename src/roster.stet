@@ -55,6 +55,10 @@ fn Roster.still_counts(self, failure: Failure) -> Bool {
   stint.roster_id == @id and stint.times_up >= @times_up(failure.drive)
 }
 
+pub fn Roster.forgives_any(self, request: Request) -> Bool {
+  request.failures.any(failure => not @still_counts(failure))
+}
+
 // The request without the failures from before their drives' repairs.
 pub fn Roster.forgive(self, request: Request) -> Request {
   claim result == Request { ..request, failures: result.failures }

@@ -12,11 +12,10 @@ import ./requests { Request }
 import ./roster { Roster }
 import ./scheduler { Obstacle, Job, Misfit, Scheduler, Verdict }
 import ./spool { Spool }
+import ./standings { RuledOut, Standing }
 import ./strikes { Strikes }
 
 const roster_interval = 1s
-
-data Held { request: Request, misfit: Misfit }
 
 shared port Jobs = queue.Queue<Order> { handle }
 shared port Endings = queue.Queue<Ended> { handle }
@@ -31,13 +30,9 @@ type Worker {
   strikes: Strikes,
   stops_when_done: Bool,
   next_scan: MonotonicTime,
-  admitted: Set<Text> = Set(),           // The names of the requests that the scheduler has.
-  inherited: Set<Text> = Set(),          // The records from before the start, until they're judged.
-  held: Map<Text, Held> = Map(),         // The inherited requests that this run can't serve.
-  on_hold: Map<Text, Obstacle> = Map(),  // The admitted requests that wait for the operator.
-  unreadable: Set<Text> = Set(),         // The records that have been logged as unreadable.
-  short_of_space: Set<Text> = Set(),     // The reads that have been logged as waiting for space.
-  private_folders: Set<Text> = Set(),    // The folders that have been logged as not counted.
+  standings: Map<Text, Standing> = Map(),  // By the records' names.
+  short_of_space: List<Request> = [],      // The reads that have been logged as waiting for space.
+  private_folders: Set<Text> = Set(),      // The folders that have been logged as not counted.
   has_spool_failed: Bool = false,
 }
 
@@ -102,7 +97,7 @@ fn Worker.coordinate(edit self, signals: sockets.SignalQueue) {
       if not @has_spool_failed { @stop_for("{e}") }
     }
 
-    if is_scan_due and @stops_when_done and @admitted.size == @on_hold.size { @drain() }
+    if is_scan_due and @stops_when_done and not @has_work_left() { @drain() }
 
     // So does this. It follows that test, since only a scan finds what has been asked for again.
     had_notices = @follow_cancellations() catch e {
@@ -136,7 +131,7 @@ fn Worker.inherit(edit self) {
 
   // If it were left for later, an old notice would make its file's next request look new.
   @follow_cancellations()
-  @inherited = Set.of(names)
+  @standings = Map.of(names, name => (copy name, Standing.inherited))
 }
 
 // Forgets each cancelled request, so that a scan takes any record of that name for a new one.
@@ -151,17 +146,11 @@ fn Worker.follow_cancellations(edit self) -> ignorable Bool {
   for name in @records.cancelled_names() {
     (cartridge, position) = requests.parse_name(name) else continue
     had_notices = true
-    if @admitted.has(name) or @held.has(name) or @unreadable.has(name) {
+    if @standings.swap_remove(name) is some(standing) and standing is not :inherited {
       log("{name} is cancelled")
     }
 
     @plan.cancel(cartridge, position)
-    @admitted.swap_remove(name)
-    @inherited.swap_remove(name)
-    @held.swap_remove(name)
-    @on_hold.swap_remove(name)
-    @unreadable.swap_remove(name)
-    @short_of_space.swap_remove(name)
     @records.clear_notice(name)
     _ = tasks.yield_now()  // Keeps the drives streaming while a long list is cancelled.
   }
@@ -229,16 +218,18 @@ fn Worker.forgive(edit self) {
   // It's too late to serve what's held, so that still has to count in the exit code.
   if @plan.is_draining { return }
 
-  forgiven = @held.filter_map((_, held) => {
-    request = @roster.forgive(held.request)
-    if request != held.request { request } else { none }
+  var forgiven = @standings.filter_map((name, standing) => {
+    :ruled_out(ruling) = standing else return none
+    if @roster.forgives_any(ruling.request) { (copy name, copy ruling) } else { none }
   })
 
-  for request in forgiven {
-    @schedule(request) catch misfit { @hold(request, misfit) }
+  // Ties between cartridges go by the order of arrival, so use the same one as a scan.
+  forgiven.sort_by(((name, _)) => name[..])
+  for (_, earlier) in forgiven {
+    @schedule(earlier.request) catch ruling { @rule_out(ruling) }
   }
 
-  @review_holds()
+  @review_obstacles()
 }
 
 spec fn stays_down(drive: Drive, earlier: Roster, latest: Roster) -> Bool {
@@ -286,22 +277,26 @@ fn Worker.take_down(edit self, index: Size) {
   log("{@plan.drives[index].setup.name} is down")
 }
 
-fn Worker.review_holds(edit self) {
+fn Worker.review_obstacles(edit self) {
   for cartridge in @plan.waiting.cartridges() {
-    for request in @plan.waiting.all_on(cartridge) { @review_hold(request) }
+    for request in @plan.waiting.all_on(cartridge) { @review_obstacle(request) }
   }
 }
 
-fn Worker.review_hold(edit self, request: Request) {
+// Marks a request that the scheduler has as blocked, or as no longer blocked.
+fn Worker.review_obstacle(edit self, request: Request) {
+  claim @has_ruled_out_no_more(old self)
+
   // It's too late to serve what's held, so that still has to count in the exit code.
   if @plan.is_draining { return }
 
   name = request.name()
-  if @plan.obstacle_to(request) is some(hold) {
-    if @on_hold.get(name) != hold { log("{name} is held: {hold}") }
-    @on_hold[name] = hold
+  if @plan.obstacle_to(request) is some(obstacle) {
+    is_logged = @standings.get(name) is some(:blocked(earlier)) and earlier == obstacle
+    if not is_logged { log("{name} is held: {obstacle}") }
+    @standings[name] = :blocked(obstacle)
   } else {
-    @on_hold.swap_remove(name)
+    @standings[name] = :scheduled
   }
 }
 
@@ -322,7 +317,7 @@ fn Worker.scan(edit self) {
   @follow_cancellations()
   @forget_withdrawn(names)
   for name in names {
-    if @admitted.has(name) or @held.has(name) { continue }
+    if @standings.get(name) is some(standing) and not standing.is_unjudged() { continue }
     @admit(name) catch spool.Cancelled(_) {}  // Its notice is followed before the next job.
     _ = tasks.yield_now()  // Keeps the drives streaming during a flood of requests.
   }
@@ -338,12 +333,23 @@ fn Worker.note_private(edit self, take folders: Set<Text>) {
   @private_folders = folders
 }
 
+// Forgets the records that someone has removed by hand, unless the scheduler has them.
 fn Worker.forget_withdrawn(edit self, names: [Text]) {
-  if @unreadable.is_empty() and @inherited.is_empty() and @held.is_empty() { return }
+  if @standings.all((_, standing) => standing.is_with_scheduler()) { return }
   on_record = Set.of(names)
-  @unreadable = @unreadable.intersection(on_record)
-  @inherited = @inherited.intersection(on_record)
-  @held.retain((name, _) => on_record.has(name))
+  @standings.retain((name, standing) => standing.is_with_scheduler() or on_record.has(name))
+}
+
+spec fn is_from_before_start(standing: Standing?) -> Bool {
+  standing is some(:inherited | :unreadable(true))
+}
+
+spec fn is_ruled_out(standing: Standing?) -> Bool { standing is some(:ruled_out(_)) }
+
+spec fn Worker.has_ruled_out_no_more(self, before: Worker) -> Bool {
+  every name: Text {
+    if is_ruled_out(@standings.get(name)) { is_ruled_out(before.standings.get(name)) }
+  }
 }
 
 fn Worker.admit(edit self, name: Str) {
@@ -355,27 +361,31 @@ fn Worker.admit(edit self, name: Str) {
 
   // A request from before the start is reported only for what has its name in files/.
   claim before Spool.report(_, asked, _) {
-    not (old @inherited).has(name)
+    not is_from_before_start((old @standings).get(name))
       or any Spool.occupant(_, request) returned found { request == asked and found is not none }
   }
 
-  // Only such a request is held, and then it's neither ended nor given to the scheduler.
-  claim if @held.has(name) and not (old @held).has(name) {
-    (old @inherited).has(name)
+  // Only such a request is ruled out, and then it's neither ended nor given to the scheduler.
+  claim if is_ruled_out(@standings.get(name)) and not is_ruled_out((old @standings).get(name)) {
+    is_from_before_start((old @standings).get(name))
       and identical(@plan, old @plan)
       and Spool.report never called
       and Spool.confirm_landed never called
   }
 
+  is_inherited = @standings.get(name) is some(:inherited | :unreadable(true))
   var request = @records.read_record(name) catch e {
     // It may have been cancelled since the listing.
     if e is io.Error { reason: :missing, .. } and not @records.has_record(name) { return }
-    if @unreadable.add(name) { Log.line("skipping the record {name}: {e}") }
+    if @standings.get(name) is not some(:unreadable(_)) {
+      Log.line("skipping the record {name}: {e}")
+    }
+
+    @standings[name] = :unreadable(is_inherited)
     return
   }
 
-  @unreadable.swap_remove(name)
-  is_inherited = @inherited.swap_remove(name)
+  @standings.swap_remove(name)
   if @records.occupant(request) is some(stat) {
     if stat.kind is not :file {
       return @report(request, "its name in files/ is taken by something that isn't a file")
@@ -391,25 +401,28 @@ fn Worker.admit(edit self, name: Str) {
 
   // A request from a clock that's ahead would otherwise not start to age until this one caught up.
   request.asked_at = min(request.asked_at, Clock.now())
-  forgiven = @roster.forgive(request)
-  @schedule(forgiven) catch misfit {
+  @schedule(request) catch ruling {
     // If it's from before the start, it may be this run's options that are wrong.
-    if is_inherited { @hold(forgiven, misfit) } else { @report(request, misfit.message) }
+    if is_inherited { @rule_out(ruling) } else { @report(request, ruling.misfit.message) }
   }
 }
 
-fn Worker.schedule(edit self, request: Request) {
-  @plan.add(request)
-  @held.swap_remove(request.name())
-  @admitted.add(request.name())
-  @review_hold(request)
+// Gives the request to the scheduler, without the failures that repairs have wiped out.
+fn Worker.schedule(edit self, on_record: Request) {
+  request = @roster.forgive(on_record)
+  @plan.add(request) catch misfit { fail RuledOut { request, misfit } }
+  @standings[request.name()] = :scheduled
+  @review_obstacle(request)
 }
 
-fn Worker.hold(edit self, request: Request, misfit: Misfit) {
-  name = request.name()
-  if @held.get(name)?.misfit != misfit { log("{name} is held: {misfit.message}") }
-  @held[name] = Held { request, misfit }
+fn Worker.rule_out(edit self, take ruling: RuledOut) {
+  name = ruling.request.name()
+  is_logged = @standings.get(name) is some(:ruled_out(earlier)) and earlier.misfit == ruling.misfit
+  if not is_logged { log("{name} is held: {ruling.misfit.message}") }
+  @standings[name] = :ruled_out(Frozen.of(ruling))
 }
+
+fn Worker.has_work_left(self) -> Bool { @standings.any((_, standing) => standing is :scheduled) }
 
 fn Worker.start_jobs(edit self, looked_at: MonotonicTime) {
   while @plan.next_job(Clock.now()) is some(job) {
@@ -420,15 +433,18 @@ fn Worker.start_jobs(edit self, looked_at: MonotonicTime) {
     }
   }
 
-  var short_of_space = Set<Text>()
-  for (drive, request) in @plan.next_reads() {
-    short_of_space.add(request.name())
-    if not @short_of_space.has(request.name()) {
+  @log_waits_for_space()
+}
+
+fn Worker.log_waits_for_space(edit self) {
+  reads = @plan.next_reads()
+  for (drive, request) in reads {
+    if not @short_of_space.any(logged => logged.is_same_asking(request)) {
       log("{@describe(Job { drive, action: :read(request) })} is waiting for disk space")
     }
   }
 
-  @short_of_space = short_of_space
+  @short_of_space = reads.map(((_, request)) => request)
 }
 
 fn Worker.finish(edit self, ended: Ended) {
@@ -484,7 +500,7 @@ fn Worker.finish(edit self, ended: Ended) {
   if is_of_other_stint {
     @forgive()
   } else if @plan.drives[ended.job.drive].duty is :down {
-    @review_holds()
+    @review_obstacles()
   }
 }
 
@@ -499,7 +515,7 @@ fn Worker.record(edit self, verdict: Verdict) {
         log("{request.name()} was read, but its name in files/ has been taken")
       }
 
-      @admitted.swap_remove(request.name())
+      @standings.swap_remove(request.name())
     }
     :try_again(request) => @keep(request)
     :given_up(request) => {
@@ -511,14 +527,14 @@ fn Worker.record(edit self, verdict: Verdict) {
       }
 
       @report(request, "there are no more tries")
-      @admitted.swap_remove(request.name())
+      @standings.swap_remove(request.name())
     }
   }
 }
 
 fn Worker.keep(edit self, request: Request) {
   @records.update_record(request)
-  @review_hold(request)
+  @review_obstacle(request)
 }
 
 fn Worker.report(self, request: Request, conclusion: Str) {
@@ -536,7 +552,7 @@ fn Worker.conclude(self) -> Bool {
     })
       and not @has_spool_failed
       and (not @stops_when_done
-        or (@unreadable.is_empty() and @held.is_empty() and @on_hold.is_empty())))
+        or every _, standing in @standings { standing is :inherited | :scheduled }))
 
   stuck = @plan.drives.filter(drive => not drive.counts_as_empty())
   for drive in stuck {
@@ -544,8 +560,7 @@ fn Worker.conclude(self) -> Bool {
   }
 
   log("stopped")
-  has_skipped_work =
-    @stops_when_done and not (@unreadable.is_empty() and @held.is_empty() and @on_hold.is_empty())
+  has_skipped_work = @stops_when_done and @standings.any((_, standing) => standing.is_skipped())
   stuck.is_empty() and not @has_spool_failed and not has_skipped_work
 }
 
