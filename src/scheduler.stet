@@ -150,6 +150,24 @@ pub fn Scheduler.forgive(edit self, latest: Roster) {
   }
 }
 
+// Judges again a request that `finish` has just given up, in case a drive has been repaired since
+// the last `forgive`.
+pub fn Scheduler.reconsider(edit self, request: Request, latest: Roster) -> Verdict {
+  spec forgiven = latest.forgive(request)
+  claim identical(self, Scheduler { ..old self, waiting: @waiting })
+  claim @keeps_others(old self, request)
+  claim if failed_reads_of(forgiven) < 2 and @can_be_tried(forgiven) {
+    result == :try_again(forgiven) and @waiting.holds(forgiven)
+  } else {
+    result == :given_up(request) and identical(@waiting, old @waiting)
+  }
+
+  kept = latest.forgive(request)
+  if not @has_tries_left(kept) { return :given_up(request) }
+  @waiting.put(kept)
+  :try_again(kept)
+}
+
 // Someone has taken the drive's cartridge out by hand. It's still unloaded before it's used again.
 pub fn Scheduler.mark_emptied(edit self, index: Size) {
   require index < @drives.size
@@ -521,7 +539,7 @@ fn Scheduler.has_drive_for(self, request: Request) -> Bool {
   @drives.any(drive => drive.setup.may_read(request))
 }
 
-pub fn Scheduler.has_tries_left(self, request: Request) -> Bool {
+fn Scheduler.has_tries_left(self, request: Request) -> Bool {
   claim result == (failed_reads_of(request) < 2 and @can_be_tried(request))
 
   request.failures.count(each => each.step is :read) < reads_before_report

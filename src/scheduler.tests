@@ -393,6 +393,20 @@ test "a down drive whose load fails in a drain is unloaded" {
   expect story.fault("d1") == "d1 unload"
 }
 
+test "a request that was given up is kept only if a drive that failed at it has been repaired" {
+  var story = Story(["d1=L8", "d2=L8"])
+  expect story.ask(["AL8 1 1"]) == "d1 load AL8"
+  expect story.fault("d1") == "d1 unload" and story.done("d1") == "d2 load AL8"
+  [:given_up(request)] = story.plan.finish(1, :failed("no good"), story.now, first_stint)
+    else panic("both drives have failed")
+
+  repaired = each("d1", "d3")
+  latest = Roster { id: first_stint.roster_id, times_put_up: Map.of_pairs([(copy repaired, 1)]) }
+  expect (story.plan.reconsider(request, latest) is :try_again(_)) == (repaired == "d1")
+  expect story.jobs() == "d2 unload"
+  expect story.done("d2") == if repaired == "d1" { "d1 load AL8" } else { "" }
+}
+
 test "a pass skips a cancelled request, and stops waiting for its disk space" {
   var story = Story(["d1=L8"])
   _ = story.ask(["AL8 1 1", "AL8 2 1", "AL8 3 100", "AL8 4 1"])

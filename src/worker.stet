@@ -1,5 +1,7 @@
 // The event loop. One task owns the scheduler and the spool's records, and hands jobs to a task for
 // each drive, so that the drives and the arm all work at once.
+part worker/repairs
+
 import io
 import queue
 import sockets
@@ -168,113 +170,6 @@ fn Worker.stop_for(edit self, failure: LogLine) {
   Log.line("the spool failed: {failure}")
   @has_spool_failed = true
   @drain()
-}
-
-fn Worker.review_drives(edit self) {
-  earlier = copy @roster
-  @follow(@records.roster())
-  for index in 0..@plan.drives.size {
-    if @plan.drives[index].duty is :down or not @strikes.is_out(index) { continue }
-    name = @plan.drives[index].setup.name
-    latest = @records.note_down(name)
-    @plan.take_down(index)
-    log("{name} is down: {@strikes.count(index)} strikes")
-    @follow(latest)
-  }
-
-  if @roster != earlier { @forgive() }
-}
-
-// Acts on what has changed in the roster since the last look.
-fn Worker.follow(edit self, latest: Roster) {
-  claim identical(@plan.waiting, old @plan.waiting) and @plan.drives.size == old @plan.drives.size
-
-  // A drive is down if the roster says so, and comes up only if someone has put it up since.
-  claim every i in 0..@plan.drives.size {
-    if stays_down((old @plan.drives)[i], old @roster, latest) { @plan.drives[i].duty is :down }
-  }
-
-  for index in 0..@plan.drives.size {
-    invariant every i in 0..@plan.drives.size {
-      if i >= index {
-        @plan.drives[i] == (old @plan.drives)[i]
-      } else if stays_down((old @plan.drives)[i], old @roster, latest) {
-        @plan.drives[i].duty is :down
-      }
-    }
-
-    @follow_switches(index, latest)
-  }
-
-  @roster = latest
-  for name in latest.emptied { @forget_emptied(name) }
-}
-
-// Drops the failures from before their drives' repairs, and then looks again at what's held. The
-// records keep them, since each says which stint it's from.
-fn Worker.forgive(edit self) {
-  @plan.forgive(@roster)
-
-  // It's too late to serve what's held, so that still has to count in the exit code.
-  if @plan.is_draining { return }
-
-  var forgiven = @standings.filter_map((name, standing) => {
-    :ruled_out(ruling) = standing else return none
-    if @roster.forgives_any(ruling.request) { (copy name, copy ruling) } else { none }
-  })
-
-  // Ties between cartridges go by the order of arrival, so use the same one as a scan.
-  forgiven.sort_by(((name, _)) => name[..])
-  for (_, earlier) in forgiven {
-    @schedule(earlier.request) catch ruling { @rule_out(ruling) }
-  }
-
-  @review_obstacles()
-}
-
-spec fn stays_down(drive: Drive, earlier: Roster, latest: Roster) -> Bool {
-  name = drive.setup.name
-  latest.down.has(name) or (drive.duty is :down and latest.times_up(name) <= earlier.times_up(name))
-}
-
-fn Worker.follow_switches(edit self, index: Size, latest: Roster) {
-  require index < @plan.drives.size
-  claim identical(@plan.waiting, old @plan.waiting) and @plan.drives.size == old @plan.drives.size
-  claim every i in 0..@plan.drives.size { i == index or @plan.drives[i] == (old @plan.drives)[i] }
-  claim if stays_down((old @plan.drives)[index], @roster, latest) {
-    @plan.drives[index].duty is :down
-  }
-
-  name = @plan.drives[index].setup.name
-  for _ in @roster.times_up(name)..latest.times_up(name) {
-    @take_down(index)
-    @plan.put_up(index)
-    @strikes.wipe(index)
-    log("{name} is up")
-  }
-
-  if latest.down.has(name) { @take_down(index) }
-}
-
-fn Worker.forget_emptied(edit self, name: Text) {
-  claim identical(@plan.waiting, old @plan.waiting) and @plan.drives.size == old @plan.drives.size
-  claim every i in 0..@plan.drives.size { @plan.drives[i].duty == (old @plan.drives)[i].duty }
-
-  if @plan.drives.find_where(drive => drive.setup.name == name) is some(index) {
-    if @plan.drives[index].state.has_job() { return }
-    @plan.mark_emptied(index)
-  } else {
-    @plan.forget_absent(name)
-  }
-
-  @records.finish_emptying(name)
-  log("{name} is empty")
-}
-
-fn Worker.take_down(edit self, index: Size) {
-  if @plan.drives[index].duty is :down { return }
-  @plan.take_down(index)
-  log("{@plan.drives[index].setup.name} is down")
 }
 
 fn Worker.review_obstacles(edit self) {
@@ -473,34 +368,28 @@ fn Worker.finish(edit self, ended: Ended) {
   }
 
   verdicts = @plan.finish(ended.job.drive, ended.outcome, Clock.now(), ended.stint_at_failure)
-
-  // The worker may hear of a failure only after it has followed the drive's repair.
-  name = @plan.drives[ended.job.drive].setup.name
-  is_of_other_stint = ended.stint_at_failure is some(stint) and stint != @roster.stint_of(name)
-  if not is_of_other_stint { @strikes.record(ended.job, ended.outcome) }
-
-  match ended.outcome {
-    :done => {}
-    :failed(reason) => log("{@describe(ended.job)} failed: {reason}")
-    :unavailable(reason) => log("{@describe(ended.job)} is put off: {reason}")
-    :called_off => log("{@describe(ended.job)} is called off")
-  }
-
+  @count_strikes(ended)
+  @log_outcome(ended)
   if ended.job.action is :read(request) and not verdicts.any(verdict => verdict is :landed(_)) {
     @records.discard_partial(request)
   }
 
   for verdict in verdicts {
-    @record(verdict) catch spool.Cancelled(_) {
+    @record(@confirm(verdict)) catch spool.Cancelled(_) {
       // Its notice is followed before the next job.
       if verdict is :landed(request) { @records.discard_partial(request) }
     }
   }
 
-  if is_of_other_stint {
-    @forgive()
-  } else if @plan.drives[ended.job.drive].duty is :down {
-    @review_obstacles()
+  @review_holds_after(ended)
+}
+
+fn Worker.log_outcome(self, ended: Ended) {
+  match ended.outcome {
+    :done => {}
+    :failed(reason) => log("{@describe(ended.job)} failed: {reason}")
+    :unavailable(reason) => log("{@describe(ended.job)} is put off: {reason}")
+    :called_off => log("{@describe(ended.job)} is called off")
   }
 }
 
@@ -517,24 +406,15 @@ fn Worker.record(edit self, verdict: Verdict) {
 
       @standings.swap_remove(request.name())
     }
-    :try_again(request) => @keep(request)
+    :try_again(request) => {
+      @records.update_record(request)
+      @review_obstacle(request)
+    }
     :given_up(request) => {
-      // A drive may have been put up since the last look, since saving many verdicts takes a while.
-      forgiven = @records.roster().forgive(request)
-      if @plan.has_tries_left(forgiven) {
-        @plan.add(forgiven) catch _ { panic("it fitted before, and has a drive") }
-        return @keep(forgiven)
-      }
-
       @report(request, "there are no more tries")
       @standings.swap_remove(request.name())
     }
   }
-}
-
-fn Worker.keep(edit self, request: Request) {
-  @records.update_record(request)
-  @review_obstacle(request)
 }
 
 fn Worker.report(self, request: Request, conclusion: Str) {
