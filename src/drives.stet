@@ -138,16 +138,6 @@ pub fn Drive.rest(edit self, now: Moment) {
   @next_rest = min(@next_rest * 2, longest_rest)
 }
 
-pub fn Drive.finish_unload(edit self, cartridge: Label?, has_succeeded: Bool, now: Moment) {
-  if has_succeeded {
-    @has_disputed_tape = false
-    @state = :empty
-  } else {
-    @rest(now)
-    @state = :stuck(cartridge)
-  }
-}
-
 // A drive that this run's start left out, and that has a cartridge on record.
 pub data AbsentDrive { name: Text, cartridge: Label }
 

@@ -447,20 +447,19 @@ pub fn Scheduler.finish(
   // A failed load never counts as a read.
   claim if job is some(:load(_)) { before.are_charged_for_load(result, name, stint) }
 
-  verdicts: List<Verdict> = match @drives[index].state {
+  (state, verdicts) = match @drives[index].state {
     :loading(cartridge) => @finish_load(index, cartridge, outcome, now, stint)
     :reading(request) => @finish_read(index, request, outcome, now, stint)
-    :unloading(cartridge) => {
-      @drives[index].finish_unload(cartridge, outcome is :done, now)
-      []
-    }
+    :unloading(cartridge) => @finish_unload(index, cartridge, outcome, now)
     :empty | :in_pass(_) | :idle(_) | :to_unload(_) | :stuck(_) => panic("the drive has a job")
   }
 
+  @drives[index].state = state
   @drives[index].follow_duty()
   verdicts
 }
 
+// This and the next two return the drive's next state, and the verdicts.
 fn Scheduler.finish_load(
   edit self,
   index: Size,
@@ -468,9 +467,9 @@ fn Scheduler.finish_load(
   outcome: Outcome,
   now: Moment,
   stint: Stint?,
-) -> List<Verdict> {
+) -> (State, List<Verdict>) {
   var verdicts = List<Verdict>()
-  @drives[index].state = match outcome {
+  state: State = match outcome {
     :done => :in_pass(Mount { cartridge })
     :failed(reason) => {
       if @is_draining {
@@ -489,7 +488,7 @@ fn Scheduler.finish_load(
     :called_off => :to_unload(none)
   }
 
-  verdicts
+  (state, verdicts)
 }
 
 fn Scheduler.finish_read(
@@ -499,9 +498,9 @@ fn Scheduler.finish_read(
   outcome: Outcome,
   now: Moment,
   stint: Stint?,
-) -> List<Verdict> {
+) -> (State, List<Verdict>) {
   var verdicts = List<Verdict>()
-  @drives[index].state = match outcome {
+  state: State = match outcome {
     :done => {
       @drives[index].next_rest = drives.shortest_rest
       @landed += request.size
@@ -527,7 +526,23 @@ fn Scheduler.finish_read(
     :called_off => :in_pass(Mount.after(request))
   }
 
-  verdicts
+  (state, verdicts)
+}
+
+fn Scheduler.finish_unload(
+  edit self,
+  index: Size,
+  cartridge: Label?,
+  outcome: Outcome,
+  now: Moment,
+) -> (State, List<Verdict>) {
+  if outcome is :done {
+    @drives[index].has_disputed_tape = false
+    (:empty, [])
+  } else {
+    @drives[index].rest(now)
+    (:stuck(cartridge), [])
+  }
 }
 
 // A new request for the same file doesn't count, since it was asked for at another time.
