@@ -1,5 +1,5 @@
-// The event loop. One task owns the scheduler and the spool's records, and hands jobs to a task for
-// each drive, so that the drives and the arm all work at once.
+// The event loop. One task, the coordinator, owns the scheduler and the spool's records. It hands
+// jobs to a task for each drive (drive_task.stet), so that the drives and the arm all work at once.
 part worker/intake, worker/repairs, worker/results
 
 import io
@@ -12,12 +12,13 @@ import ./library { Library }
 import ./logging { log }
 import ./requests { Request }
 import ./roster { Roster }
-import ./scheduler { Obstacle, Job, Misfit, Scheduler, Verdict }
+import ./scheduler { Job, Scheduler, Verdict }
 import ./spool { Spool }
 import ./standings { RuledOut, Standing }
 import ./strikes { Strikes }
 
-const roster_interval = 1s
+// The longest wait between two looks for cancellations and changes to the drives.
+const look_interval = 1s
 
 shared port Jobs = queue.Queue<Order> { handle }
 shared port Endings = queue.Queue<Ended> { handle }
@@ -85,46 +86,68 @@ fn Worker.coordinate(edit self, signals: sockets.SignalQueue) {
   claim before Worker.admit(worker, _) { not worker.plan.is_draining }
 
   // This can't be left to the first scan, whose count of the files may take a long time.
-  @inherit() catch e { @stop_for("{e}") }
-  @follow(@roster) catch e { @stop_for("{e}") }
+  @attempt(:once, (edit worker) => worker.inherit())
+  @attempt(:once, (edit worker) => worker.follow(worker.roster))
+  loop {
+    looked_at = @catch_up(signals)
+    @start_jobs(looked_at)
+    if @plan.is_drained() { return }
+    ended = @wait_for_ending(signals) else continue
+    @attempt(:once, (edit worker) => worker.finish(ended))
+  }
+}
+
+// Takes in all that has changed outside, and returns when it looked at the drives and the
+// cancellations. A scan can be slow, so it comes first, and what can forbid a job comes after it:
+// the drives, the cancellations and last of all a signal. Those three go on in a drain.
+fn Worker.catch_up(edit self, signals: sockets.SignalQueue) -> MonotonicTime {
   loop {
     is_scan_due = not @plan.is_draining and Clock.monotonic() >= @next_scan
-    if is_scan_due {
-      @scan() catch e { @stop_for("{e}") }
-    }
+    if is_scan_due { @attempt(:once, (edit worker) => worker.scan()) }
 
-    // This comes before every job, and goes on in a drain.
     looked_at = Clock.monotonic()
-    @review_drives() catch e {
-      if not @has_spool_failed { @stop_for("{e}") }
-    }
+    @attempt(:repeated, (edit worker) => worker.review_drives())
 
+    // This has to follow a scan with no cancellation in between, since only a scan finds what has
+    // been asked for again. It also has to follow the drives, since an `up` may have made work.
     if is_scan_due and @stops_when_done and not @has_work_left() { @drain() }
 
-    // So does this. It follows that test, since only a scan finds what has been asked for again.
-    had_notices = @follow_cancellations() catch e {
-      if not @has_spool_failed { @stop_for("{e}") }
-      false
-    }
-
-    // A scan or a save can be slow, and a read that began now would prolong the drain.
+    had_notices = @attempt(:repeated, (edit worker) => worker.follow_cancellations()) else false
     if signals.next(wait: 0s) is not none { @drain() }
 
     // More may have been cancelled, or taken down, during a long list.
     is_out_of_date = had_notices and Clock.monotonic() - looked_at > look_lifetime
-    if is_out_of_date and not @plan.is_draining { continue }
+    if @plan.is_draining or not is_out_of_date { return looked_at }
+  }
+}
 
-    @start_jobs(looked_at)
-    if @plan.is_drained() { return }
+fn Worker.has_work_left(self) -> Bool { @standings.any((_, standing) => standing is :scheduled) }
 
-    // The next scan is also the next look at who is overdue.
-    until_scan = if @plan.is_draining { forever } else { max(@next_scan - Clock.monotonic(), 0s) }
-    pause = min(until_scan, roster_interval)
-    (ending, signal) = tasks.race(() => queue.pop(endings), () => signals.next(wait: pause))
-    if signal is not none { @drain() }
-    if ending is :ok(ended) {
-      @finish(ended) catch e { @stop_for("{e}") }
-    }
+// Returns none if a signal comes first, or it's time for another look.
+fn Worker.wait_for_ending(edit self, signals: sockets.SignalQueue) -> Ended? {
+  // The next scan is also the next look at who is overdue.
+  until_scan = if @plan.is_draining { forever } else { max(@next_scan - Clock.monotonic(), 0s) }
+  pause = min(until_scan, look_interval)
+  (ending, signal) = tasks.race(() => queue.pop(endings), () => signals.next(wait: pause))
+  if signal is not none { @drain() }
+  if ending is :ok(ended) { ended } else { none }
+}
+
+// Whether a step that has failed is run again, at each look of the drain that follows.
+type Recurrence = once | repeated
+
+// Runs a step that uses the spool, and returns none if that fails. The worker can't go on without
+// its records, but it can still empty the drives.
+fn Worker.attempt<T, E: Shown>(
+  edit self,
+  recurrence: Recurrence,
+  step: fn(edit Worker) -> T fails E,
+) -> ignorable T? {
+  step(edit self) catch e {
+    if recurrence is :once or not @has_spool_failed { Log.line("the spool failed: {e}") }
+    @has_spool_failed = true
+    @drain()
+    return none
   }
 }
 
@@ -132,15 +155,6 @@ fn Worker.drain(edit self) {
   if not @plan.is_draining { Log.line("draining") }
   @plan.drain()
 }
-
-// The worker can't go on without its records, but it can still empty the drives.
-fn Worker.stop_for(edit self, failure: LogLine) {
-  Log.line("the spool failed: {failure}")
-  @has_spool_failed = true
-  @drain()
-}
-
-fn Worker.has_work_left(self) -> Bool { @standings.any((_, standing) => standing is :scheduled) }
 
 fn Worker.start_jobs(edit self, looked_at: MonotonicTime) {
   while @plan.next_job(Clock.now()) is some(job) {
