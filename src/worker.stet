@@ -35,7 +35,7 @@ type Worker {
   next_scan: MonotonicTime,
   standings: Map<Text, Standing> = Map(),  // By the records' names.
   short_of_space: List<Request> = [],      // The reads that have been logged as waiting for space.
-  private_folders: Set<Text> = Set(),      // The folders that have been logged as not counted.
+  uncounted_folders: Set<Text> = Set(),    // Those that have been logged as private or too deep.
   has_spool_failed: Bool = false,
 }
 

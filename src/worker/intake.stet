@@ -22,7 +22,7 @@ fn Worker.scan(edit self) {
   names = @records.waiting_names()
   listing_time = Clock.monotonic() - began
 
-  @note_private(usage.private_folders)
+  @log_uncounted(usage.uncounted_folders)
   @follow_cancellations()
   @forget_withdrawn(names)
   for name in names {
@@ -34,12 +34,12 @@ fn Worker.scan(edit self) {
   @next_scan = Clock.monotonic() + max(1s, listing_time * 10)
 }
 
-fn Worker.note_private(edit self, take folders: Set<Text>) {
-  for folder in folders.difference(@private_folders) {
+fn Worker.log_uncounted(edit self, take folders: Set<Text>) {
+  for folder in folders.difference(@uncounted_folders) {
     Log.line("can't look into {folder}, so it counts as empty")
   }
 
-  @private_folders = folders
+  @uncounted_folders = folders
 }
 
 // Forgets the records that someone has removed by hand, unless the scheduler has them.
