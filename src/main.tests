@@ -2,16 +2,16 @@
 import file_details
 import tasks
 import server/scenarios { CommandResult, power_loss, read_file, run_command, write_file }
+import ./scenes/helpers/commands {
+  expect_run, is_refused, listed, run_ask, run_cancel, says, start_with, two_drives,
+}
+import ./scenes/helpers/folder { cancelled_report, is_waiting, report_on }
 
 fn with_tool(scene: fn()) { scenarios.run(main, autostart: false, scene) }
 
-fn ask_for(lines: Str) -> CommandResult { run_command("ask spool", input: lines) }
-
-fn is_waiting(name: Str) -> Bool { read_file("spool/waiting/{name}") is not none }
-
 test "ask names each request that it has put on record" with scenarios {
   with_tool(() => {
-    expect ask_for("AL8 7 100\n\nBL8 0 0") == CommandResult { stdout: "AL8.7\nBL8.0\n" }
+    expect run_ask("AL8 7 100\n\nBL8 0 0") == CommandResult { stdout: "AL8.7\nBL8.0\n" }
     write_file("list", "CL8 1 5\r\n")
     expect run_command("ask spool list") == CommandResult { stdout: "CL8.1\n" }
     power_loss()
@@ -21,7 +21,7 @@ test "ask names each request that it has put on record" with scenarios {
 
 test "a line that's refused doesn't stop the others" with scenarios {
   with_tool(() => {
-    expect ask_for("AL8 7 100\nAL8 8\nAL8 7 101\nAL8 9 1\n") == CommandResult {
+    expect run_ask("AL8 7 100\nAL8 8\nAL8 7 101\nAL8 9 1\n") == CommandResult {
       exit_code: 1,
       stdout: "AL8.7\nAL8.9\n",
       stderr: "recall: line 2: expected CARTRIDGE POSITION SIZE\n"
@@ -33,7 +33,7 @@ test "a line that's refused doesn't stop the others" with scenarios {
 test "spacing and leading zeros don't matter in a line, but capitals, signs and units do"
     with scenarios {
   with_tool(() => {
-    expect ask_for("al8 1 5\nAL8 -1 5\nAL8 1 2G\n AL8\t012  5\nAL8 12 5\n") == CommandResult {
+    expect run_ask("al8 1 5\nAL8 -1 5\nAL8 1 2G\n AL8\t012  5\nAL8 12 5\n") == CommandResult {
       exit_code: 1,
       stdout: "AL8.12\nAL8.12\n",
       stderr: "recall: line 1: a cartridge's label is 1 to 32 capitals and digits\n"
@@ -45,10 +45,10 @@ test "spacing and leading zeros don't matter in a line, but capitals, signs and 
 
 test "asking again keeps the first request's place in line" with scenarios {
   with_tool(() => {
-    _ = ask_for("AL8 7 100")
+    _ = run_ask("AL8 7 100")
     first = read_file("spool/waiting/AL8.7")
     scenarios.wait(5s)
-    expect ask_for("AL8 7 100") == CommandResult { stdout: "AL8.7\n" }
+    expect run_ask("AL8 7 100") == CommandResult { stdout: "AL8.7\n" }
     expect read_file("spool/waiting/AL8.7") == first
   })
 }
@@ -56,7 +56,7 @@ test "asking again keeps the first request's place in line" with scenarios {
 test "a request whose record is damaged isn't said to be on record" with scenarios {
   with_tool(() => {
     write_file("spool/waiting/AL8.7", "junk")
-    expect ask_for("AL8 7 100") == CommandResult {
+    expect run_ask("AL8 7 100") == CommandResult {
       exit_code: 1,
       stderr: "recall: line 1: that file already has a record, which can't be read\n",
     }
@@ -65,9 +65,9 @@ test "a request whose record is damaged isn't said to be on record" with scenari
 
 test "a record of another file isn't taken for the request's" with scenarios {
   with_tool(() => {
-    _ = ask_for("AL8 8 100")
+    _ = run_ask("AL8 8 100")
     io.copy_file("spool/waiting/AL8.8", "spool/waiting/AL8.7")
-    result = ask_for("AL8 7 100")
+    result = run_ask("AL8 7 100")
     expect result.exit_code == 1 and result.stdout == ""
   })
 }
@@ -86,13 +86,13 @@ type BadRecord =
 
 fn leave_bad_record(kind: BadRecord) {
   at: Path = "spool/waiting/AL8.7"
-  _ = ask_for("AL8 8 100")
+  _ = run_ask("AL8 8 100")
   match kind {
     :folder => io.make_folders(at)
     :full_folder => write_file("spool/waiting/AL8.7/notes", "mine")
     :pipe => file_details.make_pipe(at, 0o644)
     :private => {
-      _ = ask_for("AL8 7 100")
+      _ = run_ask("AL8 7 100")
       file_details.chmod(at, 0)
     }
     :junk => io.save(at, "junk")
@@ -107,21 +107,21 @@ fn leave_bad_record(kind: BadRecord) {
 test "any record that the worker would skip is refused, and the next line is taken" with scenarios {
   with_tool(() => {
     leave_bad_record(each(BadRecord.all))
-    result = ask_for("AL8 7 100\nAL8 9 1")
+    result = run_ask("AL8 7 100\nAL8 9 1")
     expect result.exit_code == 1 and result.stdout == "AL8.9\n"
   })
 }
 
 test "of two people who give different sizes at once, just one is accepted" with scenarios {
   with_tool(() => {
-    results = simulate(only: [], () => tasks.map_index(2, size => ask_for("AL8 7 {size}")))
+    results = simulate(only: [], () => tasks.map_index(2, size => run_ask("AL8 7 {size}")))
     expect results.count(result => result.exit_code == 0) == 1
   })
 }
 
 test "whatever fails, a request that ask has named is on record" with scenarios {
   with_tool(() => {
-    result = simulate(() => ask_for("AL8 1 10\nAL8 2 10\n"))
+    result = simulate(() => run_ask("AL8 1 10\nAL8 2 10\n"))
     power_loss()
     expect result.stdout.lines().all(is_waiting)
   })
@@ -138,17 +138,9 @@ fn with_echo(scene: fn()) {
   scenarios.run(main, autostart: false, other_programs: _ => echo(), scene)
 }
 
-fn expect_run(options: Str, exit_code: Int, logged: Str) {
-  result = run_command(
-    "work spool --library echo --change-time 10ms --rewind-time 10ms --until-done {options}"
-  )
-
-  expect result.exit_code == exit_code and result.stdout == "" and result.stderr.count(logged) == 1
-}
-
 test "a start with too little space and a drive missing doesn't end the backlog" with scenarios {
   with_echo(() => {
-    expect ask_for("AL8 10 15\nBL7 1 14\nAL8 1 14\n")
+    expect run_ask("AL8 10 15\nBL7 1 14\nAL8 1 14\n")
       == CommandResult { stdout: "AL8.10\nBL7.1\nAL8.1\n" }
     expect_run(
       "--drive d1=L8 --space 14",
@@ -156,7 +148,7 @@ test "a start with too little space and a drive missing doesn't end the backlog"
       "AL8.10 is held: the file is larger than all of the disk space",
     )
 
-    expect ask_for("BL7 1 99\nAL8 10 15\n") == CommandResult {
+    expect run_ask("BL7 1 99\nAL8 10 15\n") == CommandResult {
       exit_code: 1,
       stdout: "AL8.10\n",
       stderr: "recall: line 1: that file is already waiting, with a size of 14\n",
@@ -182,70 +174,52 @@ test "a retry outlasts a start without the drive that it's waiting for" with sce
 
 test "a held request doesn't keep a newer one on its cartridge waiting" with scenarios {
   with_echo(() => {
-    _ = ask_for("AL8 1 600")
+    _ = run_ask("AL8 1 600")
     scenarios.wait(24h)
-    _ = ask_for("AL8 2 14")
+    _ = run_ask("AL8 2 14")
     expect_run("--drive d1=L8 --space 14", 1, "AL8.2 has landed")
   })
 }
 
 test "a request whose file has landed isn't held for want of a drive" with scenarios {
   with_echo(() => {
-    _ = ask_for("BL7 1 6")
+    _ = run_ask("BL7 1 6")
     write_file("spool/files/BL7.1", "muons\n")
     expect_run("--drive d1=L8 --space 1G", 0, "BL7.1 has already landed")
   })
 }
 
-fn says(command: Str, output: Str) -> Bool {
-  run_command(command) == CommandResult { stdout: output }
-}
-
 test "drives lists the latest start's drives, and any other that has a cartridge" with scenarios {
   with_echo(() => {
-    expect says("drives s", "") and not io.exists("s")
-    start = "work s --library echo --space 1G --until-done"
+    expect says("drives spool", "") and not io.exists("spool")
+    start = "work spool --library echo --space 1G --until-done"
     expect run_command("{start} --drive d1=L8 --drive gone=L8").exit_code == 0
     expect run_command("{start} --drive d2=L8 --drive d10=L8 --drive Z=L8").exit_code == 0
-    for name in ["d1", "d2", "d2.bak"] { write_file("s/drives/{name}", "AL8") }
-    write_file("s/drives/d3", "not a label")
-    expect says("drives s", "Z up -\nd1 absent AL8\nd10 up -\nd2 up AL8\n")
+    for name in ["d1", "d2", "d2.bak"] { write_file("spool/drives/{name}", "AL8") }
+    write_file("spool/drives/d3", "not a label")
+    expect says("drives spool", "Z up -\nd1 absent AL8\nd10 up -\nd2 up AL8\n")
   })
-}
-
-fn whole_disk() -> List<(Text, Text?)> {
-  io.walk(".", _ => true).map(entry => (entry.name, read_file(entry.name)))
-}
-
-fn is_refused(command: Str) -> Bool {
-  before = whole_disk()
-  result = run_command(command)
-  result.exit_code == 1 and result.stdout == "" and whole_disk() == before
-}
-
-fn start_with(drives: Str) {
-  expect run_command("work s --library echo --space 1G --until-done {drives}").exit_code == 0
 }
 
 test "a drive stays down until it's put up, even through a start that leaves it out"
     with scenarios {
   with_echo(() => {
-    expect is_refused("down s d1") and is_refused("up s d1")
+    expect is_refused("down spool d1") and is_refused("up spool d1")
     start_with("--drive d1=L8 --drive d2=L8")
-    for _ in 0..2 { expect says("down s d1", "d1 is down\n") }
+    for _ in 0..2 { expect says("down spool d1", "d1 is down\n") }
     power_loss()
 
     start_with("--drive d2=L8")
-    write_file("s/drives/d1", "AL8")
+    write_file("spool/drives/d1", "AL8")
     for drive in ["d1", "d9", "../d2"] {
-      expect is_refused("down s {drive}") and is_refused("up s {drive}")
+      expect is_refused("down spool {drive}") and is_refused("up spool {drive}")
     }
 
     start_with("--drive d1=L8 --drive d2=L8")
-    expect says("drives s", "d1 down -\nd2 up -\n")
-    for _ in 0..2 { expect says("up s d1", "d1 is up\n") }
+    expect says("drives spool", "d1 down -\nd2 up -\n")
+    for _ in 0..2 { expect says("up spool d1", "d1 is up\n") }
     power_loss()
-    expect says("drives s", "d1 up -\nd2 up -\n")
+    expect says("drives spool", "d1 up -\nd2 up -\n")
   })
 }
 
@@ -257,19 +231,21 @@ test "no change is lost when two operators and a start come at once" with scenar
       only: [],
       () => tasks.all(
         () => start_with("{drives} --drive d3=L8"),
-        () => tasks.each_index(2, i => { expect says("down s d{i + 1}", "d{i + 1} is down\n") }),
+        () => tasks.each_index(2, i => {
+          expect says("down spool d{i + 1}", "d{i + 1} is down\n")
+        }),
       ),
     )
-    expect says("drives s", "d1 down -\nd2 down -\nd3 up -\n")
+    expect says("drives spool", "d1 down -\nd2 down -\nd3 up -\n")
   })
 }
 
 test "whatever fails, a drive that's said to be down is on record as down" with scenarios {
   with_echo(() => {
     start_with("--drive d1=L8")
-    results = simulate(() => [run_command("down s d1"), run_command("down s d1")])
+    results = simulate(() => [run_command("down spool d1"), run_command("down spool d1")])
     power_loss()
-    listed = run_command("drives s").stdout
+    listed = run_command("drives spool").stdout
     expect listed == "d1 down -\n"
       or (listed == "d1 up -\n" and results.all(result => result.stdout == ""))
   })
@@ -278,20 +254,20 @@ test "whatever fails, a drive that's said to be down is on record as down" with 
 test "emptied forgets the cartridge of a down or absent drive, and refuses any other"
     with scenarios {
   with_echo(() => {
-    expect is_refused("emptied s d1")
+    expect is_refused("emptied spool d1")
     start_with("--drive d1=L8 --drive d2=L8")
-    for name in ["d1", "d2", "d3"] { write_file("s/drives/{name}", "AL8") }
-    _ = run_command("down s d1")
-    for drive in ["d2", "d9", "../lock"] { expect is_refused("emptied s {drive}") }
-    for drive in ["d1", "d1", "d3"] { expect says("emptied s {drive}", "{drive} is empty\n") }
+    for name in ["d1", "d2", "d3"] { write_file("spool/drives/{name}", "AL8") }
+    _ = run_command("down spool d1")
+    for drive in ["d2", "d9", "../lock"] { expect is_refused("emptied spool {drive}") }
+    for drive in ["d1", "d1", "d3"] { expect says("emptied spool {drive}", "{drive} is empty\n") }
     power_loss()
-    expect says("drives s", "d1 down -\nd2 up AL8\n") and is_refused("emptied s d3")
+    expect says("drives spool", "d1 down -\nd2 up AL8\n") and is_refused("emptied spool d3")
   })
 }
 
 test "a cartridge in an absent drive is sent to no other until that's emptied" with scenarios {
   with_echo(() => {
-    _ = ask_for("AL8 1 14")
+    _ = run_ask("AL8 1 14")
     write_file("spool/drives/d1", "AL8")
     expect_run("--space 1G --drive d2=L8", 1, "AL8.1 is held: its cartridge is in d1")
     if each(true, false) {
@@ -303,7 +279,7 @@ test "a cartridge in an absent drive is sent to no other until that's emptied" w
   })
 }
 
-// The library of the ticket's cases, in which d1 fails every read.
+// A library in which d1 fails every read.
 fn dirty_head() -> u8 {
   words: List<Text> = Env.args().map(word => "{word}")
   if words[0] != "read" { return 0 }
@@ -317,9 +293,9 @@ test "a drive with a dirty head goes down by itself, and stays down until it's p
     with scenarios {
   scenarios.run(main, autostart: false, other_programs: _ => dirty_head(), () => {
     options = "--space 1G --drive d2=L8 --drive d1=L7,L8"
-    _ = ask_for("AL8 1 1\nAL8 2 1\nAL8 3 1\nBL8 1 1\nBL8 2 1\nBL8 3 1")
+    _ = run_ask("AL8 1 1\nAL8 2 1\nAL8 3 1\nBL8 1 1\nBL8 2 1\nBL8 3 1")
     expect_run(options, 0, "d1 is down: 3 strikes")
-    _ = ask_for("CL7 1 1\nCL8 1 1")
+    _ = run_ask("CL7 1 1\nCL8 1 1")
     expect_run(options, 1, "CL7.1 is held: its drives are down")
     expect io.list_names("spool/files").size == 7 and io.list_names("spool/waiting") == ["CL7.1"]
 
@@ -328,17 +304,15 @@ test "a drive with a dirty head goes down by itself, and stays down until it's p
   })
 }
 
-fn cancel_names(lines: Str) -> CommandResult { run_command("cancel spool", input: lines) }
-
 test "a mistyped size is cancelled and corrected, and what has landed isn't waiting"
     with scenarios {
   with_echo(() => {
-    _ = ask_for("AL8 1 14\nAL8 2 41\nBL7 1 14\n")
-    expect cancel_names("BL7.1\n\n  AL8.2 \n") == CommandResult { stdout: "BL7.1\nAL8.2\n" }
-    expect ask_for("AL8 2 14\n") == CommandResult { stdout: "AL8.2\n" }
+    _ = run_ask("AL8 1 14\nAL8 2 41\nBL7 1 14\n")
+    expect run_cancel("BL7.1\n\n  AL8.2 \n") == CommandResult { stdout: "BL7.1\nAL8.2\n" }
+    expect run_ask("AL8 2 14\n") == CommandResult { stdout: "AL8.2\n" }
     expect io.list_names("spool/failed") == ["AL8.2", "BL7.1"]
     expect_run("--space 1G --drive d1=L8", 0, "AL8.2 has landed")
-    expect cancel_names("AL8.1\n")
+    expect run_cancel("AL8.1\n")
       == CommandResult { exit_code: 1, stderr: "recall: line 1: that file is not waiting\n" }
     expect io.list_names("spool/files") == ["AL8.1", "AL8.2"]
     expect io.list_names("spool/failed") == ["BL7.1"]
@@ -347,7 +321,7 @@ test "a mistyped size is cancelled and corrected, and what has landed isn't wait
 
 test "a line that cancel refuses stops no other, and changes no request" with scenarios {
   with_tool(() => {
-    _ = ask_for("AL8 1 14\nCL8 5 14")
+    _ = run_ask("AL8 1 14\nCL8 5 14")
     write_file("spool/waiting/DL8.2", "junk")
     write_file("names.txt", "../waiting/AL8.1\nCL8.5\nCL8.5\nDL8.2\n")
     expect run_command("cancel spool names.txt") == CommandResult {
@@ -357,7 +331,7 @@ test "a line that cancel refuses stops no other, and changes no request" with sc
         + "recall: line 3: that file is not waiting\n",
     }
 
-    expect ask_for("AL8 1 99\nCL8 5 99\nDL8 2 99\n") == CommandResult {
+    expect run_ask("AL8 1 99\nCL8 5 99\nDL8 2 99\n") == CommandResult {
       exit_code: 1,
       stdout: "CL8.5\nDL8.2\n",
       stderr: "recall: line 1: that file is already waiting, with a size of 14\n",
@@ -367,7 +341,7 @@ test "a line that cancel refuses stops no other, and changes no request" with sc
 
 test "cancel doesn't create a folder that's mistyped" with scenarios {
   with_tool(() => {
-    expect cancel_names("AL8.1").stderr.contains("not waiting") and not io.exists("spool")
+    expect run_cancel("AL8.1").stderr.contains("not waiting") and not io.exists("spool")
   })
 }
 
@@ -377,8 +351,8 @@ test "any record can be cancelled, even if its file's was before" with scenarios
     for _ in 0..2 {
       leave_bad_record(kind)
       other = read_file("spool/waiting/AL8.8")
-      expect cancel_names("AL8.7") == CommandResult { stdout: "AL8.7\n" }
-      expect ask_for("AL8 7 5").exit_code == 0 and cancel_names("AL8.7").exit_code == 0
+      expect run_cancel("AL8.7") == CommandResult { stdout: "AL8.7\n" }
+      expect run_ask("AL8 7 5").exit_code == 0 and run_cancel("AL8.7").exit_code == 0
       expect io.list_names("spool/waiting") == ["AL8.8"]
       expect read_file("spool/waiting/AL8.8") == other
     }
@@ -387,13 +361,10 @@ test "any record can be cancelled, even if its file's was before" with scenarios
 
 test "cancel takes turns with another cancel, or with a new size" with scenarios {
   with_tool(() => {
-    _ = ask_for("AL8 7 100")
+    _ = run_ask("AL8 7 100")
     (cancels, asked) = simulate(
       only: [],
-      () => tasks.all(
-        () => tasks.map_index(2, _ => cancel_names("AL8.7")),
-        () => ask_for("AL8 7 5"),
-      ),
+      () => tasks.all(() => tasks.map_index(2, _ => run_cancel("AL8.7")), () => run_ask("AL8 7 5")),
     )
 
     cancelled = cancels.count(result => result.exit_code == 0)
@@ -405,9 +376,9 @@ test "cancel takes turns with another cancel, or with a new size" with scenarios
 test "whatever fails, what cancel has named stays gone, and the rest stays as it was"
     with scenarios {
   with_tool(() => {
-    _ = ask_for("AL8 1 10\nAL8 2 10\nAL8 3 10")
+    _ = run_ask("AL8 1 10\nAL8 2 10\nAL8 3 10")
     other = read_file("spool/waiting/AL8.3")
-    results = simulate(() => [cancel_names("AL8.1\nAL8.2"), cancel_names("AL8.1")])
+    results = simulate(() => [run_cancel("AL8.1\nAL8.2"), run_cancel("AL8.1")])
     power_loss()
     expect not results.any(result => result.stdout.lines().any(is_waiting))
     if results[1].stderr.contains("not waiting") { expect not is_waiting("AL8.1") }
@@ -425,15 +396,13 @@ fn with_failing(verb: Str, scene: fn()) {
   )
 }
 
-const two_drives = "--space 1G --drive d1=L8 --drive d2=L8"
-
 test "what a wrong start has reported can be asked for again from its report" with scenarios {
   with_failing("load", () => {
-    _ = ask_for("AL8 1 14")
+    _ = run_ask("AL8 1 14")
     expect_run(two_drives, 0, "AL8.1 is reported")
     again = run_command("ask spool spool/failed/AL8.1")
     expect again.exit_code == 1 and again.stdout == "AL8.1\n" and again.stderr.contains("line 2")
-    expect ask_for("AL8 1 99\nAL8 1 14\n") == CommandResult {
+    expect run_ask("AL8 1 99\nAL8 1 14\n") == CommandResult {
       exit_code: 1,
       stdout: "AL8.1\n",
       stderr: "recall: line 1: that file is already waiting, with a size of 14\n",
@@ -441,19 +410,15 @@ test "what a wrong start has reported can be asked for again from its report" wi
   })
 }
 
-fn report_on(name: Str) -> Text? { read_file("spool/failed/{name}") }
-
-const cancelled_report = "it was cancelled\n"
-
 test "whoever else asked for a cancelled file finds a report that says so" with scenarios {
   with_failing("load", () => {
     if each(true, false) {
-      _ = ask_for("AL8 1 14")
+      _ = run_ask("AL8 1 14")
       expect_run(two_drives, 0, "AL8.1 is reported")
     }
 
-    for _person in 0..2 { expect ask_for("AL8 1 14").exit_code == 0 }
-    expect cancel_names("AL8.1\n") == CommandResult { stdout: "AL8.1\n" }
+    for _person in 0..2 { expect run_ask("AL8 1 14").exit_code == 0 }
+    expect run_cancel("AL8.1\n") == CommandResult { stdout: "AL8.1\n" }
     expect report_on("AL8.1") == cancelled_report
     expect_run(two_drives, 0, "stopped")
     expect report_on("AL8.1") == cancelled_report
@@ -473,9 +438,9 @@ test "whatever fails as people cancel at once, a request is waiting or its repor
   set_time_limit(120s)
   with_tool(() => {
     standing = each(Standing.all)
-    if standing is :damaged { leave_bad_record(:full_folder) } else { _ = ask_for("AL8 7 100") }
+    if standing is :damaged { leave_bad_record(:full_folder) } else { _ = run_ask("AL8 7 100") }
     if standing is :reported_and_waiting { write_file("spool/failed/AL8.7", "an old reason") }
-    results = simulate(() => tasks.map_index(2, _ => cancel_names("AL8.7\nAL8.9")))
+    results = simulate(() => tasks.map_index(2, _ => run_cancel("AL8.7\nAL8.9")))
     if each(true, false) { power_loss() }
 
     if io.exists("spool/waiting/AL8.7") {
@@ -491,8 +456,8 @@ test "whatever fails as people cancel at once, a request is waiting or its repor
 test "a cancellation that isn't allowed leaves the request and its earlier report as they were"
     with scenarios {
   with_tool(() => {
-    _ = ask_for("AL8 1 14\nAL8 2 14")
-    _ = cancel_names("AL8.2")
+    _ = run_ask("AL8 1 14\nAL8 2 14")
+    _ = run_cancel("AL8.2")
     if each(true, false) { write_file("spool/failed/AL8.1", "an old reason") }
     file_details.chmod("spool/{each("waiting", "cancelled", "failed")}", 0o555)
     write_file("names", "AL8.1")
@@ -502,13 +467,13 @@ test "a cancellation that isn't allowed leaves the request and its earlier repor
 
 test "a report is replaced even if it can't be written to, as another user's can't" with scenarios {
   with_failing("load", () => {
-    _ = ask_for("AL8 1 14")
+    _ = run_ask("AL8 1 14")
     write_file("spool/failed/AL8.1", "an old reason")
     file_details.chmod("spool/failed/AL8.1", each(0o444, 0))
-    expect cancel_names("AL8.1").exit_code == 0 and report_on("AL8.1") == cancelled_report
+    expect run_cancel("AL8.1").exit_code == 0 and report_on("AL8.1") == cancelled_report
 
     file_details.chmod("spool/failed/AL8.1", 0o444)
-    _ = ask_for("AL8 1 15")
+    _ = run_ask("AL8 1 15")
     expect_run(two_drives, 0, "AL8.1 is reported")
     expect (report_on("AL8.1") else "").starts_with("AL8 1 15\n")
     expect io.list_names("spool/failed") == ["AL8.1"]
@@ -542,7 +507,7 @@ test "a failure after a repair counts as usual" with scenarios {
   with_failing("read", () => {
     expect_run(two_drives, 0, "stopped")
     for command in ["down spool d2", "down spool d1", "up spool d1"] { _ = run_command(command) }
-    _ = ask_for("CL8 1 14")
+    _ = run_ask("CL8 1 14")
     for _start in 0..2 {
       expect_run(two_drives, 1, "CL8.1 is held: its drives are down")
     }
@@ -565,7 +530,7 @@ test "an older version's failure still counts after an up of a drive that wasn't
 
 test "a worker doesn't start with a damaged roster" with scenarios {
   with_echo(() => {
-    _ = ask_for("AL8 1 14")
+    _ = run_ask("AL8 1 14")
     write_file("spool/drives.json", "junk")
     expect_run("--space 1G --drive d1=L8", 1, "drives.json is damaged")
     expect is_waiting("AL8.1")
@@ -574,7 +539,7 @@ test "a worker doesn't start with a damaged roster" with scenarios {
 
 test "a file that's shorter than was asked for is reported" with scenarios {
   with_echo(() => {
-    _ = ask_for("AL8 1 15")
+    _ = run_ask("AL8 1 15")
     expect_run("--space 1G --drive d1=L8", 0, "the file has 14 bytes, not 15")
     expect report_on("AL8.1")
       == "AL8 1 15\nread on d1: the file has 14 bytes, not 15\nthere are no more tries\n"
@@ -583,7 +548,7 @@ test "a file that's shorter than was asked for is reported" with scenarios {
 
 test "a file of another size that has the request's name is kept, and reported" with scenarios {
   with_echo(() => {
-    _ = ask_for("AL8 1 14")
+    _ = run_ask("AL8 1 14")
     write_file("spool/files/AL8.1", "abc")
     expect_run(
       "--space 1G --drive d1=L8",

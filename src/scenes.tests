@@ -8,6 +8,13 @@ import server/scenarios {
 }
 import ./main
 import ./requests { Failure, Label, Position, Request, Step }
+import ./scenes/helpers/commands {
+  ask_for, cancel, finish_work, holds_logged, listed, operator, repair, run_ask, run_cancel,
+  start_worker, work,
+}
+import ./scenes/helpers/folder {
+  cancelled_report, contents_of, has_landed, is_waiting, record_of, report_on,
+}
 
 shared port Hardware = Tapes { begin, end, break_job, take_out, jobs, loaded, most_at_once }
 
@@ -50,9 +57,6 @@ fn Tapes.end(edit self, words: [Text]) -> u8 {
   0
 }
 
-// Each file has ten bytes, which say where it came from. A move takes 2 s, and a read 4 s.
-fn contents_of(name: Str) -> Text { name.pad_end(10, '-') }
-
 fn robot() -> u8 {
   words: List<Text> = Env.args().map(word => "{word}")
   contents = if words is ["read", _, tape, position] {
@@ -79,20 +83,6 @@ fn with_library(scene: fn()) {
   scenarios.run(main.main, autostart: false, other_programs: _ => robot(), scene)
 }
 
-const work =
-  "work spool --library robot --drive d1=L8 --drive d2=L7,L8" + " --change-time 4s --rewind-time 2s"
-
-fn start_worker(space: Int = 1000) -> HostProcess { start_command("{work} --space {space}") }
-
-fn finish_work() -> Int { run_command("{work} --space 1000 --until-done").exit_code }
-
-fn ask_for(names: [Str]) {
-  lines = names.map(name => "{name.replace(".", " ")} 10").join("\n")
-  expect run_command("ask spool", input: lines).exit_code == 0
-}
-
-fn is_waiting(name: Str) -> Bool { read_file("spool/waiting/{name}") is not none }
-fn has_landed(name: Str) -> Bool { read_file("spool/files/{name}") == contents_of(name) }
 fn has_begun(job: Str) -> Bool { Hardware.jobs().has(job) }
 fn reads() -> List<Text> { Hardware.jobs().filter(job => job.starts_with("read")) }
 
@@ -282,8 +272,6 @@ test "a drive gives up its tape once --overdue has passed, whatever a change cos
   })
 }
 
-fn report_on(name: Str) -> Text? { read_file("spool/failed/{name}") }
-
 test "a failed read lands from another drive, or is reported after that one fails" with scenarios {
   with_library(() => {
     for job in ["read d1 AL8 1", "read d1 AL8 2", "read d2 AL8 2"] { Hardware.break_job(job, 1) }
@@ -342,7 +330,7 @@ test "a request that comes in during a run, and can't be served, ends at once" w
   with_library(() => {
     _worker = start_worker()
     wait(100ms)
-    _ = run_command("ask spool", input: "AL8 3 1001\nAL9 1 10")
+    _ = run_ask("AL8 3 1001\nAL9 1 10")
     wait(2s)
     expect reads().is_empty() and not is_waiting("AL8.3") and not is_waiting("AL9.1")
     expect report_on("AL8.3") == "AL8 3 1001\nthe file is larger than all of the disk space\n"
@@ -409,7 +397,7 @@ test "a request is new if the one from before the start has ended or been remove
     first = each(FirstRequest.all)
     match first {
       :landed => ask_for(["AL8.1"])
-      :held => _ = run_command("ask spool", input: "AL8 1 2000")
+      :held => _ = run_ask("AL8 1 2000")
       :damaged => write_file("spool/waiting/AL8.1", "junk")
     }
 
@@ -417,7 +405,7 @@ test "a request is new if the one from before the start has ended or been remove
     wait(15s)
     remove_file(if first is :landed { "spool/files/AL8.1" } else { "spool/waiting/AL8.1" })
     wait(2s)
-    _ = run_command("ask spool", input: "AL8 1 1001")
+    _ = run_ask("AL8 1 1001")
     wait(2s)
     expect report_on("AL8.1") == "AL8 1 1001\nthe file is larger than all of the disk space\n"
   })
@@ -533,7 +521,7 @@ test "what a start can't serve stays as it is, and the rest goes as it would wit
 test "a folder that has a request's name isn't taken for its file" with scenarios {
   with_library(() => {
     write_file("spool/files/AL8.1/notes", "mine")
-    _ = run_command("ask spool", input: "AL8 1 4096")  // That's the size of a folder.
+    _ = run_ask("AL8 1 4096")  // That's the size of a folder.
     expect run_command("{work} --space 1G --until-done").exit_code == 0 and reads().is_empty()
     expect report_on("AL8.1")
       == "AL8 1 4096\nits name in files/ is taken by something that isn't a file\n"
@@ -717,7 +705,7 @@ test "no read starts if the disk itself is full" with scenarios {
 test "a file that's larger than the file system allows is reported" with scenarios {
   with_library(() => {
     scenarios.main_host().edit_disk(disk => { disk.max_file_size = 5000 })
-    _ = run_command("ask spool", input: "AL8 1 5001")
+    _ = run_ask("AL8 1 5001")
     _worker = start_worker(space: 10_000)
     expect becomes_true(1m, () => report_on("AL8.1") is not none)
     expect (report_on("AL8.1") else "").contains("the disk can't hold a file that large")
@@ -735,7 +723,7 @@ test "a request that can never be served holds up no others, even when overdue" 
     wrong_sizes: List<Text> = [0, 9, 11, 5000, 5001, 10_001].map(size => "AL8 1 {size}")
     hopeless = each(wrong_sizes + ["AL8 0 10", "AL9 1 10", "GONEL8 1 10"])
     is_held = hopeless is "AL8 1 10001" | "AL9 1 10"
-    name = run_command("ask spool", input: hopeless).stdout.trim()
+    name = run_ask(hopeless).stdout.trim()
     wait(2s)
     ask_for(["AL8.2", "BL8.1"])
     worker = start_command("{work} --space 10000 --overdue 1s --until-done")
@@ -812,8 +800,6 @@ test "whatever fails, each request is waiting, has landed whole or is reported" 
   })
 }
 
-fn operator(verb: Str, drive: Str) { expect run_command("{verb} spool {drive}").exit_code == 0 }
-fn listed() -> Text { run_command("drives spool").stdout }
 fn jobs_of(drive: Str) -> List<Text> { Hardware.jobs().filter(job => job.contains(drive)) }
 
 test "a drive is taken down in the middle of a pass, and put back after a repair" with scenarios {
@@ -881,10 +867,6 @@ test "a damaged roster isn't taken to mean that every drive is up" with scenario
     expect finish_work() == 1 and run_command("up spool d1").exit_code == 1
     expect jobs_of("d1") == ["unload d1"]
   })
-}
-
-fn holds_logged(worker: HostProcess) -> List<Text> {
-  worker.stderr().lines().filter(line => line.contains(" is held: ")).map(line => copy line)
 }
 
 test "what only a down drive could take is held, and then served at its old place" with scenarios {
@@ -1053,10 +1035,10 @@ test "a tape that's left in an absent drive is held after the old reasons, and b
     operator("down", "d2")
     scenarios.power_loss()
 
-    _ = run_command("ask spool", input: "AL8 2 1001")
+    _ = run_ask("AL8 2 1001")
     worker = start_command("work spool --library robot --drive d2=L8 --space 1000")
     wait(2s)
-    _ = run_command("ask spool", input: "AL8 3 10\nAL8 4 1001")
+    _ = run_ask("AL8 3 10\nAL8 4 1001")
     wait(2s)
     expect listed() == "d1 absent AL8\nd2 down -\n" and report_on("AL8.4") is not none
     empty_by_hand("d1")
@@ -1191,12 +1173,6 @@ test "whatever fails, a drive that's down gets no job, and what needs it stays o
   })
 }
 
-const cancelled_report = "it was cancelled\n"
-
-fn cancel(names: [Str]) {
-  expect run_command("cancel spool", input: names.join("\n")).exit_code == 0
-}
-
 test "a running worker starts no job for a cancelled request, and doesn't wait for it"
     with scenarios {
   with_library(() => {
@@ -1287,10 +1263,6 @@ test "a cancelled read runs to its end, and leaves only the cancellation's repor
   })
 }
 
-fn record_of(name: Str) -> Request? {
-  json.decode_saved<Request>(try read_file("spool/waiting/{name}")) catch _ { panic("it's whole") }
-}
-
 // Returns just as the job begins, which `becomes_true` is too coarse for.
 fn wait_for(job: Str) {
   for _ in 0..2000 {
@@ -1307,7 +1279,7 @@ test "whenever and however the old read ends, the new request is read afresh" wi
     (name, job) = each(("AL8.1", "read d1 AL8 1"), ("BL7.1", "read d2 BL7 1"))
     Hardware.break_job(job, u8(each(0, 1)))
     size = each(10, 41)
-    _ = run_command("ask spool", input: "{name.replace(".", " ")} {size}")
+    _ = run_ask("{name.replace(".", " ")} {size}")
     worker = start_worker()
     wait_for(job)
 
@@ -1349,7 +1321,7 @@ test "a cancellation at any point in the saving of a result is never undone" wit
     wait(3900ms)
     scenarios.set_disk_fault(:slow(100ms))
     wait(50ms * each(0..12))
-    result = run_command("cancel spool", input: ending.file)
+    result = run_cancel(ending.file)
     wait(3s)
     scenarios.set_disk_fault(:ok)
     expect not is_waiting(ending.file)
@@ -1373,8 +1345,7 @@ test "whatever fails as a read ends, a cancelled request stays gone, and a new o
     wait(3980ms)
     line = each("", "{ending.file.replace(".", " ")} 7")
     (cancelled, asked) = simulate(() => {
-      results =
-        (run_command("cancel spool", input: ending.file), run_command("ask spool", input: line))
+      results = (run_cancel(ending.file), run_ask(line))
       wait(200ms)
       results
     })
@@ -1391,10 +1362,6 @@ test "whatever fails as a read ends, a cancelled request stays gone, and a new o
 
     expect not has_landed(ending.file) and not (report_on(ending.file) else "").contains("clunk")
   })
-}
-
-fn repair(drive: Str) {
-  for verb in ["down", "up"] { operator(verb, drive) }
 }
 
 test "a repaired drive gets the request that it failed at, at its old place in line"
@@ -1654,7 +1621,7 @@ test "whatever holds the worker up, and whenever, no job begins late after a can
 test "a read that's called off isn't saved by a new request for its file, and blames nobody"
     with scenarios {
   with_library(() => {
-    _ = run_command("ask spool", input: "AL8 1 41")
+    _ = run_ask("AL8 1 41")
     worker = start_command("{work} --space 1000 --until-done")
     wait_for("load d1 AL8")
     scenarios.set_disk_fault(:stalled("spool/partial"))
