@@ -6,8 +6,7 @@ import ./scenes/helpers/commands {
   expect_run, is_refused, listed, run_ask, run_cancel, says, start_with, two_drives,
 }
 import ./scenes/helpers/folder { cancelled_report, is_waiting, report_on }
-
-fn with_tool(scene: fn()) { scenarios.run(main, autostart: false, scene) }
+import ./scenes/helpers/machines { with_echo, with_failing, with_tool }
 
 test "ask names each request that it has put on record" with scenarios {
   with_tool(() => {
@@ -125,17 +124,6 @@ test "whatever fails, a request that ask has named is on record" with scenarios 
     power_loss()
     expect result.stdout.lines().all(is_waiting)
   })
-}
-
-// With echo as the library, a read gives its own arguments as the file.
-fn echo() -> u8 {
-  words: List<Text> = Env.args().map(word => "{word}")
-  Console.print(words.join(" "))
-  0
-}
-
-fn with_echo(scene: fn()) {
-  scenarios.run(main, autostart: false, other_programs: _ => echo(), scene)
 }
 
 test "a start with too little space and a drive missing doesn't end the backlog" with scenarios {
@@ -384,16 +372,6 @@ test "whatever fails, what cancel has named stays gone, and the rest stays as it
     if results[1].stderr.contains("not waiting") { expect not is_waiting("AL8.1") }
     expect read_file("spool/waiting/AL8.3") == other
   })
-}
-
-// A library that fails every job with this verb.
-fn with_failing(verb: Str, scene: fn()) {
-  scenarios.run(
-    main,
-    autostart: false,
-    other_programs: _ => if "{Env.args()[0]}" == verb { io.report(1, "no good") } else { echo() },
-    scene,
-  )
 }
 
 test "what a wrong start has reported can be asked for again from its report" with scenarios {
