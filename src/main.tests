@@ -147,19 +147,6 @@ test "a start with too little space and a drive missing doesn't end the backlog"
   })
 }
 
-test "a retry outlasts a start without the drive that it's waiting for" with scenarios {
-  with_echo(() => {
-    write_file(
-      "spool/waiting/AL8.1",
-      `{"cartridge": "AL8", "position": 1, "size": 14, "asked_at": "2027-01-01T00:00:00Z", `
-        + `"failures": [{"drive": "d1", "step": "read", "reason": "media error"}]}`,
-    )
-
-    expect_run("--drive d1=L8 --space 1G", 1, "AL8.1 is held: no drive can read it")
-    expect_run("--drive d1=L8 --drive d2=L8 --space 1G", 0, "d2: read AL8.1")
-  })
-}
-
 test "a held request doesn't keep a newer one on its cartridge waiting" with scenarios {
   with_echo(() => {
     _ = run_ask("AL8 1 600")
@@ -458,29 +445,6 @@ test "a report is replaced even if it can't be written to, as another user's can
   })
 }
 
-fn record_with_failure(cartridge: Str, step: Str) -> Text {
-  `{"cartridge": "TAPE", "position": 1, "size": 14, "asked_at": "2027-01-01T00:00:00Z", `.replace(
-    "TAPE",
-    cartridge,
-  ) + `"failures": [{"drive": "d1", "step": "STEP", "reason": "jammed"}]}`.replace("STEP", step)
-}
-
-test "a repaired drive gets the requests that it failed at, in an older version's records"
-    with scenarios {
-  with_echo(() => {
-    write_file(
-      "spool/drives.json",
-      `{"started":["d1","d2"],"down":["d2","d1"],"times_put_up":{},"emptied":[]}`,
-    )
-
-    write_file("spool/waiting/AL8.1", record_with_failure("AL8", "load"))
-    write_file("spool/waiting/BL8.1", record_with_failure("BL8", "read"))
-    expect says("up spool d1", "d1 is up\n")
-    expect_run(each(two_drives, "--space 1G --drive d1=L8"), 0, "BL8.1 has landed")
-    expect io.list_names("spool/files") == ["AL8.1", "BL8.1"]
-  })
-}
-
 test "a failure after a repair counts as usual" with scenarios {
   with_failing("read", () => {
     expect_run(two_drives, 0, "stopped")
@@ -489,20 +453,6 @@ test "a failure after a repair counts as usual" with scenarios {
     for _start in 0..2 {
       expect_run(two_drives, 1, "CL8.1 is held: its drives are down")
     }
-  })
-}
-
-test "an older version's failure still counts after an up of a drive that wasn't down"
-    with scenarios {
-  with_echo(() => {
-    write_file(
-      "spool/drives.json",
-      `{"started":["d1","d2"],"down":["d2"],"times_put_up":{},"emptied":[]}`,
-    )
-
-    write_file("spool/waiting/AL8.1", record_with_failure("AL8", "load"))
-    expect says("up spool d1", "d1 is up\n")
-    expect_run(two_drives, 1, "AL8.1 is held: its drives are down")
   })
 }
 

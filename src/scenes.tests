@@ -6,13 +6,15 @@ import tasks
 import server/scenarios {
   HostProcess, becomes_true, read_file, remove_file, run_command, start_command, wait, write_file,
 }
-import ./requests { Failure, Label, Position, Request, Step }
+import ./requests { Request, Step }
+import ./scenes/helpers/backlogs { Leftovers, Start, Tape, reason_to_hold }
 import ./scenes/helpers/commands {
   ask_for, cancel, finish_work, holds_logged, listed, operator, repair, run_ask, run_cancel,
   start_worker, work,
 }
 import ./scenes/helpers/folder {
-  cancelled_report, contents_of, has_landed, is_waiting, record_of, report_on,
+  DriveName, cancelled_report, contents_of, has_landed, is_waiting, leave_on_record, record_of,
+  report_on, request_for,
 }
 import ./scenes/helpers/hardware {
   Hardware, Tapes, has_begun, jobs_of, reads, wait_for, with_library,
@@ -345,53 +347,6 @@ test "a request is new if the one from before the start has ended or been remove
   })
 }
 
-table Tape | label: Label {
-  a        | "AL8"
-  b        | "BL8"
-  c        | "CL7"
-}
-
-type DriveName = d1 | d2
-
-// A request that an earlier run, with any options, left on record.
-type Leftover {
-  tape: Tape,
-  position: Int where 0 <= it <= 2,
-  is_huge: Bool,
-  hours_old: Int where 0 <= it <= 8,
-  failure: (DriveName, Step)?,
-}
-
-type Leftovers = List<Leftover> where it.size <= 8
-
-fn Leftover.request(self) -> Request {
-  Request {
-    cartridge: @tape.label,
-    position: @position,
-    size: if @is_huge { 1001 } else { 10 },
-    asked_at: Clock.now() - 1h * @hours_old,
-    failures: if @failure is some((drive, step)) {
-      [Failure { drive: drive.name, step, reason: "clunk" }]
-    } else {
-      []
-    },
-  }
-}
-
-table Start | drives: Str {
-  with_d1   | "--drive d1=L8"
-  with_d2   | "--drive d2=L7,L8"
-  with_both | "--drive d1=L8 --drive d2=L7,L8"
-}
-
-fn reason_to_hold(start: Start, request: Request) -> Str? {
-  failed_on = request.failures.map(failure => failure.drive)
-  d1_can = start is not :with_d2 and request.cartridge != "CL7" and not failed_on.has("d1")
-  d2_can = start is not :with_d1 and not failed_on.has("d2")
-  if not d1_can and not d2_can { return "no drive can read it" }
-  if request.size > 1000 { "the file is larger than all of the disk space" } else { none }
-}
-
 // Works through the backlog in a new spool. Returns how that ended, and the library's jobs.
 fn work_through(
   backlog: [Request],
@@ -406,9 +361,7 @@ fn work_through(
     operator("down", drive.name)
   }
 
-  for request in backlog {
-    write_file("spool/waiting/{request.name()}", json.encode(request))
-  }
+  for request in backlog { leave_on_record(request) }
 
   begun = Hardware.jobs().size
   result = run_command(
@@ -1317,9 +1270,7 @@ test "whatever a drive had failed at, its repair is as if it never had" (
     expect finish_work() == 0
     all = leftovers.map(leftover => leftover.request())
     backlog = Map.of(all, request => (request.name(), request)).values()
-    for request in backlog {
-      write_file("spool/waiting/{request.name()}", json.encode(request))
-    }
+    for request in backlog { leave_on_record(request) }
 
     // A running worker's start has to have the drive.
     is_later = is_during_run and start.drives.contains(repaired.name)
@@ -1398,22 +1349,9 @@ test "a drive that always fails gets one more try after each repair, and no othe
   })
 }
 
-// Leaves a request that an earlier run failed to load on d1.
-fn leave_failed_on_d1(position: Int) {
-  request = Request {
-    cartridge: "AL8",
-    position: Position.of(position) else panic("it's a position"),
-    size: 10,
-    asked_at: Clock.now(),
-    failures: [Failure { drive: "d1", step: :load, reason: "clunk" }],
-  }
-
-  write_file("spool/waiting/{request.name()}", json.encode(request))
-}
-
 test "a repair while another drive is retrying wastes no read, and ends no request" with scenarios {
   with_library(() => {
-    leave_failed_on_d1(1)
+    leave_on_record(request_for("AL8", 1, (:d1, :load)))
     job = each("load d2 AL8", "read d2 AL8 1")
     exit_code = each(0, 1)
     Hardware.break_job(job, u8(exit_code))
@@ -1430,7 +1368,7 @@ test "a repair while another drive is retrying wastes no read, and ends no reque
 test "a repair while a failed load is being reported saves the requests that are left"
     with scenarios {
   with_library(() => {
-    for position in 1..=5 { leave_failed_on_d1(position) }
+    for position in 1..=5 { leave_on_record(request_for("AL8", position, (:d1, :load))) }
     Hardware.break_job("load d2 AL8", 1)
     worker = start_command("{work} --space 1000 --until-done")
     wait_for("load d2 AL8")
