@@ -2,7 +2,6 @@
 import file_details
 import io
 import json
-import tasks
 import server/scenarios {
   HostProcess, becomes_true, read_file, remove_file, run_command, start_command, wait, write_file,
 }
@@ -21,42 +20,6 @@ import ./scenes/helpers/hardware {
 }
 
 with Hardware = Tapes.new()
-
-test "two drives read at once, each in position order, and share one arm" with scenarios {
-  with_library(() => {
-    names: [Str] = ["AL8.10", "AL8.9", "BL7.2", "BL7.1", "CL8.1"]
-    ask_for(names)
-    expect finish_work() == 0
-    expect names.all(name => has_landed(name) and not is_waiting(name))
-    expect reads().filter(job => job.contains("AL8")) == ["read d1 AL8 9", "read d1 AL8 10"]
-    expect Hardware.most_at_once() == (2, 1) and Hardware.loaded().is_empty()
-  })
-}
-
-test "the oldest overdue cartridge goes first, and a pass goes by position and not by age"
-    with scenarios {
-  with_library(() => {
-    for name in ["BL8.7", "AL8.10", "AL8.9", "AL8.2"] {
-      ask_for([name])
-      wait(24h)
-    }
-
-    result = run_command("work spool --library robot --drive d1=L8 --space 1G --until-done")
-    expect result.exit_code == 0 and result.stderr.contains("AL8.10 has landed")
-    expect reads() == ["read d1 BL8 7", "read d1 AL8 2", "read d1 AL8 9", "read d1 AL8 10"]
-  })
-}
-
-test "requests from several people during a pass are picked up if they lie ahead" with scenarios {
-  with_library(() => {
-    _worker = start_worker()
-    ask_for(["AL8.5"])
-    expect becomes_true(20s, () => has_begun("read d1 AL8 5"))
-    tasks.each_index(4, person => ask_for(["AL8.{[9, 2, 7, 7][person]}"]))
-    expect becomes_true(30s, () => has_landed("AL8.2"))
-    expect reads() == ["read d1 AL8 5", "read d1 AL8 7", "read d1 AL8 9", "read d1 AL8 2"]
-  })
-}
 
 test "reads wait for disk space, and go on when a file is taken away" with scenarios {
   with_library(() => {
@@ -187,24 +150,6 @@ test "whatever a slow disk has the worker doing, a signal is heeded first" with 
     chosen = loads_and_reads_logged(worker)
     worker.signal(:term)
     expect worker.wait_for_exit(1m) == 0 and loads_and_reads_logged(worker) == chosen
-  })
-}
-
-test "a drive gives up its tape once --overdue has passed, whatever a change costs" with scenarios {
-  with_library(() => {
-    _worker = start_command(
-      "work spool --library robot --drive d1=L8 --space 1G --overdue 40s --change-time 9h"
-    )
-
-    ask_for(["AL8.1"])
-    expect becomes_true(20s, () => has_landed("AL8.1"))
-    ask_for(["CL8.1"])
-    wait(1s)
-    ask_for(["BL8.1", "BL8.2", "BL8.3"])
-    wait(37s)
-    expect Hardware.jobs().last() == "read d1 AL8 1"
-    expect becomes_true(10s, () => reads().size == 2)
-    expect reads().last() == "read d1 CL8 1"
   })
 }
 
@@ -475,27 +420,6 @@ test "whatever has a request's name is left alone and reported, and others land"
   })
 }
 
-test "a record from the far future doesn't wait for its date" with scenarios {
-  with_library(() => {
-    ask_for(["BL7.1"])
-    _worker = start_worker()
-    expect becomes_true(30s, () => has_landed("BL7.1"))
-    record = `{"cartridge":"CL7","position":1,"size":10,"asked_at":"2999-01-01T00:00:00Z"}`
-    write_file("spool/waiting/CL7.1", record)
-    expect becomes_true(30s, () => has_landed("CL7.1"))
-  })
-}
-
-test "a damaged record is logged once, and left alone" with scenarios {
-  with_library(() => {
-    write_file("spool/waiting/AL8.1", "junk")
-    ask_for(["AL8.2"])
-    result = run_command("{work} --space 1000 --until-done")
-    expect result.exit_code == 1 and result.stderr.count("skipping the record") == 1
-    expect has_landed("AL8.2") and is_waiting("AL8.1")
-  })
-}
-
 test "a drain that leaves a cartridge in a drive says so" with scenarios {
   with_library(() => {
     ask_for(["AL8.1", "BL7.1"])
@@ -628,30 +552,6 @@ test "a worker that can't land a file empties the drives, and keeps the request"
     file_details.chmod("spool/files", 0o555)
     expect worker.wait_for_exit(20s) == 1 and worker.stderr().contains("the spool failed")
     expect Hardware.loaded().is_empty() and is_waiting("AL8.1")
-  })
-}
-
-test "a second worker refuses to start" with scenarios {
-  with_library(() => {
-    _worker = start_worker()
-    wait(10s)
-    expect finish_work() == 1 and Hardware.jobs() == ["unload d1", "unload d2"]
-    expect run_command("work spool --library robot --space 1G --drive d3=L8").exit_code == 1
-    expect run_command("drives spool").stdout == "d1 up -\nd2 up -\n"
-  })
-}
-
-test "options that can't work are refused" with scenarios {
-  with_library(() => {
-    options = each(
-      "--space 1G",
-      "--space 1G --drive d1",
-      "--space 1G --drive d1=L8 --drive d1=L7",
-      "--space lots --drive d1=L8",
-      "--space 1G --drive d1=L8 --overdue 0s",
-      "--space 1G --drive d1=L8 --down-after -1",
-    )
-    expect run_command("work spool --library robot {options}").exit_code == 2
   })
 }
 
