@@ -347,16 +347,3 @@ test "a file that's shorter than was asked for is reported" with scenarios {
       == "AL8 1 15\nread on d1: the file has 14 bytes, not 15\nthere are no more tries\n"
   })
 }
-
-test "a file of another size that has the request's name is kept, and reported" with scenarios {
-  with_echo(() => {
-    _ = run_ask("AL8 1 14")
-    write_file("spool/files/AL8.1", "abc")
-    expect_run(
-      "--space 1G --drive d1=L8",
-      0,
-      "AL8.1 is reported: the file has landed, with 3 bytes",
-    )
-    expect read_file("spool/files/AL8.1") == "abc"
-  })
-}

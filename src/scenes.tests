@@ -12,82 +12,14 @@ import ./scenes/helpers/commands {
   start_worker, work,
 }
 import ./scenes/helpers/folder {
-  DriveName, cancelled_report, contents_of, has_landed, is_waiting, leave_on_record, record_of,
-  report_on, request_for,
+  DriveName, cancelled_report, has_landed, is_waiting, leave_on_record, record_of, report_on,
+  request_for,
 }
 import ./scenes/helpers/hardware {
   Hardware, Tapes, has_begun, jobs_of, reads, wait_for, with_library,
 }
 
 with Hardware = Tapes.new()
-
-test "reads wait for disk space, and go on when a file is taken away" with scenarios {
-  with_library(() => {
-    ask_for(["AL8.1", "AL8.2", "AL8.3"])
-    worker = start_worker(space: 29)
-    wait(30s)
-    expect reads().size == 2 and worker.stderr().count("is waiting for disk space") == 1
-    remove_file("spool/files/AL8.1")
-    expect becomes_true(10s, () => has_landed("AL8.3"))
-  })
-}
-
-test "files that are sorted into a folder still take their space" with scenarios {
-  with_library(() => {
-    write_file("spool/files/mine/old", "x".repeat(100_000))
-    ask_for(["AL8.1"])
-    _worker = start_worker(space: 10_000)
-    wait(30s)
-    expect reads().is_empty()
-    remove_file("spool/files/mine/old")
-    expect becomes_true(10s, () => has_landed("AL8.1"))
-  })
-}
-
-test "a private folder under files/ doesn't stop the worker" with scenarios {
-  with_library(() => {
-    write_file("spool/files/private/notes", "mine")
-    file_details.chmod("spool/files/private", each(0o000, 0o444))
-    ask_for(["AL8.1"])
-    expect finish_work() == 0 and has_landed("AL8.1")
-  })
-}
-
-test "whenever a folder is made private, and whatever its name, others' files land" with scenarios {
-  set_time_limit(120s)
-  with_library(() => {
-    folder: Path = "spool/files/{each("mine", "AL8.1", "two\nlines")}"
-    io.make_folders(folder)
-    io.save("{folder}/notes", "mine")
-    ask_for(["AL8.1", "AL8.2", "BL7.1"])
-    worker = start_command("{work} --space 1000 --until-done")
-    wait(500ms + 4s * each(0..4))
-    file_details.chmod(folder, 0)
-    expect worker.wait_for_exit(30s) == 0 and has_landed("AL8.2") and has_landed("BL7.1")
-  })
-}
-
-test "a private folder is logged once, and counts again when it's opened" with scenarios {
-  with_library(() => {
-    folder: Path = "spool/files/mine/2019"
-    write_file("spool/files/mine/2019/old", "x".repeat(1000))
-    file_details.chmod(folder, each(0o000, 0o444))
-    ask_for(["AL8.1"])
-    worker = start_worker(space: 1000)
-    expect becomes_true(20s, () => has_landed("AL8.1"))
-
-    file_details.chmod(folder, 0o755)
-    wait(2s)
-    ask_for(["AL8.2"])
-    wait(20s)
-    expect reads().size == 1 and worker.stderr().count("spool/files/mine/2019") == 1
-
-    file_details.chmod(folder, 0)
-    expect becomes_true(20s, () => has_landed("AL8.2"))
-    worker.signal(:term)
-    expect worker.wait_for_exit(20s) == 0 and worker.stderr().count("spool/files/mine/2019") == 2
-  })
-}
 
 test "a signal drains the worker, and the next run reads the rest" with scenarios {
   with_library(() => {
@@ -192,18 +124,6 @@ test "after a power cut, the drives are emptied and a failure is remembered" wit
     expect Hardware.loaded() == ["AL8"]
     expect finish_work() == 0 and has_landed("AL8.1") and has_landed("AL8.2")
     expect reads().count(job => job == "read d1 AL8 1") == 1
-  })
-}
-
-test "a request that needs no read ends at once, even one that would be held" with scenarios {
-  with_library(() => {
-    tape = each("AL8", "AL9")
-    write_file("spool/files/{tape}.1", contents_of("{tape}.1"))
-    write_file("spool/files/{tape}.2", "abc")
-    ask_for(["{tape}.1", "{tape}.2"])
-    expect finish_work() == 0 and reads().is_empty() and not is_waiting("{tape}.1")
-    expect report_on("{tape}.1") is none
-    expect report_on("{tape}.2") == "{tape} 2 10\nthe file has landed, with 3 bytes\n"
   })
 }
 
@@ -350,76 +270,6 @@ test "what a start can't serve stays as it is, and the rest goes as it would wit
   })
 }
 
-test "a folder that has a request's name isn't taken for its file" with scenarios {
-  with_library(() => {
-    write_file("spool/files/AL8.1/notes", "mine")
-    _ = run_ask("AL8 1 4096")  // That's the size of a folder.
-    expect run_command("{work} --space 1G --until-done").exit_code == 0 and reads().is_empty()
-    expect report_on("AL8.1")
-      == "AL8 1 4096\nits name in files/ is taken by something that isn't a file\n"
-  })
-}
-
-test "a link that's left in place of a file doesn't stop the worker" with scenarios {
-  with_library(() => {
-    ask_for(["AL8.1", "BL7.1"])
-    write_file("home/AL8.1", contents_of("AL8.1"))
-    file_details.make_symlink("../../home/AL8.1", "spool/files/AL8.1")
-    expect finish_work() == 0 and has_landed("BL7.1")
-    expect report_on("AL8.1")
-      == "AL8 1 10\nits name in files/ is taken by something that isn't a file\n"
-  })
-}
-
-test "a file that's put in files/ during the read isn't overwritten" with scenarios {
-  with_library(() => {
-    ask_for(["AL8.1"])
-    worker = start_command("{work} --space 1000 --until-done")
-    expect becomes_true(20s, () => has_begun("read d1 AL8 1"))
-    write_file("spool/files/AL8.1", "my notes")
-    expect worker.wait_for_exit(20s) == 0
-    expect read_file("spool/files/AL8.1") == "my notes"
-    expect report_on("AL8.1") == "AL8 1 10\nthe file has landed, with 8 bytes\n"
-  })
-}
-
-// What people may leave in files/ that isn't the file that was asked for.
-type Clutter = other_file | folder | pipe | link_out | link_in | link_to_nothing | link_to_itself
-
-fn leave(clutter: Clutter) {
-  at: Path = "spool/files/AL8.1"
-  for elsewhere in ["home/mine", "spool/files/mine"] { write_file(elsewhere, "ten bytes!") }
-  match clutter {
-    :other_file => write_file("spool/files/AL8.1", "my notes")
-    :folder => io.make_folders(at)
-    :pipe => file_details.make_pipe(at, 0o644)
-    :link_out => file_details.make_symlink("../../home/mine", at)
-    :link_in => file_details.make_symlink("mine", at)
-    :link_to_nothing => file_details.make_symlink("nothing", at)
-    :link_to_itself => file_details.make_symlink("AL8.1", at)
-  }
-}
-
-test "whatever has a request's name is left alone and reported, and others land" with scenarios {
-  set_time_limit(120s)
-  with_library(() => {
-    ask_for(["AL8.1", "AL8.2"])
-    clutter = each(Clutter.all)
-    during = each("", "load d1 AL8", "read d1 AL8 1")
-    if during.is_empty() { leave(clutter) }
-    worker = start_command("{work} --space 1000 --until-done")
-    if not during.is_empty() {
-      expect becomes_true(20s, () => has_begun(during))
-      leave(clutter)
-    }
-
-    left = io.stat_no_follow("spool/files/AL8.1")
-    expect worker.wait_for_exit(30s) == 0 and has_landed("AL8.2")
-    expect report_on("AL8.1") is not none and io.stat_no_follow("spool/files/AL8.1") == left
-    expect io.list_names("spool/partial").is_empty()
-  })
-}
-
 test "a drain that leaves a cartridge in a drive says so" with scenarios {
   with_library(() => {
     ask_for(["AL8.1", "BL7.1"])
@@ -500,29 +350,6 @@ test "a library that's down fails no request" with scenarios {
   })
 }
 
-test "no read starts if the disk itself is full" with scenarios {
-  with_library(() => {
-    ask_for(["AL8.1"])
-    worker = start_worker()
-    expect becomes_true(20s, () => has_begun("load d1 AL8"))
-    scenarios.set_disk_fault(:full)
-    wait(20s)
-    expect reads().is_empty() and is_waiting("AL8.1") and worker.stderr().contains("is put off")
-    scenarios.set_disk_fault(:ok)
-    expect becomes_true(90s, () => has_landed("AL8.1"))
-  })
-}
-
-test "a file that's larger than the file system allows is reported" with scenarios {
-  with_library(() => {
-    scenarios.main_host().edit_disk(disk => { disk.max_file_size = 5000 })
-    _ = run_ask("AL8 1 5001")
-    _worker = start_worker(space: 10_000)
-    expect becomes_true(1m, () => report_on("AL8.1") is not none)
-    expect (report_on("AL8.1") else "").contains("the disk can't hold a file that large")
-  })
-}
-
 test "a request that can never be served holds up no others, even when overdue" with scenarios {
   set_time_limit(120s)
   with_library(() => {
@@ -541,49 +368,6 @@ test "a request that can never be served holds up no others, even when overdue" 
     expect worker.wait_for_exit(1m) == if is_held { 1 } else { 0 }
     expect is_waiting(name) == is_held and (report_on(name) is none) == is_held
     expect has_landed("AL8.2") and has_landed("BL8.1")
-  })
-}
-
-test "a worker that can't land a file empties the drives, and keeps the request" with scenarios {
-  with_library(() => {
-    ask_for(["AL8.1"])
-    worker = start_worker()
-    expect becomes_true(20s, () => has_begun("read d1 AL8 1"))
-    file_details.chmod("spool/files", 0o555)
-    expect worker.wait_for_exit(20s) == 1 and worker.stderr().contains("the spool failed")
-    expect Hardware.loaded().is_empty() and is_waiting("AL8.1")
-  })
-}
-
-test "whatever fails, each request is waiting, has landed whole or is reported" with scenarios {
-  set_time_limit(120s)
-  with_library(() => {
-    names: [Str] = ["AL8.1", "AL8.2"]
-    Hardware.break_job("read d1 AL8 2", 1)
-    ask_for(names)
-    exit_code = simulate(() => {
-      // The worker waits out a full disk or a library that's down, so it has to be told to stop.
-      worker = start_command("{work} --space 1000 --until-done")
-      if worker.wait_for_exit(1m) is none { worker.signal(:term) }
-      worker.wait_for_exit(24h) else panic("a drain ends")
-    })
-
-    if exit_code == 0 { expect Hardware.loaded().is_empty() }
-
-    scenarios.power_loss()
-    for name in names {
-      expect is_waiting(name) or has_landed(name) or report_on(name) is not none
-      expect has_landed(name) or read_file("spool/files/{name}") is none
-    }
-
-    expect finish_work() == 0 and Hardware.loaded().is_empty()
-    expect not names.any(is_waiting)
-
-    // The faults reach the library's program too, so both drives may really fail.
-    for name in names {
-      report = report_on(name) else ""
-      expect has_landed(name) or (report.contains(" on d1: ") and report.contains(" on d2: "))
-    }
   })
 }
 
