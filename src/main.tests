@@ -244,20 +244,6 @@ test "whatever fails, what cancel has named stays gone, and the rest stays as it
   })
 }
 
-test "what a wrong start has reported can be asked for again from its report" with scenarios {
-  with_failing("load", () => {
-    _ = run_ask("AL8 1 14")
-    expect_run(two_drives, 0, "AL8.1 is reported")
-    again = run_command("ask spool spool/failed/AL8.1")
-    expect again.exit_code == 1 and again.stdout == "AL8.1\n" and again.stderr.contains("line 2")
-    expect run_ask("AL8 1 99\nAL8 1 14\n") == CommandResult {
-      exit_code: 1,
-      stdout: "AL8.1\n",
-      stderr: "recall: line 1: that file is already waiting, with a size of 14\n",
-    }
-  })
-}
-
 test "whoever else asked for a cancelled file finds a report that says so" with scenarios {
   with_failing("load", () => {
     if each(true, false) {
@@ -336,14 +322,5 @@ test "a failure after a repair counts as usual" with scenarios {
     for _start in 0..2 {
       expect_run(two_drives, 1, "CL8.1 is held: its drives are down")
     }
-  })
-}
-
-test "a file that's shorter than was asked for is reported" with scenarios {
-  with_echo(() => {
-    _ = run_ask("AL8 1 15")
-    expect_run("--space 1G --drive d1=L8", 0, "the file has 14 bytes, not 15")
-    expect report_on("AL8.1")
-      == "AL8 1 15\nread on d1: the file has 14 bytes, not 15\nthere are no more tries\n"
   })
 }

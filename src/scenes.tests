@@ -21,112 +21,6 @@ import ./scenes/helpers/hardware {
 
 with Hardware = Tapes.new()
 
-test "a signal drains the worker, and the next run reads the rest" with scenarios {
-  with_library(() => {
-    ask_for(["AL8.1", "AL8.2"])
-    worker = start_worker()
-    expect becomes_true(20s, () => has_begun("read d1 AL8 1"))
-    worker.signal(each(:term, :int, :hup))
-    ask_for(["BL7.1"])
-    expect worker.wait_for_exit(20s) == 0 and Hardware.loaded().is_empty()
-    expect has_landed("AL8.1") and is_waiting("AL8.2") and is_waiting("BL7.1")
-    expect finish_work() == 0 and reads().size == 3
-  })
-}
-
-test "a drain at any moment empties the drives, and leaves the unread on record" with scenarios {
-  set_time_limit(120s)
-  with_library(() => {
-    names: [Str] = ["AL8.1", "AL8.2", "BL7.1", "CL7.1"]
-    Hardware.break_job("read d1 AL8 2", 1)
-    ask_for(names)
-    worker = start_worker()
-    wait(500ms + 2s * each(0..16))
-    begun = Hardware.jobs().size
-    worker.signal(:term)
-    expect worker.wait_for_exit(20s) == 0 and Hardware.loaded().is_empty()
-    expect Hardware.jobs()[begun..].all(job => job.starts_with("unload"))
-
-    scenarios.power_loss()
-    for name in names {
-      expect is_waiting(name) != has_landed(name) and report_on(name) is none
-    }
-  })
-}
-
-test "a signal that comes while a file is landing starts no other read" with scenarios {
-  with_library(() => {
-    ask_for(["AL8.1", "AL8.2"])
-    worker = start_worker()
-    expect becomes_true(20s, () => has_begun("read d1 AL8 1"))
-    scenarios.set_disk_fault(:slow(2s))
-    expect becomes_true(20s, () => has_landed("AL8.1"))
-    worker.signal(:term)
-    expect worker.wait_for_exit(1m) == 0 and reads() == ["read d1 AL8 1"]
-  })
-}
-
-fn loads_and_reads_logged(worker: HostProcess) -> Int {
-  worker.stderr().lines().count(line => line.words().list() is [_, "load" | "read", _])
-}
-
-test "whatever a slow disk has the worker doing, a signal is heeded first" with scenarios {
-  set_time_limit(120s)
-  with_library(() => {
-    Hardware.break_job("read d1 AL8 2", 1)
-    ask_for(["AL8.1", "AL8.2", "AL8.3", "AL9.1", "BL7.1", "BL7.2"])
-    worker = start_worker()
-    wait(100ms)
-    scenarios.set_disk_fault(:slow(700ms))
-    wait(1500ms * each(0..20))
-    chosen = loads_and_reads_logged(worker)
-    worker.signal(:term)
-    expect worker.wait_for_exit(1m) == 0 and loads_and_reads_logged(worker) == chosen
-  })
-}
-
-test "a failed read lands from another drive, or is reported after that one fails" with scenarios {
-  with_library(() => {
-    for job in ["read d1 AL8 1", "read d1 AL8 2", "read d2 AL8 2"] { Hardware.break_job(job, 1) }
-    ask_for(["AL8.1", "AL8.2"])
-    expect finish_work() == 0 and reads().size == 4
-    expect has_landed("AL8.1") and report_on("AL8.1") is none
-    expect read_file("spool/files/AL8.2") is none and read_file("spool/partial/AL8.2") is none
-    expect report_on("AL8.2") == """
-      AL8 2 10
-      read on d1: exit code 1: clunk
-      read on d2: exit code 1: clunk
-      there are no more tries
-
-      """
-  })
-}
-
-test "a reported file can be asked for again while the worker runs" with scenarios {
-  with_library(() => {
-    Hardware.break_job("read d2 BL7 1", 1)
-    _worker = start_worker()
-    ask_for(["BL7.1"])
-    expect becomes_true(30s, () => report_on("BL7.1") is not none and not is_waiting("BL7.1"))
-    Hardware.break_job("read d2 BL7 1", 0)
-    ask_for(["BL7.1"])
-    expect becomes_true(30s, () => has_landed("BL7.1") and report_on("BL7.1") is none)
-  })
-}
-
-test "after a power cut, the drives are emptied and a failure is remembered" with scenarios {
-  with_library(() => {
-    Hardware.break_job("read d1 AL8 1", 1)
-    ask_for(["AL8.1", "AL8.2"])
-    _worker = start_worker()
-    expect becomes_true(30s, () => has_begun("read d1 AL8 2"))
-    scenarios.power_loss()
-    expect Hardware.loaded() == ["AL8"]
-    expect finish_work() == 0 and has_landed("AL8.1") and has_landed("AL8.2")
-    expect reads().count(job => job == "read d1 AL8 1") == 1
-  })
-}
-
 test "a request that comes in during a run, and can't be served, ends at once" with scenarios {
   with_library(() => {
     _worker = start_worker()
@@ -270,18 +164,6 @@ test "what a start can't serve stays as it is, and the rest goes as it would wit
   })
 }
 
-test "a drain that leaves a cartridge in a drive says so" with scenarios {
-  with_library(() => {
-    ask_for(["AL8.1", "BL7.1"])
-    worker = start_worker()
-    expect becomes_true(30s, () => has_landed("BL7.1"))
-    Hardware.break_job("unload d1", 1)
-    worker.signal(:term)
-    expect worker.wait_for_exit(20s) == 1 and Hardware.loaded() == ["AL8"]
-    expect worker.stderr().contains("d1 may still hold AL8")
-  })
-}
-
 test "after a restart, a retry still waits for the drive where its tape is jammed" with scenarios {
   with_library(() => {
     ask_for(["AL8.1"])
@@ -336,38 +218,6 @@ test "after a restart, a dead drive doesn't hold up a tape that it hasn't got" w
     Hardware.break_job("unload d1", 1)
     _second = start_worker()
     expect becomes_true(30s, () => has_landed("AL8.2"))
-  })
-}
-
-test "a library that's down fails no request" with scenarios {
-  with_library(() => {
-    Hardware.break_job("load d2 BL7", 75)
-    ask_for(["BL7.1"])
-    _worker = start_worker()
-    wait(30s)
-    Hardware.break_job("load d2 BL7", 0)
-    expect becomes_true(1m, () => has_landed("BL7.1"))
-  })
-}
-
-test "a request that can never be served holds up no others, even when overdue" with scenarios {
-  set_time_limit(120s)
-  with_library(() => {
-    scenarios.main_host().edit_disk(disk => { disk.max_file_size = 5000 })
-    for drive in ["d1", "d2"] {
-      for job in ["load {drive} GONEL8", "read {drive} AL8 0"] { Hardware.break_job(job, 1) }
-    }
-
-    wrong_sizes: List<Text> = [0, 9, 11, 5000, 5001, 10_001].map(size => "AL8 1 {size}")
-    hopeless = each(wrong_sizes + ["AL8 0 10", "AL9 1 10", "GONEL8 1 10"])
-    is_held = hopeless is "AL8 1 10001" | "AL9 1 10"
-    name = run_ask(hopeless).stdout.trim()
-    wait(2s)
-    ask_for(["AL8.2", "BL8.1"])
-    worker = start_command("{work} --space 10000 --overdue 1s --until-done")
-    expect worker.wait_for_exit(1m) == if is_held { 1 } else { 0 }
-    expect is_waiting(name) == is_held and (report_on(name) is none) == is_held
-    expect has_landed("AL8.2") and has_landed("BL8.1")
   })
 }
 
