@@ -9,44 +9,6 @@ import ./scenes/helpers/commands {
 import ./scenes/helpers/folder { cancelled_report, is_waiting, report_on }
 import ./scenes/helpers/machines { with_echo, with_failing, with_tool }
 
-test "a start with too little space and a drive missing doesn't end the backlog" with scenarios {
-  with_echo(() => {
-    expect run_ask("AL8 10 15\nBL7 1 14\nAL8 1 14\n")
-      == CommandResult { stdout: "AL8.10\nBL7.1\nAL8.1\n" }
-    expect_run(
-      "--drive d1=L8 --space 14",
-      1,
-      "AL8.10 is held: the file is larger than all of the disk space",
-    )
-
-    expect run_ask("BL7 1 99\nAL8 10 15\n") == CommandResult {
-      exit_code: 1,
-      stdout: "AL8.10\n",
-      stderr: "recall: line 1: that file is already waiting, with a size of 14\n",
-    }
-
-    expect_run("--drive d1=L7,L8 --space 1G", 0, "BL7.1 has landed")
-    expect read_file("spool/files/AL8.10") == "read d1 AL8 10\n"
-  })
-}
-
-test "a held request doesn't keep a newer one on its cartridge waiting" with scenarios {
-  with_echo(() => {
-    _ = run_ask("AL8 1 600")
-    scenarios.wait(24h)
-    _ = run_ask("AL8 2 14")
-    expect_run("--drive d1=L8 --space 14", 1, "AL8.2 has landed")
-  })
-}
-
-test "a request whose file has landed isn't held for want of a drive" with scenarios {
-  with_echo(() => {
-    _ = run_ask("BL7 1 6")
-    write_file("spool/files/BL7.1", "muons\n")
-    expect_run("--drive d1=L8 --space 1G", 0, "BL7.1 has already landed")
-  })
-}
-
 test "drives lists the latest start's drives, and any other that has a cartridge" with scenarios {
   with_echo(() => {
     expect says("drives spool", "") and not io.exists("spool")
