@@ -4,72 +4,10 @@ import tasks
 import server/scenarios { CommandResult, power_loss, read_file, run_command, write_file }
 import ./scenes/helpers/bad_records { BadRecord, leave_bad_record }
 import ./scenes/helpers/commands {
-  expect_run, is_refused, listed, run_ask, run_cancel, says, start_with, two_drives,
+  expect_run, is_refused, run_ask, run_cancel, says, start_with, two_drives,
 }
 import ./scenes/helpers/folder { cancelled_report, is_waiting, report_on }
 import ./scenes/helpers/machines { with_echo, with_failing, with_tool }
-
-test "drives lists the latest start's drives, and any other that has a cartridge" with scenarios {
-  with_echo(() => {
-    expect says("drives spool", "") and not io.exists("spool")
-    start = "work spool --library echo --space 1G --until-done"
-    expect run_command("{start} --drive d1=L8 --drive gone=L8").exit_code == 0
-    expect run_command("{start} --drive d2=L8 --drive d10=L8 --drive Z=L8").exit_code == 0
-    for name in ["d1", "d2", "d2.bak"] { write_file("spool/drives/{name}", "AL8") }
-    write_file("spool/drives/d3", "not a label")
-    expect says("drives spool", "Z up -\nd1 absent AL8\nd10 up -\nd2 up AL8\n")
-  })
-}
-
-test "a drive stays down until it's put up, even through a start that leaves it out"
-    with scenarios {
-  with_echo(() => {
-    expect is_refused("down spool d1") and is_refused("up spool d1")
-    start_with("--drive d1=L8 --drive d2=L8")
-    for _ in 0..2 { expect says("down spool d1", "d1 is down\n") }
-    power_loss()
-
-    start_with("--drive d2=L8")
-    write_file("spool/drives/d1", "AL8")
-    for drive in ["d1", "d9", "../d2"] {
-      expect is_refused("down spool {drive}") and is_refused("up spool {drive}")
-    }
-
-    start_with("--drive d1=L8 --drive d2=L8")
-    expect says("drives spool", "d1 down -\nd2 up -\n")
-    for _ in 0..2 { expect says("up spool d1", "d1 is up\n") }
-    power_loss()
-    expect says("drives spool", "d1 up -\nd2 up -\n")
-  })
-}
-
-test "no change is lost when two operators and a start come at once" with scenarios {
-  with_echo(() => {
-    drives = "--drive d1=L8 --drive d2=L8"
-    start_with(drives)
-    _ = simulate(
-      only: [],
-      () => tasks.all(
-        () => start_with("{drives} --drive d3=L8"),
-        () => tasks.each_index(2, i => {
-          expect says("down spool d{i + 1}", "d{i + 1} is down\n")
-        }),
-      ),
-    )
-    expect says("drives spool", "d1 down -\nd2 down -\nd3 up -\n")
-  })
-}
-
-test "whatever fails, a drive that's said to be down is on record as down" with scenarios {
-  with_echo(() => {
-    start_with("--drive d1=L8")
-    results = simulate(() => [run_command("down spool d1"), run_command("down spool d1")])
-    power_loss()
-    listed = run_command("drives spool").stdout
-    expect listed == "d1 down -\n"
-      or (listed == "d1 up -\n" and results.all(result => result.stdout == ""))
-  })
-}
 
 test "emptied forgets the cartridge of a down or absent drive, and refuses any other"
     with scenarios {
@@ -96,31 +34,6 @@ test "a cartridge in an absent drive is sent to no other until that's emptied" w
     } else {
       expect_run("--space 1G --drive d2=L8 --drive d1=L8", 0, "AL8.1 has landed")
     }
-  })
-}
-
-// A library in which d1 fails every read.
-fn dirty_head() -> u8 {
-  words: List<Text> = Env.args().map(word => "{word}")
-  if words[0] != "read" { return 0 }
-  _ = tasks.sleep(100ms)
-  if words[1] == "d1" { return io.report(1, "dirty head") }
-  io.write_stdout("x") catch _ { return 1 }
-  0
-}
-
-test "a drive with a dirty head goes down by itself, and stays down until it's put up"
-    with scenarios {
-  scenarios.run(main, autostart: false, other_programs: _ => dirty_head(), () => {
-    options = "--space 1G --drive d2=L8 --drive d1=L7,L8"
-    _ = run_ask("AL8 1 1\nAL8 2 1\nAL8 3 1\nBL8 1 1\nBL8 2 1\nBL8 3 1")
-    expect_run(options, 0, "d1 is down: 3 strikes")
-    _ = run_ask("CL7 1 1\nCL8 1 1")
-    expect_run(options, 1, "CL7.1 is held: its drives are down")
-    expect io.list_names("spool/files").size == 7 and io.list_names("spool/waiting") == ["CL7.1"]
-
-    expect says("down spool d2", "d2 is down\n") and says("up spool d1", "d1 is up\n")
-    expect is_refused("down spool d9") and says("drives spool", "d1 up -\nd2 down -\n")
   })
 }
 

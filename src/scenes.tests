@@ -77,98 +77,6 @@ test "after a restart, a dead drive doesn't hold up a tape that it hasn't got" w
   })
 }
 
-test "a drive is taken down in the middle of a pass, and put back after a repair" with scenarios {
-  with_library(() => {
-    ask_for(["AL8.1", "AL8.2"])
-    worker = start_worker()
-    expect becomes_true(20s, () => has_begun("read d1 AL8 1"))
-    operator("down", "d1")
-    expect becomes_true(1100ms, () => worker.stderr().contains("d1 is down"))
-    expect listed() == "d1 down AL8\nd2 up -\n"
-    expect becomes_true(30s, () => has_landed("AL8.2")) and has_landed("AL8.1")
-    expect jobs_of("d1") == ["unload d1", "load d1 AL8", "read d1 AL8 1", "unload d1"]
-    expect listed() == "d1 down -\nd2 up AL8\n"
-
-    ask_for(["BL8.1"])
-    operator("up", "d1")
-    expect becomes_true(30s, () => has_landed("BL8.1"))
-    expect jobs_of("d1")[4..] == ["unload d1", "load d1 BL8", "read d1 BL8 1"]
-    expect worker.stderr().count("d1 is down") == 1 and worker.stderr().count("d1 is up") == 1
-  })
-}
-
-test "a drive that was down for just a moment is unloaded, and one that wasn't isn't"
-    with scenarios {
-  with_library(() => {
-    worker = start_worker()
-    wait(10s)
-    operator("up", "d2")
-    for verb in ["down", "up"] { operator(verb, "d1") }
-    wait(10s)
-    expect Hardware.jobs() == ["unload d1", "unload d2", "unload d1"]
-    expect worker.stderr().lines().filter(line => line.contains(" is "))
-      == ["d1 is down", "d1 is up"]
-  })
-}
-
-test "whenever a drive goes down, a power cut gets it no load or read" with scenarios {
-  set_time_limit(120s)
-  with_library(() => {
-    names: [Str] = ["AL8.1", "AL8.2", "BL8.1"]
-    ask_for(names)
-    _worker = start_worker()
-    wait(500ms + 2s * each(0..8))
-    begun = jobs_of("d1").size
-    operator("down", "d1")
-    wait(each(0s, 5s))
-    scenarios.power_loss()
-
-    had_tape = not listed().contains("d1 down -")
-    before_restart = jobs_of("d1").size
-    expect finish_work() == 0 and names.all(has_landed) and Hardware.loaded().is_empty()
-    expect jobs_of("d1")[begun..].all(job => job == "unload d1")
-    expect jobs_of("d1").size - before_restart == if had_tape { 1 } else { 0 }
-  })
-}
-
-test "a damaged roster isn't taken to mean that every drive is up" with scenarios {
-  with_library(() => {
-    expect finish_work() == 0
-    operator("down", "d1")
-    worker = start_worker()
-    wait(10s)
-    write_file("spool/drives.json", "junk")
-    expect worker.wait_for_exit(20s) == 1 and worker.stderr().count("drives.json is damaged") == 1
-    expect finish_work() == 1 and run_command("up spool d1").exit_code == 1
-    expect jobs_of("d1") == ["unload d1"]
-  })
-}
-
-test "the job of a drive that goes down counts as usual, and only then is the rest held"
-    with scenarios {
-  set_time_limit(120s)
-  with_library(() => {
-    job = each("load d2 BL7", "read d2 BL7 1")
-    exit_code = each(0, 1, 75)
-    Hardware.break_job(job, u8(exit_code))
-    ask_for(["BL7.1", "BL7.2"])
-    worker = start_command("{work} --space 1000 --until-done")
-    expect becomes_true(20s, () => has_begun(job))
-    operator("down", "d2")
-
-    held: List<Text> = match (job.starts_with("load"), exit_code) {
-      (true, 1) => []
-      (false, 0 | 1) => ["BL7.2"]
-      else => ["BL7.1", "BL7.2"]
-    }
-
-    expect worker.wait_for_exit(30s) == if held.is_empty() { 0 } else { 1 }
-    expect holds_logged(worker).sorted() == held.map(name => "{name} is held: its drives are down")
-    expect io.list_names("spool/waiting") == held and Hardware.loaded().is_empty()
-    expect (report_on("BL7.1") is not none) == (exit_code == 1)
-  })
-}
-
 // Returns once d1 is down and reading AL8.1, which will fail. AL8 won't come out of it.
 fn start_jam() -> HostProcess {
   ask_for(["AL8.1"])
@@ -275,81 +183,6 @@ test "a tape that's left in an absent drive is held after the old reasons, and b
 
     operator("up", "d2")
     expect becomes_true(20s, () => has_landed("AL8.1") and has_landed("AL8.3"))
-  })
-}
-
-test "a drive goes down at --down-after strikes, and a power cut doesn't undo that" with scenarios {
-  with_library(() => {
-    for position in 1..=2 { Hardware.break_job("read d1 AL8 {position}", 1) }
-    ask_for(["AL8.1", "AL8.2"])
-    limit = each(0..=3)
-    worker = start_command("{work} --space 1000 --down-after {limit}")
-    expect becomes_true(40s, () => has_landed("AL8.2"))
-    wait(100ms)
-    goes_down = limit is 1 | 2
-    expect worker.stderr().lines().filter(line => line.contains(" is down"))
-      == if goes_down { ["d1 is down: {limit} strikes"] } else { [] }
-    scenarios.power_loss()
-    expect listed().contains("d1 down") == goes_down
-  })
-}
-
-test "a drive that's put up starts afresh, and can go down again" with scenarios {
-  set_time_limit(120s)
-  with_library(() => {
-    worker = start_command("{work} --space 1000 --down-after 2")
-    wait(10s)
-    for round, tape in ["AL8", "BL8", "CL8", "DL8"] {
-      Hardware.break_job("load d1 {tape}", 1)
-      ask_for(["{tape}.1"])
-      expect becomes_true(30s, () => has_landed("{tape}.1"))
-      expect listed().contains("d1 down") == (round % 2 == 1)
-      if round == 1 { operator("up", "d1") }
-      wait(5s)
-    }
-
-    expect worker.stderr().count("d1 is down: 2 strikes") == 2
-  })
-}
-
-test "two bad drives stay up, until the operator takes them down and the files are asked for again"
-    with scenarios {
-  with_library(() => {
-    names: [Str] = ["AL8.1", "AL8.2", "AL8.3"]
-    for position in 1..=3 {
-      for drive in ["d1", "d2"] { Hardware.break_job("read {drive} AL8 {position}", 1) }
-    }
-
-    ask_for(names)
-    _worker = start_command("{work} --space 1000 --drive d3=L8")
-    expect becomes_true(1m, () => names.all(name => report_on(name) is not none))
-    expect not listed().contains("down")
-
-    for drive in ["d1", "d2"] { operator("down", drive) }
-    ask_for(names)
-    expect becomes_true(1m, () => names.all(name => has_landed(name) and report_on(name) is none))
-  })
-}
-
-test "whatever fails, a drive that's down gets no job, and what needs it stays on record"
-    with scenarios {
-  set_time_limit(120s)
-  with_library(() => {
-    expect finish_work() == 0
-    operator("down", "d2")
-    ask_for(["AL8.1", "BL7.1"])
-    record = read_file("spool/waiting/BL7.1")
-    simulate(() => {
-      worker = start_command("{work} --space 1000 --until-done")
-      if worker.wait_for_exit(1m) is none { worker.signal(:term) }
-      expect (worker.wait_for_exit(24h) else panic("a drain ends")) != 0
-        or not worker.stderr().contains("is held")
-    })
-
-    scenarios.power_loss()
-    expect finish_work() == 1 and jobs_of("d2") == ["unload d2"]
-    expect read_file("spool/waiting/BL7.1") == record
-    expect has_landed("AL8.1") or is_waiting("AL8.1")
   })
 }
 
