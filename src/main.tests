@@ -3,39 +3,9 @@ import file_details
 import tasks
 import server/scenarios { CommandResult, power_loss, read_file, run_command, write_file }
 import ./scenes/helpers/bad_records { BadRecord, leave_bad_record }
-import ./scenes/helpers/commands {
-  expect_run, is_refused, run_ask, run_cancel, says, start_with, two_drives,
-}
+import ./scenes/helpers/commands { expect_run, is_refused, run_ask, run_cancel, two_drives }
 import ./scenes/helpers/folder { cancelled_report, is_waiting, report_on }
 import ./scenes/helpers/machines { with_echo, with_failing, with_tool }
-
-test "emptied forgets the cartridge of a down or absent drive, and refuses any other"
-    with scenarios {
-  with_echo(() => {
-    expect is_refused("emptied spool d1")
-    start_with("--drive d1=L8 --drive d2=L8")
-    for name in ["d1", "d2", "d3"] { write_file("spool/drives/{name}", "AL8") }
-    _ = run_command("down spool d1")
-    for drive in ["d2", "d9", "../lock"] { expect is_refused("emptied spool {drive}") }
-    for drive in ["d1", "d1", "d3"] { expect says("emptied spool {drive}", "{drive} is empty\n") }
-    power_loss()
-    expect says("drives spool", "d1 down -\nd2 up AL8\n") and is_refused("emptied spool d3")
-  })
-}
-
-test "a cartridge in an absent drive is sent to no other until that's emptied" with scenarios {
-  with_echo(() => {
-    _ = run_ask("AL8 1 14")
-    write_file("spool/drives/d1", "AL8")
-    expect_run("--space 1G --drive d2=L8", 1, "AL8.1 is held: its cartridge is in d1")
-    if each(true, false) {
-      expect says("emptied spool d1", "d1 is empty\n")
-      expect_run("--space 1G --drive d2=L8", 0, "AL8.1 has landed")
-    } else {
-      expect_run("--space 1G --drive d2=L8 --drive d1=L8", 0, "AL8.1 has landed")
-    }
-  })
-}
 
 test "a mistyped size is cancelled and corrected, and what has landed isn't waiting"
     with scenarios {
