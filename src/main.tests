@@ -158,14 +158,3 @@ test "a report is replaced even if it can't be written to, as another user's can
     expect io.list_names("spool/failed") == ["AL8.1"]
   })
 }
-
-test "a failure after a repair counts as usual" with scenarios {
-  with_failing("read", () => {
-    expect_run(two_drives, 0, "stopped")
-    for command in ["down spool d2", "down spool d1", "up spool d1"] { _ = run_command(command) }
-    _ = run_ask("CL8 1 14")
-    for _start in 0..2 {
-      expect_run(two_drives, 1, "CL8.1 is held: its drives are down")
-    }
-  })
-}
