@@ -1,11 +1,16 @@
-// These tests run the real main on a simulated machine.
+// `cancel` takes a request off the record for good, leaves a report, and touches no other (rules 4,
+// 13 and 14).
 import file_details
+import io
 import tasks
 import server/scenarios { CommandResult, power_loss, read_file, run_command, write_file }
-import ./scenes/helpers/bad_records { BadRecord, leave_bad_record }
-import ./scenes/helpers/commands { expect_run, is_refused, run_ask, run_cancel, two_drives }
-import ./scenes/helpers/folder { cancelled_report, is_waiting, report_on }
-import ./scenes/helpers/machines { with_echo, with_failing, with_tool }
+import ./helpers/bad_records { BadRecord, leave_bad_record }
+import ./helpers/commands { expect_run, is_refused, run_ask, run_cancel, two_drives }
+import ./helpers/folder { cancelled_report, is_waiting, report_on }
+import ./helpers/machines { with_echo, with_failing, with_tool }
+
+// What's there for the name before it's cancelled.
+type Found = waiting | reported_and_waiting | damaged
 
 test "a mistyped size is cancelled and corrected, and what has landed isn't waiting"
     with scenarios {
@@ -109,16 +114,13 @@ test "whoever else asked for a cancelled file finds a report that says so" with 
   })
 }
 
-// What's there for the name before it's cancelled.
-type Standing = waiting | reported_and_waiting | damaged
-
 test "whatever fails as people cancel at once, a request is waiting or its report says why not"
     with scenarios {
   set_time_limit(120s)
   with_tool(() => {
-    standing = each(Standing.all)
-    if standing is :damaged { leave_bad_record(:full_folder) } else { _ = run_ask("AL8 7 100") }
-    if standing is :reported_and_waiting { write_file("spool/failed/AL8.7", "an old reason") }
+    found = each(Found.all)
+    if found is :damaged { leave_bad_record(:full_folder) } else { _ = run_ask("AL8 7 100") }
+    if found is :reported_and_waiting { write_file("spool/failed/AL8.7", "an old reason") }
     results = simulate(() => tasks.map_index(2, _ => run_cancel("AL8.7\nAL8.9")))
     if each(true, false) { power_loss() }
 
