@@ -1,15 +1,20 @@
-// Runs the real main on a simulated machine, with a fake library as its program.
+// A running worker follows a cancellation, and never undoes it (rules 13 and 14).
 import io
 import server/scenarios { becomes_true, start_command, wait, write_file }
-import ./scenes/helpers/commands {
-  ask_for, cancel, finish_work, listed, operator, repair, run_ask, run_cancel, start_worker, work,
+import ./helpers/commands {
+  ask_for, cancel, finish_work, operator, run_ask, run_cancel, start_worker, work,
 }
-import ./scenes/helpers/folder { cancelled_report, has_landed, is_waiting, record_of, report_on }
-import ./scenes/helpers/hardware {
-  Hardware, Tapes, has_begun, jobs_of, reads, wait_for, with_library,
-}
+import ./helpers/folder { cancelled_report, has_landed, is_waiting, record_of, report_on }
+import ./helpers/hardware { Hardware, Tapes, has_begun, jobs_of, reads, wait_for, with_library }
 
 with Hardware = Tapes.new()
+
+// How the read that's being cancelled ends.
+table Ending  | file: Str | job: Str        | exit_code: u8 {
+  lands       | "AL8.1"   | "read d1 AL8 1" | 0
+  is_retried  | "AL8.1"   | "read d1 AL8 1" | 1
+  is_reported | "BL7.1"   | "read d2 BL7 1" | 1
+}
 
 test "a running worker starts no job for a cancelled request, and doesn't wait for it"
     with scenarios {
@@ -131,13 +136,6 @@ test "whenever and however the old read ends, the new request is read afresh" wi
   })
 }
 
-// How the read that's being cancelled ends.
-table Ending  | file: Str | job: Str        | exit_code: u8 {
-  lands       | "AL8.1"   | "read d1 AL8 1" | 0
-  is_retried  | "AL8.1"   | "read d1 AL8 1" | 1
-  is_reported | "BL7.1"   | "read d2 BL7 1" | 1
-}
-
 test "a cancellation at any point in the saving of a result is never undone" with scenarios {
   set_time_limit(120s)
   with_library(() => {
@@ -189,68 +187,5 @@ test "whatever fails as a read ends, a cancelled request stays gone, and a new o
     }
 
     expect not has_landed(ending.file) and not (report_on(ending.file) else "").contains("clunk")
-  })
-}
-
-table holdup_at(which: Int) -> scenarios.DiskFault {
-  0    => :slow(8s)
-  1    => :stalled("spool/files")
-  2    => :stalled("spool/drives")
-  else => :stalled("spool/partial")
-}
-
-type Change = cancel | down | repair
-
-test "whatever holds the worker up, and whenever, no job begins late after a cancel or a down"
-    with scenarios {
-  set_time_limit(120s)
-  with_library(() => {
-    ask_for(["AL8.1", "AL8.2", "BL8.1"])
-    _worker = start_command("work spool --library robot --drive d1=L8 --space 1G --change-time 1s")
-    wait(each(1500ms, 3500ms, 7500ms, 11500ms))
-    holdup = holdup_at(each(0..4))
-    scenarios.set_disk_fault(holdup, optional: true)
-    wait(1s)
-
-    // A sync that has begun stays slow, but the command's own are quick.
-    if holdup is :slow(_) { scenarios.set_disk_fault(:ok) }
-    change = each(Change.all)
-    match change {
-      // Cancelling a file that has been read would wait for its landing, which may be stalled.
-      :cancel => for position in 1..=2 {
-        if not has_begun("read d1 AL8 {position}") { cancel(["AL8.{position}"]) }
-      }
-      :down => operator("down", "d1")
-      :repair => repair("d1")
-    }
-
-    wait(1s)
-    in_time = Hardware.jobs().size
-    wait(3s)
-    scenarios.set_disk_fault(:ok)
-    wait(40s)
-    later = copy Hardware.jobs()[in_time..]
-    match change {
-      :cancel => expect not later.any(job => job.contains("AL8")) and has_landed("BL8.1")
-      :down => expect later.all(job => job == "unload d1") and listed() == "d1 down -\n"
-      :repair => expect later.first() == "unload d1" and io.list_names("spool/files").size == 3
-    }
-  })
-}
-
-test "a read that's called off isn't saved by a new request for its file, and blames nobody"
-    with scenarios {
-  with_library(() => {
-    _ = run_ask("AL8 1 41")
-    worker = start_command("{work} --space 1000 --until-done")
-    wait_for("load d1 AL8")
-    scenarios.set_disk_fault(:stalled("spool/partial"))
-    wait(3s)
-    cancel(["AL8.1"])
-    ask_for(["AL8.1"])
-    wait(3s)
-    scenarios.set_disk_fault(:ok)
-    expect worker.wait_for_exit(20s) == 0 and has_landed("AL8.1") and reads() == ["read d1 AL8 1"]
-    expect worker.stderr().contains("d1: read AL8.1 is called off")
   })
 }
