@@ -2,8 +2,9 @@
 # Cancels a request, and takes a drive down, while the worker is behind with long lists of
 # cancellations. It takes minutes, so the gate doesn't run it. Run it in an empty folder, with the
 # built program's path in PROGRAM.
-set -e
-trap '[ -z "$worker" ] || kill -KILL $worker' EXIT
+. "$(dirname "$0")/../test/helpers.sh"
+patience=900
+library=$PWD/library
 
 cat > library <<'END'
 #!/bin/sh
@@ -14,15 +15,6 @@ case $* in
 esac
 END
 chmod +x library
-
-wait_for_log() {
-  for _ in $(seq 9000); do
-    if grep -qs "$1" log; then return; fi
-    sleep 0.1
-  done
-  echo "the worker never logged: $1"
-  exit 1
-}
 
 # Runs the command on four parts of the list at once.
 in_four() {
@@ -38,9 +30,7 @@ for tape in XL9 YL9; do
 done
 in_four ask asks
 
-"$PROGRAM" work spool --library "$PWD/library" --space 1G --overdue 1s \
-  --drive t=L7 --drive u=L6 --drive a=L8 2> log &
-worker=$!
+start_worker --space 1G --overdue 1s --drive t=L7 --drive u=L6 --drive a=L8
 wait_for_log 'CL7.0 has landed'
 wait_for_log 'DL6.0 has landed'
 touch fail
@@ -50,7 +40,7 @@ printf 'CL7 1 1\nDL6 1 1\n' | "$PROGRAM" ask spool > /dev/null
 in_four cancel XL9
 wait_for_log 'is cancelled'
 in_four cancel YL9 &
-wait_for_log '^YL9.* is cancelled'
+wait_until grep -q '^YL9.* is cancelled' log
 echo CL7.1 | "$PROGRAM" cancel spool > /dev/null || true  # It may have been read already.
 "$PROGRAM" down spool u > /dev/null
 sleep 1.2
@@ -58,8 +48,6 @@ cp jobs in_time
 wait $!
 wait_for_log 'u is down'
 sleep 2
-kill -TERM $worker
-wait $worker
-worker=
+drain_worker
 [ "$(grep -v unload jobs)" = "$(grep -v unload in_time)" ]
 [ "$(grep -c '^[XY]L9.* is cancelled' log)" = 200000 ]

@@ -2,10 +2,7 @@
 # Cancels a request, and takes a drive down, while $PROGRAM is in the middle of a list of
 # cancellations. The log goes to a pipe, so the worker stays there until this script reads on.
 # slow/long_lists.sh does the same with lists that really are long.
-set -e
-library=$(cd "$(dirname "$0")/../demo" && pwd)/library.sh
-export MOVE_SECONDS=0 READ_SECONDS=0
-trap '[ -z "$worker" ] || kill -KILL $worker' EXIT
+. "$(dirname "$0")/helpers.sh"
 
 read_log_until() {
   while read -r line; do
@@ -24,8 +21,7 @@ done
 printf 'CL7 0 1\nDL6 0 1\n' | "$PROGRAM" ask spool > /dev/null
 
 mkfifo log
-"$PROGRAM" work spool --library "$library" --drive t=L7 --drive u=L6 --space 1G 2> log &
-worker=$!
+start_worker --drive t=L7 --drive u=L6 --space 1G
 exec 3< log
 read_log_until '* has landed'
 read_log_until '* has landed'
@@ -46,13 +42,8 @@ echo CL7.1 | "$PROGRAM" cancel spool > /dev/null
 "$PROGRAM" down spool u > /dev/null
 sleep 2
 cat <&3 > rest &
-for _ in $(seq 600); do
-  if grep -qs 'u: unload' rest; then break; fi
-  sleep 0.1
-done
-kill -TERM $worker
-wait $worker
-worker=
+wait_until grep -qs 'u: unload' rest
+drain_worker
 wait
 if grep ': read ' rest; then exit 1; fi
 grep -q 'u is down' rest
