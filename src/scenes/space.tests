@@ -2,8 +2,8 @@
 import file_details
 import io
 import server/scenarios { becomes_true, remove_file, start_command, wait, write_file }
-import ./helpers/commands { ask_for, finish_work, run_ask, start_worker, work }
-import ./helpers/folder { has_landed, is_waiting, report_on }
+import ./helpers/commands { ask_for, cancel, finish_work, repair, run_ask, start_worker, work }
+import ./helpers/folder { has_landed, is_waiting, leave_on_record, report_on, request_for }
 import ./helpers/hardware { Hardware, Tapes, has_begun, reads, with_library }
 
 with Hardware = Tapes.new()
@@ -16,6 +16,24 @@ test "reads wait for disk space, and go on when a file is taken away" with scena
     expect reads().size == 2 and worker.stderr().count("is waiting for disk space") == 1
     remove_file("spool/files/AL8.1")
     expect becomes_true(10s, () => has_landed("AL8.3"))
+  })
+}
+
+test "a wait for space is logged again for a new request, but not after another drive's repair"
+    with scenarios {
+  with_library(() => {
+    write_file("spool/files/old", "x")
+    leave_on_record(request_for("AL8", 1, (:d2, :load)))
+    worker = start_worker(space: 10)
+    wait(10500ms)
+    repair("d2")
+    wait(5s)
+    expect worker.stderr().count("AL8.1 is waiting for disk space") == 1
+
+    cancel(["AL8.1"])
+    ask_for(["AL8.1"])
+    wait(5s)
+    expect worker.stderr().count("AL8.1 is waiting for disk space") == 2
   })
 }
 
